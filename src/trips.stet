@@ -1,0 +1,38 @@
+// A hiker's plan. It's checked as it's read, and never changes once it has been added.
+import json { Json }
+
+// An id becomes part of a file's name and of a URL, so it's short and has just one spelling.
+pub type TripId = Text
+  where is_trip_id(it), "must be 1 to 100 lower-case letters, digits or hyphens"
+
+type Filled = Text where not it.is_blank(), "can't be blank"
+type Checkpoints = List<Moment> where is_rising(it), "must have a time or more, earliest first"
+type Contacts = List<Contact> where it.size > 0, "must have a contact or more"
+
+// With no grace at all, the alarm would be raised before the hiker could write.
+type GraceMinutes = Int where it >= 1, "must be at least 1"
+
+pub data Contact { name: Filled, address: Filled }
+
+pub data Trip {
+  id: TripId,
+  hiker: Filled,
+  device: Filled,  // The message service knows the hiker's satellite messenger by this.
+  checkpoints: Checkpoints,
+  grace_minutes: GraceMinutes = 30,
+  contacts: Contacts,
+}
+
+pub Contact is Json
+pub Trip is Json { is_saved = true }
+
+fn is_trip_id(text: Str) -> Bool {
+  1 <= text.size <= 100 and text.bytes.all(byte => byte is 'a'..='z' | '0'..='9' | '-')
+}
+
+fn is_rising(times: [Moment]) -> Bool {
+  times.size > 0 and every i in 1..times.size { times[i - 1] < times[i] }
+}
+
+// An unknown field is refused, since it's probably a misspelled one.
+pub fn parse(source: [u8]) -> Trip { json.decode_strict<Trip>(source) }

@@ -1,0 +1,32 @@
+const ridge = """
+  \{"id": "ridge", "hiker": "Hana", "device": "sat-1",
+   "checkpoints": ["2027-03-01T12:00:00Z", "2027-03-01T16:00:00+02:00"],
+   "contacts": [\{"name": "Ann", "address": "sms:1"\}]\}
+  """
+
+fn problem(from: Str, to: Str) -> Text {
+  _ = parse(ridge.replace(from, to)) catch e { return "{e}" }
+  "accepted"
+}
+
+test "checkpoints may be in any time zone, and the grace period is 30 minutes by default" {
+  trip = parse(ridge)
+  expect trip.checkpoints[1] - trip.checkpoints[0] == 2h
+  expect trip.grace_minutes == 30
+}
+
+test "an id has to be safe in a path" {
+  id = each("", "..", "a/b", "Ridge", "a.b", "a".repeat(101))
+  expect problem("ridge", id).contains("lower-case letters")
+}
+
+test "a trip that couldn't be watched is refused" {
+  expect problem("16:00", each("14:00", "13:00")).contains("earliest first")
+  expect problem(`"2027-03-01T12:00:00Z", "2027-03-01T16:00:00+02:00"`, "")
+    .contains("a time or more")
+  expect problem("12:00:00Z", "12:00:00").contains("checkpoints[0]")
+  expect problem(`{"name": "Ann", "address": "sms:1"}`, "").contains("a contact or more")
+  expect problem(each("Hana", "sat-1", "Ann", "sms:1"), " ").contains("can't be blank")
+  expect problem(`"hiker"`, `"grace_minutes": 0, "hiker"`).contains("at least 1")
+  expect problem(`"hiker"`, `"grace_minute": 5, "hiker"`).contains("grace_minute")
+}
