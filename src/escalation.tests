@@ -1,0 +1,84 @@
+import ./samples { at, sample_trip }
+
+fn ridge() -> Trip { sample_trip("ridge", ["12:00", "14:00"]) }
+
+// Advances the trip to `now`, when messages that were written at these times have just arrived.
+fn Progress.tick(edit self, now: Str, written: [Str] = []) -> Change? {
+  messages = written.map(time => Message { written_at: at(time), received_at: at(now) })
+  @advance(ridge(), News { messages }, at(now))
+}
+
+fn alarmed() -> Progress {
+  var progress = Progress {}
+  expect progress.tick("12:30") == :raised(at("12:00"))
+  progress
+}
+
+// ## Raising an alarm
+
+test "the alarm is raised as the grace period ends" {
+  var progress = Progress {}
+  expect progress.tick("12:29") is none
+  expect progress.tick("12:30") == :raised(at("12:00"))
+}
+
+test "a check-in meets its own checkpoint, but not the next" {
+  var progress = Progress {}
+  expect progress.tick("12:30", ["12:01"]) is none
+  expect progress.tick("14:29") is none
+  expect progress.tick("14:30") == :raised(at("14:00"))
+}
+
+test "a message from before the checkpoint, or from that very moment, doesn't meet it" {
+  var progress = Progress {}
+  expect progress.tick("12:30", [each("11:59", "12:00")]) == :raised(at("12:00"))
+}
+
+test "where grace periods overlap, each checkpoint gets all of its own" {
+  trip = sample_trip("ridge", ["12:00", "12:20"])
+  news = News { messages: [Message { written_at: at("12:05"), received_at: at("12:25") }] }
+  var progress = Progress {}
+  expect progress.advance(trip, news, at("12:49")) is none
+  expect progress.advance(trip, news, at("12:50")) == :raised(at("12:20"))
+}
+
+test "several missed checkpoints raise one alarm" {
+  var progress = Progress {}
+  expect progress.tick("18:00") == :raised(at("12:00"))
+  expect progress.tick("18:00") is none
+}
+
+// ## Calling it off
+
+test "a late message calls off the alarm, in whatever order it arrives" {
+  var progress = alarmed()
+  written: [Str] = each(["12:05", "11:00"], ["11:00", "12:05"])
+  expect progress.tick("13:59", written) == :called_off
+  expect progress.tick("14:00", ["10:00"]) is none
+  expect progress.last_written == at("12:05")
+}
+
+test "once the next checkpoint is due, only a message from after that calls off the alarm" {
+  var progress = alarmed()
+  expect progress.tick("14:00", ["13:00"]) is none
+  expect progress.tick("14:05", ["14:00"]) is none
+  expect progress.tick("14:10", ["14:01"]) == :called_off
+}
+
+test "a message that's dated after its arrival never counts, even once that date has passed" {
+  news = News { messages: [Message { written_at: at("14:05"), received_at: at("11:00") }] }
+  var progress = Progress {}
+  expect progress.advance(ridge(), news, at("12:30")) == :raised(at("12:00"))
+  expect progress.advance(ridge(), news, at("14:10")) is none
+}
+
+test "a message from the future doesn't count yet, even if the service's clock agrees with it" {
+  news = News { messages: [Message { written_at: at("23:00"), received_at: at("23:01") }] }
+  var progress = alarmed()
+  expect progress.advance(ridge(), news, at("12:31")) is none
+}
+
+test "setting the clock back doesn't let an older message call off the alarm" {
+  var progress = alarmed()
+  expect progress.tick("11:30", ["11:00"]) is none
+}
