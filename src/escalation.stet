@@ -5,18 +5,21 @@ import ./trips { Trip }
 // `written_at` is by the hiker's device, and `received_at` by the message service.
 pub data Message is Json { written_at: Moment, received_at: Moment }
 
+pub data Acknowledgment is Json { by: Text, at: Moment }
+
 // What the services have just reported. A service that couldn't be reached reports nothing.
-pub data News { messages: List<Message> = [] }
+pub data News { messages: List<Message> = [], acknowledgment: Acknowledgment? = none }
 
 pub data Alarm { missed: Moment }  // This is the checkpoint that raised it.
 
 // All that has to survive a restart.
 pub data Progress {
-  last_written: Moment? = none,  // when the hiker's newest message was written
+  last_written: Moment? = none,          // when the hiker's newest message was written
+  acknowledged_through: Moment? = none,  // contacts have answered for the checkpoints up to this
   alarm: Alarm? = none,
 }
 
-pub type Change = raised(missed: Moment) | called_off
+pub type Change = raised(missed: Moment) | called_off | acknowledged(by: Text)
 
 // A device whose clock is fast would otherwise meet checkpoints that are still to come.
 pub fn Message.is_misdated(self) -> Bool { @written_at > @received_at }
@@ -40,13 +43,33 @@ fn Progress.has_met(self, checkpoint: Moment) -> Bool {
   @last_written is some(written) and written > checkpoint
 }
 
+fn Progress.is_settled(self, checkpoint: Moment) -> Bool {
+  @has_met(checkpoint) or (@acknowledged_through is some(through) and checkpoint <= through)
+}
+
 // The alarm's own checkpoint stays due even if the clock is set back.
 fn Progress.has_checked_in(self, trip: Trip, alarm: Alarm, now: Moment) -> Bool {
   @has_met(alarm.missed) and trip.checkpoints.all(due => due > now or @has_met(due))
 }
 
 fn Progress.first_missed(self, trip: Trip, now: Moment) -> Moment? {
-  trip.checkpoints.first_where(due => trip.deadline(due) <= now and not @has_met(due))
+  trip.checkpoints.first_where(due => due + trip.grace() <= now and not @is_settled(due))
+}
+
+// A contact answers for all that the hiker had missed by then. That goes by when they answered, and
+// not by when it's heard, or a worker that had been stopped would excuse what was missed meanwhile.
+fn answered_through(trip: Trip, alarm: Alarm, answer: Acknowledgment, now: Moment) -> Moment {
+  max(alarm.missed, min(answer.at, now) - trip.grace())
+}
+
+// Returns whether there's nothing left to watch for.
+pub fn Progress.is_finished(self, trip: Trip) -> Bool {
+  @alarm is none and trip.checkpoints.all(due => @is_settled(due))
+}
+
+// Returns whether the hiker's messages could make a difference yet.
+pub fn Progress.awaits_check_in(self, trip: Trip, now: Moment) -> Bool {
+  @alarm is not none or trip.checkpoints.any(due => due <= now and not @is_settled(due))
 }
 
 // Takes in the news, and makes the one change that's called for, if there is one.
@@ -58,9 +81,25 @@ pub fn Progress.advance(edit self, trip: Trip, news: News, now: Moment) -> Chang
       == any due in trip.checkpoints { is_missed(old self, trip, news, now, due) }
   }
 
-  // It's called off by a message from after every checkpoint that has come due, and by no other.
+  // It ends with an acknowledgment, or a message from after every checkpoint that has come due.
+  // Nothing else ends it.
   claim if old @alarm is some(alarm) {
-    (@alarm is none) == is_checked_in(old self, trip, news, now, alarm)
+    (@alarm is none)
+      == (news.acknowledgment is not none or is_checked_in(old self, trip, news, now, alarm))
+  }
+
+  // An acknowledgment never excuses a later checkpoint that the hiker still had time to meet.
+  claim every due in trip.checkpoints {
+    if is_answered_for(self, due) and not is_answered_for(old self, due) {
+      old @alarm is some(alarm)
+        and news.acknowledgment is some(answer)
+        and (due <= alarm.missed or due + 1m * trip.grace_minutes <= min(answer.at, now))
+    }
+  }
+
+  // The hiker is only ever credited with a message that they wrote, and none is forgotten.
+  claim every time: Moment {
+    @has_met(time) == wrote_after(old self, news.messages, now, time)
   }
 
   @hear(news.messages, now)
@@ -70,9 +109,15 @@ pub fn Progress.advance(edit self, trip: Trip, news: News, now: Moment) -> Chang
     return :raised(missed)
   }
 
-  if not @has_checked_in(trip, alarm, now) { return none }
+  if @has_checked_in(trip, alarm, now) {
+    @alarm = none
+    return :called_off
+  }
+
+  answer = try news.acknowledgment
+  @acknowledged_through = answered_through(trip, alarm, answer, now)
   @alarm = none
-  :called_off
+  :acknowledged(answer.by)
 }
 
 // ## The claims' terms, which share no code with the rules
@@ -83,8 +128,14 @@ spec fn wrote_after(was: Progress, messages: [Message], now: Moment, time: Momen
   }
 }
 
+spec fn is_answered_for(progress: Progress, due: Moment) -> Bool {
+  progress.acknowledged_through is some(through) and due <= through
+}
+
 spec fn is_missed(was: Progress, trip: Trip, news: News, now: Moment, due: Moment) -> Bool {
-  now >= due + 1m * trip.grace_minutes and not wrote_after(was, news.messages, now, due)
+  now >= due + 1m * trip.grace_minutes
+    and not wrote_after(was, news.messages, now, due)
+    and not is_answered_for(was, due)
 }
 
 spec fn is_checked_in(was: Progress, trip: Trip, news: News, now: Moment, alarm: Alarm) -> Bool {

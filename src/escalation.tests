@@ -82,3 +82,46 @@ test "setting the clock back doesn't let an older message call off the alarm" {
   var progress = alarmed()
   expect progress.tick("11:30", ["11:00"]) is none
 }
+
+// ## Acknowledgments
+
+// Advances the trip to `now`, when it's heard that Ann acknowledged at the time `answered`.
+fn Progress.hear_ann(edit self, answered: Str, now: Str) -> Change? {
+  @advance(
+    ridge(),
+    News { acknowledgment: Acknowledgment { by: "Ann", at: at(answered) } },
+    at(now),
+  )
+}
+
+test "an acknowledgment ends the alarm, and the next missed checkpoint raises a new one" {
+  var progress = alarmed()
+  expect progress.hear_ann("14:29", now: "14:29") == :acknowledged("Ann")
+  expect progress.tick("14:29") is none
+  expect progress.tick("14:30") == :raised(at("14:00"))
+}
+
+test "an acknowledgment covers every checkpoint that had been missed by then" {
+  var progress = alarmed()
+  expect progress.hear_ann("14:30", now: "14:31") == :acknowledged("Ann")
+  expect progress.is_finished(ridge())
+}
+
+test "an acknowledgment that's heard late, or misdated, covers no more than that" {
+  var progress = alarmed()
+  (answered, now) = each(("12:35", "18:00"), ("23:00", "12:35"), ("01:00", "12:35"))
+  expect progress.hear_ann(answered, now) == :acknowledged("Ann")
+  expect progress.tick("18:00") == :raised(at("14:00"))
+}
+
+test "messages are awaited from each checkpoint until it's met, and the last one ends the trip" {
+  var progress = Progress {}
+  expect not progress.awaits_check_in(ridge(), at("11:59"))
+  expect progress.awaits_check_in(ridge(), at("12:00"))
+
+  _ = progress.tick("12:10", ["12:05"])
+  expect not progress.awaits_check_in(ridge(), at("13:59")) and not progress.is_finished(ridge())
+
+  _ = progress.tick("14:10", ["14:05"])
+  expect progress.is_finished(ridge())
+}

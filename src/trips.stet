@@ -37,5 +37,4 @@ fn is_rising(times: [Moment]) -> Bool {
 // An unknown field is refused, since it's probably a misspelled one.
 pub fn parse(source: [u8]) -> Trip { json.decode_strict<Trip>(source) }
 
-// Returns when a checkpoint's grace period ends.
-pub fn Trip.deadline(self, checkpoint: Moment) -> Moment { checkpoint + 1m * @grace_minutes }
+pub fn Trip.grace(self) -> Duration { 1m * @grace_minutes }
