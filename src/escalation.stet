@@ -1,6 +1,7 @@
 // The rules for one trip. Nothing here reads a clock, a file or the network.
 import json { Json }
 import ./trips { Trip }
+import ./turns { Turn }
 
 // `written_at` is by the hiker's device, and `received_at` by the message service.
 pub data Message is Json { written_at: Moment, received_at: Moment }
@@ -10,7 +11,8 @@ pub data Acknowledgment is Json { by: Text, at: Moment }
 // What the services have just reported. A service that couldn't be reached reports nothing.
 pub data News { messages: List<Message> = [], acknowledgment: Acknowledgment? = none }
 
-pub data Alarm { missed: Moment }  // This is the checkpoint that raised it.
+// `missed` is the checkpoint that raised it.
+pub data Alarm { missed: Moment, turn: Turn = Turn {} }
 
 // All that has to survive a restart.
 pub data Progress {
@@ -19,7 +21,7 @@ pub data Progress {
   alarm: Alarm? = none,
 }
 
-pub type Change = raised(missed: Moment) | called_off | acknowledged(by: Text)
+pub type Change = raised(missed: Moment) | called_off | acknowledged(by: Text) | unanswered
 
 // A device whose clock is fast would otherwise meet checkpoints that are still to come.
 pub fn Message.is_misdated(self) -> Bool { @written_at > @received_at }
@@ -72,8 +74,9 @@ pub fn Progress.awaits_check_in(self, trip: Trip, now: Moment) -> Bool {
   @alarm is not none or trip.checkpoints.any(due => due <= now and not @is_settled(due))
 }
 
-// Takes in the news, and makes the one change that's called for, if there is one.
-pub fn Progress.advance(edit self, trip: Trip, news: News, now: Moment) -> Change? {
+// Takes in the news, and makes the one change that's called for, if there is one. `wait` is how
+// long each contact has to answer.
+pub fn Progress.advance(edit self, trip: Trip, news: News, now: Moment, wait: Duration) -> Change? {
   // An alarm is raised when a checkpoint and its grace period have passed in silence, and only
   // then.
   claim if old @alarm is none {
@@ -86,6 +89,24 @@ pub fn Progress.advance(edit self, trip: Trip, news: News, now: Moment) -> Chang
   claim if old @alarm is some(alarm) {
     (@alarm is none)
       == (news.acknowledgment is not none or is_checked_in(old self, trip, news, now, alarm))
+  }
+
+  // It starts with the first contact, and moves on by just one, when their time to answer is over.
+  claim if old @alarm is none and @alarm is some(alarm) {
+    alarm.turn == Turn { number: 0, stage: :sending(0) }
+  }
+
+  claim if old @alarm is some(was) and @alarm is some(alarm) {
+    alarm.missed == was.missed
+      and if was.turn.stage is :waiting(since) and now >= since + wait {
+        alarm.turn.number == was.turn.number + 1 and alarm.turn.stage == :sending(0)
+      } else {
+        alarm.turn.number == was.turn.number
+          and (alarm.turn == was.turn
+            or (was.turn.stage is :waiting(since)
+              and since > now
+              and alarm.turn.stage == :waiting(now)))
+      }
   }
 
   // An acknowledgment never excuses a later checkpoint that the hiker still had time to meet.
@@ -103,7 +124,7 @@ pub fn Progress.advance(edit self, trip: Trip, news: News, now: Moment) -> Chang
   }
 
   @hear(news.messages, now)
-  alarm = @alarm else {
+  var alarm = @alarm else {
     missed = try @first_missed(trip, now)
     @alarm = Alarm { missed }
     return :raised(missed)
@@ -114,10 +135,15 @@ pub fn Progress.advance(edit self, trip: Trip, news: News, now: Moment) -> Chang
     return :called_off
   }
 
-  answer = try news.acknowledgment
-  @acknowledged_through = answered_through(trip, alarm, answer, now)
-  @alarm = none
-  :acknowledged(answer.by)
+  if news.acknowledgment is some(answer) {
+    @acknowledged_through = answered_through(trip, alarm, answer, now)
+    @alarm = none
+    return :acknowledged(answer.by)
+  }
+
+  has_moved_on = alarm.turn.expire(now, wait)
+  @alarm = alarm
+  if has_moved_on { :unanswered } else { none }
 }
 
 // ## The claims' terms, which share no code with the rules

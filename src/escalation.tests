@@ -5,7 +5,7 @@ fn ridge() -> Trip { sample_trip("ridge", ["12:00", "14:00"]) }
 // Advances the trip to `now`, when messages that were written at these times have just arrived.
 fn Progress.tick(edit self, now: Str, written: [Str] = []) -> Change? {
   messages = written.map(time => Message { written_at: at(time), received_at: at(now) })
-  @advance(ridge(), News { messages }, at(now))
+  @advance(ridge(), News { messages }, at(now), 15m)
 }
 
 fn alarmed() -> Progress {
@@ -38,8 +38,8 @@ test "where grace periods overlap, each checkpoint gets all of its own" {
   trip = sample_trip("ridge", ["12:00", "12:20"])
   news = News { messages: [Message { written_at: at("12:05"), received_at: at("12:25") }] }
   var progress = Progress {}
-  expect progress.advance(trip, news, at("12:49")) is none
-  expect progress.advance(trip, news, at("12:50")) == :raised(at("12:20"))
+  expect progress.advance(trip, news, at("12:49"), 15m) is none
+  expect progress.advance(trip, news, at("12:50"), 15m) == :raised(at("12:20"))
 }
 
 test "several missed checkpoints raise one alarm" {
@@ -68,14 +68,14 @@ test "once the next checkpoint is due, only a message from after that calls off 
 test "a message that's dated after its arrival never counts, even once that date has passed" {
   news = News { messages: [Message { written_at: at("14:05"), received_at: at("11:00") }] }
   var progress = Progress {}
-  expect progress.advance(ridge(), news, at("12:30")) == :raised(at("12:00"))
-  expect progress.advance(ridge(), news, at("14:10")) is none
+  expect progress.advance(ridge(), news, at("12:30"), 15m) == :raised(at("12:00"))
+  expect progress.advance(ridge(), news, at("14:10"), 15m) is none
 }
 
 test "a message from the future doesn't count yet, even if the service's clock agrees with it" {
   news = News { messages: [Message { written_at: at("23:00"), received_at: at("23:01") }] }
   var progress = alarmed()
-  expect progress.advance(ridge(), news, at("12:31")) is none
+  expect progress.advance(ridge(), news, at("12:31"), 15m) is none
 }
 
 test "setting the clock back doesn't let an older message call off the alarm" {
@@ -91,6 +91,7 @@ fn Progress.hear_ann(edit self, answered: Str, now: Str) -> Change? {
     ridge(),
     News { acknowledgment: Acknowledgment { by: "Ann", at: at(answered) } },
     at(now),
+    15m,
   )
 }
 
@@ -124,4 +125,18 @@ test "messages are awaited from each checkpoint until it's met, and the last one
 
   _ = progress.tick("14:10", ["14:05"])
   expect progress.is_finished(ridge())
+}
+
+// ## Moving down the list
+
+test "an acknowledgment or a message that comes as the wait ends spares the next contact" {
+  waiting = Progress {
+    alarm: Alarm { missed: at("12:00"), turn: Turn { stage: :waiting(at("12:30")) } },
+  }
+
+  var silent = copy waiting, answered = copy waiting, checked_in = copy waiting
+  expect silent.tick("12:44") is none
+  expect silent.tick("12:45", ["11:00"]) == :unanswered
+  expect answered.hear_ann("12:45", now: "12:45") == :acknowledged("Ann")
+  expect checked_in.tick("12:45", ["12:01"]) == :called_off
 }
