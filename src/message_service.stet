@@ -1,0 +1,29 @@
+// The service that holds the hikers' satellite messages. README.md describes its API.
+import json { Json }
+import web
+import ./escalation { Message }
+
+pub type MessageService { api: web.Client }
+
+// `unusable` counts the messages that were left out, because they're malformed or misdated.
+pub data Inbox { messages: List<Message> = [], unusable: Size = 0 }
+
+// Each message is read by itself, so that a garbled one can't hide a check-in.
+data Listing is Json { messages: List<json.RawJson> }
+
+pub fn MessageService.new(take api: web.Client) -> MessageService { MessageService { api } }
+
+// Asks by when messages were written, so it doesn't matter in what order they reached the service.
+pub fn MessageService.fetch(self, device: Str, written_after: Moment?) -> Inbox {
+  path: Url = if written_after is some(time) {
+    "/messages?device={device}&written_after={time}"
+  } else {
+    "/messages?device={device}"
+  }
+
+  listed = @api.get_json<Listing>(path).messages
+  messages = listed
+    .filter_map(raw => json.try_decode<Message>(raw.text()))
+    .filter(message => not message.is_misdated())
+  Inbox { unusable: listed.size - messages.size, messages }
+}

@@ -1,0 +1,39 @@
+import ./samples { at }
+
+fn service() -> MessageService {
+  MessageService(web.Client { site: web.site("https://sat.example") })
+}
+
+test "it asks for what a device has written since its newest known message" {
+  var http = web.FakeHttp { replies: List.filled(2, web.reply(200, `{"messages": []}`)) }
+  with Http = edit http {
+    expect service().fetch("a&b", none) == Inbox {}
+    expect service().fetch("sat-1", at("12:05")) == Inbox {}
+  }
+
+  expect http.sent[0].url == "https://sat.example/messages?device=a%26b"
+  expect http.sent[1].url
+    == "https://sat.example/messages?device=sat-1&written_after=2027-03-01T12%3A05%3A00.000Z"
+}
+
+test "a garbled or misdated message doesn't hide a good one" {
+  bad = each(
+    `{"written_at": "noon", "received_at": "2027-03-01T12:00:00Z"}`,
+    `{"written_at": "2099-01-01T00:00:00Z", "received_at": "2027-03-01T12:00:00Z"}`,
+    `{"received_at": "2027-03-01T12:00:00Z"}`,
+    "null",
+  )
+  good =
+    `{"written_at": "2027-03-01T12:05:00Z", "received_at": "2027-03-01T12:20:00Z", "text": "ok"}`
+  with Http = web.FakeHttp { replies: [web.reply(200, "\{\"messages\": [{bad}, {good}]\}")] } {
+    expect service().fetch("sat-1", none) == Inbox {
+      messages: [Message { written_at: at("12:05"), received_at: at("12:20") }],
+      unusable: 1,
+    }
+  }
+}
+
+test "an error or a strange reply isn't taken for an empty inbox" {
+  reply = each(web.reply(404), web.reply(500), web.reply(200, `{}`), web.reply(200, "<html>"))
+  with Http = web.FakeHttp { replies: [reply] } { expect service().fetch("sat-1", none) fails _ }
+}
