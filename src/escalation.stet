@@ -64,6 +64,12 @@ fn answered_through(trip: Trip, alarm: Alarm, answer: Acknowledgment, now: Momen
   max(alarm.missed, min(answer.at, now) - trip.grace())
 }
 
+// Returns the checkpoint to tell contacts about. That's the alarm's own, unless a late message has
+// shown that the hiker went silent at a later one.
+pub fn Progress.overdue_since(self, trip: Trip, alarm: Alarm) -> Moment {
+  trip.checkpoints.first_where(due => not @is_settled(due)) else alarm.missed
+}
+
 // Returns whether there's nothing left to watch for.
 pub fn Progress.is_finished(self, trip: Trip) -> Bool {
   @alarm is none and trip.checkpoints.all(due => @is_settled(due))

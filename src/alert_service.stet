@@ -1,0 +1,66 @@
+// The service that sends alerts and collects acknowledgments. README.md describes its API.
+import error
+import json { Json }
+import time
+import web
+import ./escalation { Acknowledgment, Alarm, Progress }
+import ./trips { Contact, Trip }
+
+pub type AlertService { api: web.Client }
+
+pub data Alert is Json { to: Contact, text: Text }
+
+// `age` is how long ago the service first accepted the alert, which is 0 unless this was a repeat.
+pub type Receipt = accepted(age: Duration) | refused
+
+data Accepted is Json { age_seconds: Size }
+data AlarmStatus is Json { acknowledgment: Acknowledgment? = none }
+
+pub fn AlertService.new(take api: web.Client) -> AlertService { AlertService { api } }
+
+// Nothing here is random or taken from the clock, so the service knows a repeat even after a crash
+// that left nothing on the disk.
+fn alarm_id(trip: Trip, alarm: Alarm) -> Text { "{trip.id}_{alarm.missed.ms()}" }
+
+fn readable(moment: Moment) -> Text {
+  clock = time.time_of_day(moment)
+  "{clock.hour.zero_pad(2)}:{clock.minute.zero_pad(2)} UTC on {time.date(moment)}"
+}
+
+// Returns the alert for the contact whose turn it is.
+pub fn compose(trip: Trip, progress: Progress, alarm: Alarm, has_checked_messages: Bool) -> Alert {
+  claim result.to == trip.contacts[alarm.turn.number % trip.contacts.size]
+
+  due = readable(progress.overdue_since(trip, alarm))
+  var text = "{trip.hiker} is overdue on the trip {trip.id}, and was due to check in at {due}."
+  if progress.last_written is some(written) {
+    text.add(" Their last message was written at {readable(written)}.")
+  } else {
+    text.add(" No message from them has been seen.")
+  }
+
+  if not has_checked_messages {
+    text.add(" The satellite service can't be reached, so there may be a newer message.")
+  }
+
+  text.add(" Please acknowledge this alert if you're acting on it.")
+  Alert { to: trip.contacts[alarm.turn.contact_index(trip.contacts.size)], text }
+}
+
+// It's safe to call this again for the same turn, since the service sends each alert just once.
+pub fn AlertService.send(self, trip: Trip, alarm: Alarm, alert: Alert) -> Receipt {
+  call = web.Request { method: "PUT", body: :json(json.encode(alert)) }
+  response = @api.request(
+    "/alarms/{alarm_id(trip, alarm)}/alerts/{alarm.turn.number}",
+    call,
+  ) catch error.Error { code: "422", .. } {
+    return :refused
+  }
+
+  :accepted(Duration.from_seconds(response.parse_json<Accepted>().age_seconds))
+}
+
+// This covers every alert of the alarm, so a contact can still answer once their turn is over.
+pub fn AlertService.acknowledgment(self, trip: Trip, alarm: Alarm) -> Acknowledgment? {
+  @api.get_json<AlarmStatus>("/alarms/{alarm_id(trip, alarm)}").acknowledgment
+}

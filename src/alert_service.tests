@@ -1,0 +1,57 @@
+import ./samples { at, sample_trip }
+import ./turns { Turn }
+
+fn ridge() -> Trip { sample_trip("ridge", ["12:00", "14:00"]) }
+fn second_turn() -> Alarm { Alarm { missed: at("12:00"), turn: Turn { number: 1 } } }
+
+fn service() -> AlertService {
+  AlertService(web.Client { site: web.site("https://alerts.example") })
+}
+
+fn send_second() -> Receipt {
+  alert = compose(ridge(), Progress {}, second_turn(), has_checked_messages: true)
+  service().send(ridge(), second_turn(), alert)
+}
+
+test "an alert is named by its trip, its checkpoint and its turn" {
+  var http = web.FakeHttp { replies: [web.reply(200, `{"age_seconds": 90}`)] }
+  with Http = edit http { expect send_second() == :accepted(90s) }
+
+  expect http.sent[0].method == "PUT"
+  expect http.sent[0].url == "https://alerts.example/alarms/ridge_1803902400000/alerts/1"
+  expect http.sent[0].body.utf8_lossy()
+    == `{"to":{"name":"Bo","address":"sms:ridge-Bo"},"text":"Hana is overdue on the trip ridge, `
+      + "and was due to check in at 12:00 UTC on 2027-03-01. No message from them has been seen. "
+      + `Please acknowledge this alert if you're acting on it."}`
+}
+
+test "an alert says what's known of the hiker, and what isn't" {
+  progress = Progress { last_written: at("13:05") }
+  expect compose(ridge(), progress, second_turn(), has_checked_messages: false).text
+    == "Hana is overdue on the trip ridge, and was due to check in at 14:00 UTC on 2027-03-01. "
+      + "Their last message was written at 13:05 UTC on 2027-03-01. "
+      + "The satellite service can't be reached, so there may be a newer message. "
+      + "Please acknowledge this alert if you're acting on it."
+}
+
+test "only a 422 means that a contact can't be reached" {
+  with Http = web.FakeHttp { replies: [web.reply(422)] } { expect send_second() == :refused }
+
+  reply = each(web.reply(401), web.reply(404), web.reply(500), web.reply(200, "<html>"))
+  with Http = web.FakeHttp { replies: [reply] } { expect send_second() fails _ }
+}
+
+test "an alarm has an acknowledgment or none" {
+  answered = `{"acknowledgment": {"by": "Ann", "at": "2027-03-01T12:40:00Z"}}`
+  var http = web.FakeHttp {
+    replies: [web.reply(200, `{"acknowledgment": null}`), web.reply(200, answered)],
+  }
+
+  with Http = edit http {
+    expect service().acknowledgment(ridge(), second_turn()) is none
+    expect service().acknowledgment(ridge(), second_turn())
+      == Acknowledgment { by: "Ann", at: at("12:40") }
+  }
+
+  expect http.sent[0].url == "https://alerts.example/alarms/ridge_1803902400000"
+}
