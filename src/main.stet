@@ -1,10 +1,17 @@
-// escalator add FILE
+// escalator add FILE | watch
 //
-// Keeps hikers' trips in a data folder.
+// Keeps hikers' trips in a data folder, and watches them. MESSAGES_URL and ALERTS_URL say where the
+// two services are, and MESSAGES_TOKEN and ALERTS_TOKEN are their tokens.
 import cli
+import client
 import error
 import io
 import json
+import sockets
+import web
+import ./alert_service { AlertService }
+import ./message_service { MessageService }
+import ./watcher { Watcher }
 import ./store
 import ./trips
 
@@ -16,7 +23,16 @@ data Options {
 
 type Command =
   | add(file: cli.File)  // add the trip that a JSON file describes
+  | watch(Timing)        // watch every trip until stopped
 
+data Timing {
+  poll: Pause = 30s,  // how often to ask the services for news, and to retry what failed
+  wait: Pause = 15m,  // how long each contact has to answer
+}
+
+type Pause = Duration where it > 0s, "must be more than 0s"
+
+Timing is cli.Cli { poll as "--poll DURATION", wait as "--wait DURATION" }
 Options is cli.Cli { data as "--data FOLDER", command as "COMMAND" }
 
 fn add(folder: Path, file: Path) {
@@ -28,10 +44,33 @@ fn add(folder: Path, file: Path) {
   Console.print("Added {trip.id}. Its first check-in is due at {trip.checkpoints[0]}.")
 }
 
+// Every call is safe to repeat. One that still fails is made again in the trip's next round.
+fn with_retries(take api: web.Client) -> web.Client {
+  web.Client { ..api, timeout: 10s, retry: web.Retry { max_attempts: 3, time_limit: 30s } }
+}
+
+fn watch(folder: Path, timing: Timing) {
+  worker = Watcher {
+    messages: MessageService(
+      with_retries(web.from_env(url: "MESSAGES_URL", bearer: "MESSAGES_TOKEN"))
+    ),
+    alerts: AlertService(with_retries(web.from_env(url: "ALERTS_URL", bearer: "ALERTS_TOKEN"))),
+    store: store.open(folder),
+    poll: timing.poll,
+    wait: timing.wait,
+  }
+
+  // The watcher logs each failure itself, with the trip that it belongs to.
+  with Http = client.new_pool(quiet: true) {
+    _ = sockets.until_signal([:int, :term, :hup], 10s, () => worker.run())
+  }
+}
+
 fn run(options: Options) {
   folder = options.data?.path() else "data"
   match options.command {
     :add(file) => add(folder, file.path())
+    :watch(timing) => watch(folder, timing)
   }
 }
 

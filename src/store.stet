@@ -26,3 +26,18 @@ pub fn Store.add(self, trip: Trip) {
     io.sync_parent(file)
   }
 }
+
+// This leaves out other names, such as the temporary file of a save that was killed.
+pub fn Store.trip_ids(self) -> List<Text> {
+  io.list_names("{@root}/trips").filter_map(name => if name.starts_with(".") {
+    none
+  } else {
+    name.strip_suffix(".json").map(id => copy id)
+  })
+}
+
+pub fn Store.trip(self, id: Str) -> Trip {
+  trip = json.decode_saved<Trip>(io.read(@trip_file(id)))
+  if trip.id != id { fail error.other("its file holds another trip, {trip.id}") }
+  trip
+}

@@ -1,0 +1,115 @@
+// Fakes of both services, as README.md describes them, and the steps that scenes share.
+import json
+import time
+import server/scenarios {
+  FakeResponse, HostProcess, PeerRequest, Peers, checkpoint, peer_address, run_command,
+  start_command, wait, write_file,
+}
+import ./escalation { Acknowledgment, Message }
+import ./main
+import ./samples { at }
+import ./trips { Trip }
+
+// ## The fake services
+
+// An alert that has reached a contact. `to` is its address without "sms:", such as "ridge-Ann".
+pub data Delivered { alarm: Text, number: Text, to: Text, text: Text, at: Moment }
+
+pub shared data Services {
+  messages: List<(Text, Message)> = [],  // Each is hidden until the time that it's received.
+  delivered: List<Delivered> = [],
+  acknowledgments: Map<Text, Acknowledgment> = Map(),
+
+  // Calls about these devices and addresses get these responses.
+  broken: Map<Text, FakeResponse> = Map(),
+}
+
+pub Services is Peers {
+  fn respond(edit self, request: PeerRequest) -> FakeResponse {
+    expect request.header("authorization") == "Bearer {request.peer}-token"
+    match (request.peer[..], request.route[..]) {
+      ("messages", ["GET", "messages"]) => @list_messages(request)
+      ("alerts", ["PUT", "alarms", alarm, "alerts", number]) =>
+        @accept_alert(alarm, number, request)
+      ("alerts", ["GET", "alarms", alarm]) => {
+        answer = @acknowledgments.get(alarm).map(found => json.encode(found)) else "null"
+        FakeResponse { body: "\{\"acknowledgment\": {answer}\}" }
+      }
+      else => panic("the services have no such route")
+    }
+  }
+}
+
+fn Services.list_messages(self, request: PeerRequest) -> FakeResponse {
+  device = request.query.get("device") else panic("no device")
+  if @broken.get(device) is some(response) { return response }
+
+  after = request.query.get("written_after").map(text => time.parse(text) else panic("not a time"))
+  found = @messages.filter(((from, message)) => {
+    from == device
+      and message.received_at <= request.at
+      and message.written_at > (after else Moment.epoch())
+  })
+
+  FakeResponse { body: json.object().put("messages", found.map(entry => entry.1)).finish() }
+}
+
+fn Services.accept_alert(edit self, alarm: Str, number: Str, request: PeerRequest) -> FakeResponse {
+  to = copy request.text_at("to.address").trim_prefix("sms:")
+  if @broken.get(to) is some(response) { return response }
+
+  if @delivered.first_where(alert => alert.alarm == alarm and alert.number == number)
+      is some(first) {
+    expect first.to == to  // An alert's name is never used for someone else.
+    return FakeResponse { body: "\{\"age_seconds\": {(request.at - first.at).seconds()}\}" }
+  }
+
+  @delivered.push(Delivered { alarm, number, to, text: request.text_at("text"), at: request.at })
+  FakeResponse { status: 201, body: `{"age_seconds": 0}` }
+}
+
+pub fn Services.hiker_writes(edit self, trip: Str, written: Str, arrives: Str) {
+  @messages.push(("{trip}-device", Message { written_at: at(written), received_at: at(arrives) }))
+}
+
+// The contact answers the last alert that they got.
+pub fn Services.acknowledge(edit self, to: Str, time_of_day: Str) {
+  alert = @delivered.last_where(alert => alert.to == to) else panic("they weren't alerted")
+  @acknowledgments[alert.alarm] = Acknowledgment { by: to, at: at(time_of_day) }
+}
+
+pub fn Services.recipients(self) -> List<Text> { @delivered.map(alert => alert.to) }
+
+// Returns who was alerted and in which minute, as in "09:35 ridge-Ann".
+pub fn Services.timeline(self) -> List<Text> {
+  @delivered.map(alert => "{"{time.time_of_day(alert.at)}".first_bytes(5)} {alert.to}")
+}
+
+// ## Steps
+
+pub fn with_trips(planned: [Trip], scene: fn()) {
+  settings: [Str] = [
+    "MESSAGES_URL={peer_address("messages")}",
+    "MESSAGES_TOKEN=messages-token",
+    "ALERTS_URL={peer_address("alerts")}",
+    "ALERTS_TOKEN=alerts-token",
+  ]
+  scenarios.run(main.main, autostart: false, settings: settings, () => {
+    for trip in planned { add_trip(trip) }
+    scene()
+  })
+}
+
+pub fn add_trip(trip: Trip) {
+  write_file("new.json", json.encode(trip))
+  expect run_command("add new.json").exit_code == 0
+}
+
+// Waits in short steps, since a scene skips some of a worker's rounds in a long one.
+pub fn wait_until(time_of_day: Str) {
+  loop {
+    left = at(time_of_day) - Moment.from_ms(checkpoint().at)
+    if left <= 0s { return }
+    wait(min(left, 10m))
+  }
+}

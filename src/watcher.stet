@@ -1,0 +1,157 @@
+// The worker. Each trip has a task of its own, so a slow call holds up only that trip.
+import queue
+import tasks
+import ./alert_service { AlertService }
+import ./escalation { Acknowledgment, Alarm, Change, News, Progress }
+import ./message_service { Inbox, MessageService }
+import ./store { Store }
+import ./trips { Trip }
+import ./turns { Delivery }
+
+pub data Watcher {
+  store: Store,
+  messages: MessageService,
+  alerts: AlertService,
+  poll: Duration,  // the pause between a trip's rounds
+  wait: Duration,  // how long each contact has to answer
+}
+
+// ## Every trip
+
+// The trips that have a task. If a task ends early, even by a panic, the next scan starts another.
+shared port Roster = Watched { enter, leave }
+
+type Watched { ids: Set<Text> = Set() }
+unique type RosterEntry { id: Text } cleanup Roster.leave(id)
+
+fn Watched.enter(edit self, id: Str) -> Bool { @ids.add(id) }
+fn Watched.leave(edit self, id: Str) { @ids.swap_remove(id) }
+
+// Watches every trip, including those that are added later, until it's canceled.
+pub fn Watcher.run(self) {
+  with Roster = Watched {} {
+    queue.Queue<Text>.new(64).feed_workers(
+      max_tasks: tasks.unlimited,
+      start => @scan(start),
+      id => {
+        _entry = RosterEntry { id }
+        @watch(id) catch e { Log.line("{id}: NOT WATCHED, will try again: {e}") }
+      },
+    ) catch queue.Unfinished(_) {}  // This only says that trips were still under way at the cancel.
+  }
+}
+
+fn Watcher.scan(self, start: fn(take Text) -> Bool) {
+  loop {
+    ids = @store.trip_ids() catch e {
+      Log.line("can't look for new trips: {e}")
+      []
+    }
+
+    for id in ids {
+      if Roster.enter(id) and not start(id) { return }
+    }
+
+    if tasks.sleep(@poll) is not :woke { return }
+  }
+}
+
+// ## One trip
+
+fn Watcher.watch(self, id: Str) {
+  trip = @store.trip(id)
+  var progress = Progress {}
+  Log.line("{id}: watching")
+  loop {
+    if progress.awaits_check_in(trip, Clock.now()) { @run_round(trip, edit progress) }
+    if tasks.sleep(@poll) is not :woke { return }
+  }
+}
+
+// Always asks for news first, so that no alert goes out that a waiting message would have spared.
+// If a service can't be reached, the round goes on without it, since silence has to raise the
+// alarm.
+fn Watcher.run_round(self, trip: Trip, edit progress: Progress) {
+  (inbox, status) =
+    tasks.all(() => @check_messages(trip, progress), () => @check_alarm(trip, progress))
+  if tasks.is_canceled() { return }
+
+  news = News {
+    messages: inbox?.messages else [],
+    acknowledgment: if status is :acknowledged(answer) { answer } else { none },
+  }
+
+  if progress.advance(trip, news, Clock.now(), @wait) is some(change) { log_change(trip, change) }
+
+  var alarm = progress.alarm else return
+  if alarm.turn.stage is :waiting(_) { return }
+
+  alert = alert_service.compose(trip, progress, alarm, has_checked_messages: inbox is not none)
+  delivery = @deliver(trip, alarm, alert, status)
+  if alarm.turn.record(delivery) {
+    Log.line("{trip.id}: passing over {alert.to.name}, who can't be reached")
+  }
+
+  progress.alarm = alarm
+}
+
+// Returns none if the service didn't answer.
+fn Watcher.check_messages(self, trip: Trip, progress: Progress) -> Inbox? {
+  inbox = @messages.fetch(trip.device, progress.last_written) catch e {
+    log_failure(trip, "can't fetch messages: {e}")
+    return none
+  }
+
+  if inbox.unusable > 0 {
+    Log.line("{trip.id}: ignoring garbled or misdated messages: {inbox.unusable}")
+  }
+
+  inbox
+}
+
+type AlarmStatus = unknown | unanswered | acknowledged(Acknowledgment)
+
+fn Watcher.check_alarm(self, trip: Trip, progress: Progress) -> AlarmStatus {
+  alarm = progress.alarm else return :unknown
+  found = @alerts.acknowledgment(trip, alarm) catch e {
+    log_failure(trip, "can't collect acknowledgments: {e}")
+    return :unknown
+  }
+
+  if found is some(answer) { :acknowledged(answer) } else { :unanswered }
+}
+
+fn Watcher.deliver(
+  self,
+  trip: Trip,
+  alarm: Alarm,
+  alert: alert_service.Alert,
+  status: AlarmStatus,
+) -> Delivery {
+  receipt = @alerts.send(trip, alarm, alert) catch e {
+    log_failure(trip, "can't alert {alert.to.name}: {e}")
+
+    // It only counts against the contact if the service has just answered another call.
+    return if status is :unknown or tasks.is_canceled() { :service_down } else { :failed }
+  }
+
+  :accepted(age) = receipt else return :refused
+  Log.line("{trip.id}: alerted {alert.to.name}")
+  :accepted(Clock.now() - age)
+}
+
+// ## The log
+
+fn log_change(trip: Trip, change: Change) {
+  match change {
+    :raised(missed) => Log.line("{trip.id}: ALARM: no check-in for {missed}")
+    :called_off => Log.line("{trip.id}: alarm called off by a message from the hiker")
+    :acknowledged(by) => Log.line("{trip.id}: alarm acknowledged by {by}")
+    :unanswered => Log.line("{trip.id}: nobody has answered, so moving on")
+  }
+}
+
+// A call that was cut off by the worker's own shutdown isn't a service's fault.
+fn log_failure(trip: Trip, failure: LogLine) {
+  if not tasks.is_canceled() { Log.line("{trip.id}: {failure}") }
+}

@@ -1,0 +1,62 @@
+// These tests run the real worker against fake services. Each begins at 09:00.
+import server/scenarios { Peers, start_command }
+import ./samples { sample_trip }
+import ./scene { Services, add_trip, wait_until, with_trips }
+
+with scenarios
+with Peers = Services {}
+
+fn ridge() -> Trip { sample_trip("ridge", ["09:05"], grace_minutes: 5) }
+
+test "contacts are alerted in turn, and then from the top again, until one acknowledges" {
+  with_trips([sample_trip("ridge", ["09:05"])], () => {
+    _ = start_command("watch")
+    wait_until("10:25")
+    expect Peers.timeline()
+      == ["09:35 ridge-Ann", "09:50 ridge-Bo", "10:05 ridge-Cy", "10:20 ridge-Ann"]
+
+    Peers.acknowledge("ridge-Bo", "10:25")  // Bo's turn is long over.
+    wait_until("10:45")
+    expect Peers.delivered.size == 4
+  })
+}
+
+test "a hiker who checks in alarms nobody" {
+  with_trips([ridge()], () => {
+    Peers.hiker_writes("ridge", "09:06", arrives: "09:10")
+    _ = start_command("watch")
+    wait_until("09:20")
+    expect Peers.delivered.is_empty()
+  })
+}
+
+test "a delayed message is judged by when it was written" {
+  with_trips([ridge()], () => {
+    Peers.hiker_writes("ridge", "09:04", arrives: "09:11")
+    Peers.hiker_writes("ridge", "09:06", arrives: "09:18")
+    Peers.hiker_writes("ridge", "09:01", arrives: "09:18")
+    _ = start_command("watch --wait 5m")
+    wait_until("09:30")
+    expect Peers.timeline() == ["09:10 ridge-Ann", "09:15 ridge-Bo"]
+  })
+}
+
+test "an acknowledgment of one alarm doesn't answer the next" {
+  with_trips([sample_trip("ridge", ["09:05", "09:15"], grace_minutes: 5)], () => {
+    _ = start_command("watch --wait 5m")
+    wait_until("09:11")
+    Peers.acknowledge("ridge-Ann", "09:11")
+    wait_until("09:26")
+    expect Peers.timeline() == ["09:10 ridge-Ann", "09:20 ridge-Ann", "09:25 ridge-Bo"]
+  })
+}
+
+test "a trip that's added later is watched too" {
+  with_trips([], () => {
+    _ = start_command("watch")
+    wait_until("09:02")
+    add_trip(ridge())
+    wait_until("09:11")
+    expect Peers.timeline() == ["09:10 ridge-Ann"]
+  })
+}
