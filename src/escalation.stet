@@ -21,6 +21,8 @@ pub data Progress {
   alarm: Alarm? = none,
 }
 
+pub Progress is Json { is_saved = true }
+
 pub type Change = raised(missed: Moment) | called_off | acknowledged(by: Text) | unanswered
 
 // A device whose clock is fast would otherwise meet checkpoints that are still to come.

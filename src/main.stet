@@ -60,6 +60,8 @@ fn watch(folder: Path, timing: Timing) {
     wait: timing.wait,
   }
 
+  _lock = worker.store.lock_for_watching()
+
   // The watcher logs each failure itself, with the trip that it belongs to.
   with Http = client.new_pool(quiet: true) {
     _ = sockets.until_signal([:int, :term, :hup], 10s, () => worker.run())

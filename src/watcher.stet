@@ -1,4 +1,5 @@
 // The worker. Each trip has a task of its own, so a slow call holds up only that trip.
+import backoff
 import queue
 import tasks
 import ./alert_service { AlertService }
@@ -35,7 +36,7 @@ pub fn Watcher.run(self) {
       start => @scan(start),
       id => {
         _entry = RosterEntry { id }
-        @watch(id) catch e { Log.line("{id}: NOT WATCHED, will try again: {e}") }
+        @watch(id) catch e { log(id, "NOT WATCHED, will try again: {e}") }
       },
     ) catch queue.Unfinished(_) {}  // This only says that trips were still under way at the cancel.
   }
@@ -58,22 +59,53 @@ fn Watcher.scan(self, start: fn(take Text) -> Bool) {
 
 // ## One trip
 
+// `saved` is the progress that's on the disk.
+type Tracked { trip: Trip, progress: Progress, saved: Progress }
+
 fn Watcher.watch(self, id: Str) {
   trip = @store.trip(id)
-  var progress = Progress {}
-  Log.line("{id}: watching")
+  progress = @load_progress(id) else return
+  var tracked = Tracked { trip, progress, saved: progress }
+  log(id, "watching")
   loop {
-    if progress.awaits_check_in(trip, Clock.now()) { @run_round(trip, edit progress) }
+    if tracked.progress.awaits_check_in(trip, Clock.now()) { @run_round(edit tracked) }
+    @save(edit tracked)
     if tasks.sleep(@poll) is not :woke { return }
   }
+}
+
+// Damaged progress mustn't leave a hiker unwatched, so the trip starts over. The services remember
+// its messages, alerts and acknowledgments, so it soon catches up.
+// Returns none if the task is canceled.
+fn Watcher.load_progress(self, id: Str) -> Progress? {
+  backoff.retry_any_failure(() => @store.progress(id), first_delay: 2s) catch e {
+    if tasks.is_canceled() { return none }
+    log(id, "starting over, since its progress can't be read: {e}")
+    @store.set_progress_aside(id) catch failure { log(id, "can't set it aside: {failure}") }
+    Progress {}
+  }
+}
+
+// A failing disk mustn't silence an alarm, so the trip goes on, and each round tries the save
+// again.
+fn Watcher.save(self, edit tracked: Tracked) {
+  if tracked.progress == tracked.saved { return }
+  as_cleanup(() => @store.save_progress(tracked.trip.id, tracked.progress)) catch e {
+    return log(tracked.trip.id, "can't save its progress: {e}")
+  }
+
+  tracked.saved = tracked.progress
 }
 
 // Always asks for news first, so that no alert goes out that a waiting message would have spared.
 // If a service can't be reached, the round goes on without it, since silence has to raise the
 // alarm.
-fn Watcher.run_round(self, trip: Trip, edit progress: Progress) {
-  (inbox, status) =
-    tasks.all(() => @check_messages(trip, progress), () => @check_alarm(trip, progress))
+fn Watcher.run_round(self, edit tracked: Tracked) {
+  trip = tracked.trip
+  (inbox, status) = tasks.all(
+    () => @check_messages(trip, tracked.progress),
+    () => @check_alarm(trip, tracked.progress),
+  )
   if tasks.is_canceled() { return }
 
   news = News {
@@ -81,18 +113,24 @@ fn Watcher.run_round(self, trip: Trip, edit progress: Progress) {
     acknowledgment: if status is :acknowledged(answer) { answer } else { none },
   }
 
-  if progress.advance(trip, news, Clock.now(), @wait) is some(change) { log_change(trip, change) }
+  change = tracked.progress.advance(trip, news, Clock.now(), @wait)
+  if change is some(made) { log_change(trip, made) }
 
-  var alarm = progress.alarm else return
+  var alarm = tracked.progress.alarm else return
   if alarm.turn.stage is :waiting(_) { return }
 
-  alert = alert_service.compose(trip, progress, alarm, has_checked_messages: inbox is not none)
+  // Save before anyone is alerted. If a crash forgot the alarm, a message that's too old to call it
+  // off could still keep it from being raised again.
+  @save(edit tracked)
+
+  alert =
+    alert_service.compose(trip, tracked.progress, alarm, has_checked_messages: inbox is not none)
   delivery = @deliver(trip, alarm, alert, status)
   if alarm.turn.record(delivery) {
-    Log.line("{trip.id}: passing over {alert.to.name}, who can't be reached")
+    log(trip.id, "passing over {alert.to.name}, who can't be reached")
   }
 
-  progress.alarm = alarm
+  tracked.progress.alarm = alarm
 }
 
 // Returns none if the service didn't answer.
@@ -103,7 +141,7 @@ fn Watcher.check_messages(self, trip: Trip, progress: Progress) -> Inbox? {
   }
 
   if inbox.unusable > 0 {
-    Log.line("{trip.id}: ignoring garbled or misdated messages: {inbox.unusable}")
+    log(trip.id, "ignoring garbled or misdated messages: {inbox.unusable}")
   }
 
   inbox
@@ -136,22 +174,24 @@ fn Watcher.deliver(
   }
 
   :accepted(age) = receipt else return :refused
-  Log.line("{trip.id}: alerted {alert.to.name}")
+  log(trip.id, "alerted {alert.to.name}")
   :accepted(Clock.now() - age)
 }
 
 // ## The log
 
+fn log(id: Str, line: LogLine) { Log.line("trip {id}: {line}") }
+
 fn log_change(trip: Trip, change: Change) {
   match change {
-    :raised(missed) => Log.line("{trip.id}: ALARM: no check-in for {missed}")
-    :called_off => Log.line("{trip.id}: alarm called off by a message from the hiker")
-    :acknowledged(by) => Log.line("{trip.id}: alarm acknowledged by {by}")
-    :unanswered => Log.line("{trip.id}: nobody has answered, so moving on")
+    :raised(missed) => log(trip.id, "ALARM: no check-in for {missed}")
+    :called_off => log(trip.id, "alarm called off by a message from the hiker")
+    :acknowledged(by) => log(trip.id, "alarm acknowledged by {by}")
+    :unanswered => log(trip.id, "nobody has answered, so moving on")
   }
 }
 
 // A call that was cut off by the worker's own shutdown isn't a service's fault.
 fn log_failure(trip: Trip, failure: LogLine) {
-  if not tasks.is_canceled() { Log.line("{trip.id}: {failure}") }
+  if not tasks.is_canceled() { log(trip.id, failure) }
 }

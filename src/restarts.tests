@@ -1,0 +1,118 @@
+// These tests stop the real worker and break its disk. Each begins at 09:00.
+import server/scenarios {
+  Peers, checkpoint, kill, power_loss, read_file, run_command, set_disk_fault, set_peer,
+  start_command, wait, write_file,
+}
+import ./samples { sample_trip }
+import ./scene { Services, wait_until, with_trips }
+import ./trips { Trip }
+
+with scenarios
+with Peers = Services {}
+
+const watch = "watch --wait 5m"
+const in_turn: List<Text> = ["09:02 ridge-Ann", "09:07 ridge-Bo", "09:12 ridge-Cy"]
+
+fn ridge() -> Trip { sample_trip("ridge", ["09:01"], grace_minutes: 1) }
+
+type Stop = signal | kill | power_loss
+
+test "a restart keeps the escalation's place, and the rest of the wait" {
+  with_trips([ridge()], () => {
+    worker = start_command(watch)
+    wait_until("09:09")
+    match each(Stop.all) {
+      :signal => {
+        worker.signal(:term)
+        expect worker.wait_for_exit(1s) == 0
+      }
+      :kill => kill()
+      :power_loss => power_loss()
+    }
+
+    since = checkpoint()
+    _ = start_command(watch)
+    wait_until("09:14")
+    expect Peers.timeline() == in_turn
+    expect since.outgoing_calls("PUT").size == 1
+  })
+}
+
+test "after a long stop it goes on with the next contact, and gives them their time" {
+  with_trips([ridge()], () => {
+    _ = start_command(watch)
+    wait_until("09:03")
+    kill()
+    wait_until("09:40")
+    _ = start_command(watch)
+    wait_until("09:44")
+    expect Peers.timeline() == ["09:02 ridge-Ann", "09:40 ridge-Bo"]
+  })
+}
+
+test "an alert whose reply was cut off by a crash isn't forgotten, or sent twice" {
+  with_trips([sample_trip("ridge", ["08:30", "09:03"])], () => {
+    set_peer("alerts", :slow(5s))
+    _ = start_command(watch)
+    wait(2s)
+    power_loss()
+    set_peer("alerts", :ok)
+
+    // This would have kept the alarm from being raised, but it's too old to call it off.
+    Peers.hiker_writes("ridge", "08:40", arrives: "09:02")
+    wait_until("09:04")
+    _ = start_command(watch)
+    wait_until("09:07")
+    expect Peers.timeline() == ["09:00 ridge-Ann", "09:05 ridge-Bo"]
+  })
+}
+
+test "a full disk doesn't silence the alarm, and the progress is saved once there's room" {
+  with_trips([ridge()], () => {
+    _ = start_command(watch)
+    wait_until("09:01")
+    set_disk_fault(:full)
+    wait_until("09:08")
+    set_disk_fault(:ok)
+    wait_until("09:09")
+    kill()
+
+    since = checkpoint()
+    _ = start_command(watch)
+    wait_until("09:14")
+    expect Peers.timeline() == in_turn
+    expect since.outgoing_calls("PUT").size == 1
+  })
+}
+
+test "damaged progress is set aside, and the escalation finds its place again" {
+  with_trips([ridge()], () => {
+    _ = start_command(watch)
+    wait_until("09:09")
+    kill()
+    write_file("data/progress/ridge.json", "garbage")
+    _ = start_command(watch)
+    wait_until("09:14")
+    expect Peers.timeline() == in_turn
+    expect read_file("data/progress/ridge.json.damaged") == "garbage"
+  })
+}
+
+test "a damaged trip is reported, and the others are watched" {
+  with_trips([ridge()], () => {
+    write_file("data/trips/gorge.json", "garbage")
+    worker = start_command(watch)
+    wait_until("09:03")
+    expect Peers.recipients() == ["ridge-Ann"]
+    expect worker.stderr().contains("gorge: NOT WATCHED")
+  })
+}
+
+test "a second worker is refused" {
+  with_trips([], () => {
+    _ = start_command(watch)
+    wait(1s)
+    second = run_command(watch)
+    expect second.exit_code == 1 and second.stderr.contains("another worker")
+  })
+}
