@@ -1,4 +1,4 @@
-// escalator add FILE | watch
+// escalator add FILE | end ID | watch
 //
 // Keeps hikers' trips in a data folder, and watches them. MESSAGES_URL and ALERTS_URL say where the
 // two services are, and MESSAGES_TOKEN and ALERTS_TOKEN are their tokens.
@@ -22,8 +22,9 @@ data Options {
 }
 
 type Command =
-  | add(file: cli.File)  // add the trip that a JSON file describes
-  | watch(Timing)        // watch every trip until stopped
+  | add(file: cli.File)    // add the trip that a JSON file describes
+  | end(id: trips.TripId)  // stop watching a trip, even during an alarm
+  | watch(Timing)          // watch every trip until stopped
 
 data Timing {
   poll: Pause = 30s,  // how often to ask the services for news, and to retry what failed
@@ -42,6 +43,11 @@ fn add(folder: Path, file: Path) {
 
   store.open(folder).add(trip)
   Console.print("Added {trip.id}. Its first check-in is due at {trip.checkpoints[0]}.")
+}
+
+fn end(folder: Path, id: Str) {
+  store.open(folder).end(id)
+  Console.print("Ended {id}.")
 }
 
 // Every call is safe to repeat. One that still fails is made again in the trip's next round.
@@ -72,6 +78,7 @@ fn run(options: Options) {
   folder = options.data?.path() else "data"
   match options.command {
     :add(file) => add(folder, file.path())
+    :end(id) => end(folder, id)
     :watch(timing) => watch(folder, timing)
   }
 }

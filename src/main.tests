@@ -48,3 +48,35 @@ test "whatever fails, a trip is added whole or not at all" {
 test "of two trips that are added at once with one id, just one is taken" {
   with_files(() => check_concurrent("add ridge.json", "add same-id.json"))
 }
+
+test "a trip can be ended again, and its id can't be reused" {
+  with_files(() => {
+    expect run_command("end ridge")
+      == CommandResult { exit_code: 1, stderr: "escalator: there's no trip called ridge\n" }
+    expect run_command("end ../ridge").exit_code == 2
+
+    expect run_command("add ridge.json").exit_code == 0
+    for _ in 0..2 {
+      expect run_command("end ridge") == CommandResult { stdout: "Ended ridge.\n" }
+    }
+
+    expect run_command("add ridge.json") == CommandResult {
+      exit_code: 1,
+      stderr: "escalator: the trip ridge has ended, and an id can't be used again\n",
+    }
+  })
+}
+
+test "whatever fails, a trip is ended or still watched" {
+  with_files(() => {
+    expect run_command("add ridge.json").exit_code == 0
+    check_all_or_nothing("end ridge")
+  })
+}
+
+test "an id can't be reused while its trip is being ended" {
+  with_files(() => {
+    expect run_command("add ridge.json").exit_code == 0
+    check_concurrent("end ridge", "add same-id.json")
+  })
+}

@@ -1,5 +1,5 @@
 // The data folder. Each trip has its own files, so damage to one can't affect another: its plan in
-// trips/, and how far it has got in progress/.
+// trips/, and how far it has got in progress/. When it ends, it gets an empty file in ended/.
 import error
 import io
 import json
@@ -12,6 +12,7 @@ pub type Store { root: Path }
 pub fn open(root: Path) -> Store {
   io.make_private_folders("{root}/trips")
   io.make_private_folders("{root}/progress")
+  io.make_private_folders("{root}/ended")
   Store { root }
 }
 
@@ -23,10 +24,16 @@ pub fn Store.lock_for_watching(self) -> io.Lock {
 }
 
 fn Store.trip_file(self, id: Str) -> Path { "{@root}/trips/{id}.json" }
+fn Store.ended_file(self, id: Str) -> Path { "{@root}/ended/{id}" }
 fn Store.progress_file(self, id: Str) -> Path { "{@root}/progress/{id}.json" }
 
+// An id is never reused, or a new trip would inherit an old one's progress and acknowledgments.
 // Adding the very same trip again succeeds, so it's safe to repeat a command that was interrupted.
 pub fn Store.add(self, trip: Trip) {
+  if @has_ended(trip.id) {
+    fail error.other("the trip {trip.id} has ended, and an id can't be used again")
+  }
+
   file = @trip_file(trip.id)
   contents = json.encode(trip)
   io.save_new(file, contents) catch io.Error { reason: :exists, .. } {
@@ -38,13 +45,25 @@ pub fn Store.add(self, trip: Trip) {
   }
 }
 
-// This leaves out other names, such as the temporary file of a save that was killed.
-pub fn Store.trip_ids(self) -> List<Text> {
-  io.list_names("{@root}/trips").filter_map(name => if name.starts_with(".") {
-    none
-  } else {
-    name.strip_suffix(".json").map(id => copy id)
-  })
+// This leaves a mark, and doesn't move the plan, since a power loss can tear a move between
+// folders.
+pub fn Store.end(self, id: Str) {
+  if not io.exists(@trip_file(id)) { fail error.other("there's no trip called {id}") }
+  io.save(@ended_file(id), "")
+}
+
+pub fn Store.has_ended(self, id: Str) -> Bool { io.exists(@ended_file(id)) }
+
+// Returns the ids of the trips that haven't ended. The temporary file of a save is hidden.
+pub fn Store.active_ids(self) -> List<Text> {
+  ended = Set.of(io.list_names("{@root}/ended"))
+  var ids = List<Text>()
+  for name in io.list_names("{@root}/trips") {
+    id = name.strip_suffix(".json") else continue
+    if not id.starts_with(".") and not ended.has(id) { ids.push(id) }
+  }
+
+  ids
 }
 
 pub fn Store.trip(self, id: Str) -> Trip {

@@ -44,7 +44,7 @@ pub fn Watcher.run(self) {
 
 fn Watcher.scan(self, start: fn(take Text) -> Bool) {
   loop {
-    ids = @store.trip_ids() catch e {
+    ids = @store.active_ids() catch e {
       Log.line("can't look for new trips: {e}")
       []
     }
@@ -67,10 +67,25 @@ fn Watcher.watch(self, id: Str) {
   progress = @load_progress(id) else return
   var tracked = Tracked { trip, progress, saved: progress }
   log(id, "watching")
-  loop {
+  while not @was_ended(id) {
     if tracked.progress.awaits_check_in(trip, Clock.now()) { @run_round(edit tracked) }
     @save(edit tracked)
+    if tracked.progress.is_finished(trip) {
+      as_cleanup(() => @store.end(id))
+      break
+    }
+
     if tasks.sleep(@poll) is not :woke { return }
+  }
+
+  log(id, "ended")
+}
+
+// If there's no telling, it's safer to go on watching.
+fn Watcher.was_ended(self, id: Str) -> Bool {
+  @store.has_ended(id) catch e {
+    log(id, "can't tell whether it was ended: {e}")
+    false
   }
 }
 

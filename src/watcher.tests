@@ -1,5 +1,5 @@
 // These tests run the real worker against fake services. Each begins at 09:00.
-import server/scenarios { Peers, start_command }
+import server/scenarios { Peers, checkpoint, read_file, run_command, start_command }
 import ./samples { sample_trip }
 import ./scene { Services, add_trip, wait_until, with_trips }
 
@@ -58,5 +58,33 @@ test "a trip that's added later is watched too" {
     add_trip(ridge())
     wait_until("09:11")
     expect Peers.timeline() == ["09:10 ridge-Ann"]
+  })
+}
+
+test "a trip ends by itself once its last checkpoint is met or answered for" {
+  with_trips([ridge(), sample_trip("gorge", ["09:05"], grace_minutes: 5)], () => {
+    Peers.hiker_writes("gorge", "09:06", arrives: "09:07")
+    _ = start_command("watch")
+    wait_until("09:11")
+    expect read_file("data/ended/gorge") is not none
+    expect read_file("data/ended/ridge") is none
+
+    Peers.acknowledge("ridge-Ann", "09:11")
+    wait_until("09:12")
+    expect read_file("data/ended/ridge") is not none
+
+    since = checkpoint()
+    wait_until("09:15")
+    expect since.outgoing_calls("GET").is_empty()
+  })
+}
+
+test "ending a trip stops its alarm, and no other" {
+  with_trips([ridge(), sample_trip("gorge", ["09:06"], grace_minutes: 5)], () => {
+    _ = start_command("watch --wait 5m")
+    wait_until("09:12")
+    expect run_command("end ridge").exit_code == 0
+    wait_until("09:18")
+    expect Peers.timeline() == ["09:10 ridge-Ann", "09:11 gorge-Ann", "09:16 gorge-Bo"]
   })
 }
