@@ -13,7 +13,15 @@ import ./trips { Trip }
 // ## The fake services
 
 // An alert that has reached a contact. `to` is its address without "sms:", such as "ridge-Ann".
-pub data Delivered { alarm: Text, number: Text, to: Text, text: Text, at: Moment }
+// `at` is by the date, which a simulation may set back, and `steady_at` isn't.
+pub data Delivered {
+  alarm: Text,
+  number: Text,
+  to: Text,
+  text: Text,
+  at: Moment,
+  steady_at: MonotonicTime,
+}
 
 pub shared data Services {
   messages: List<(Text, Message)> = [],  // Each is hidden until the time that it's received.
@@ -64,7 +72,15 @@ fn Services.accept_alert(edit self, alarm: Str, number: Str, request: PeerReques
     return FakeResponse { body: "\{\"age_seconds\": {(request.at - first.at).seconds()}\}" }
   }
 
-  @delivered.push(Delivered { alarm, number, to, text: request.text_at("text"), at: request.at })
+  @delivered.push(Delivered {
+    alarm,
+    number,
+    to,
+    text: request.text_at("text"),
+    at: request.at,
+    steady_at: Clock.monotonic(),
+  })
+
   FakeResponse { status: 201, body: `{"age_seconds": 0}` }
 }
 

@@ -1,0 +1,143 @@
+// These tests run the real worker against services that fail. Each begins at 09:00.
+import server/scenarios {
+  Behavior, FakeResponse, Peers, becomes_true, checkpoint, read_file, set_peer, set_peer_behavior,
+  start_command, wait,
+}
+import ./samples { sample_trip }
+import ./scene { Services, wait_until, with_trips }
+import ./trips { Trip }
+
+with scenarios
+with Peers = Services {}
+
+const watch = "watch --wait 5m"
+
+fn due_at_once(id: Str) -> Trip { sample_trip(id, ["09:01"], grace_minutes: 1) }
+
+// ## An outage
+
+test "if messages can't be fetched, the alarm is raised anyway, and says so" {
+  with_trips([due_at_once("ridge")], () => {
+    Peers.hiker_writes("ridge", "09:02", arrives: "09:02")
+    set_peer("messages", each(:down, :stall, :drop, :status(401), :status(503)))
+    _ = start_command(watch)
+    wait_until("09:04")
+    expect Peers.recipients() == ["ridge-Ann"]
+    expect Peers.delivered[0].text.contains("The satellite service can't be reached")
+
+    set_peer("messages", :ok)
+    wait_until("09:12")
+    expect Peers.recipients() == ["ridge-Ann"]
+  })
+}
+
+test "while the alert service is down, nobody loses their turn" {
+  with_trips([due_at_once("ridge")], () => {
+    set_peer("alerts", each(:down, :stall, :status(401), :status(503)))
+    _ = start_command(watch)
+    wait_until("09:25")
+    set_peer("alerts", :ok)
+    wait_until("09:29")
+    expect Peers.recipients() == ["ridge-Ann"]
+    wait_until("09:32")
+    expect Peers.recipients() == ["ridge-Ann", "ridge-Bo"]
+  })
+}
+
+test "a message cancels an alert that was still waiting to be sent" {
+  with_trips([due_at_once("ridge")], () => {
+    Peers.hiker_writes("ridge", "09:02", arrives: "09:04")
+    set_peer("alerts", :down)
+    _ = start_command(watch)
+    wait_until("09:05")
+    set_peer("alerts", :ok)
+    wait_until("09:08")
+    expect Peers.delivered.is_empty()
+  })
+}
+
+test "an alert whose replies are lost reaches its contact once" {
+  with_trips([due_at_once("ridge")], () => {
+    set_peer("alerts", :slow(20s))
+    since = checkpoint()
+    _ = start_command(watch)
+    wait_until("09:05")
+    set_peer("alerts", :ok)
+    wait_until("09:09")
+    expect since.outgoing_calls("PUT").size > 3
+    expect Peers.timeline() == ["09:02 ridge-Ann", "09:07 ridge-Bo"]
+  })
+}
+
+// ## Trouble with one trip
+
+test "a contact who can't be reached is passed over" {
+  with_trips([due_at_once("ridge")], () => {
+    Peers.broken["ridge-Ann"] = FakeResponse { status: 422 }
+    Peers.broken["ridge-Bo"] = FakeResponse { status: 500 }
+    _ = start_command(watch)
+    wait_until("09:09")
+    expect Peers.timeline() == ["09:07 ridge-Cy"]
+  })
+}
+
+test "calls that hang hold up no other trip" {
+  stuck = List.filled_by(20, i => due_at_once("gorge-{i}"))
+  with_trips(stuck + [due_at_once("ridge")], () => {
+    for trip in stuck {
+      Peers.broken[trip.device] = FakeResponse { delay_ms: 3_600_000 }
+      Peers.broken["{trip.id}-Ann"] = FakeResponse { delay_ms: 3_600_000 }
+    }
+
+    _ = start_command(watch)
+    wait_until("09:08")
+    expect Peers.timeline() == ["09:02 ridge-Ann", "09:07 ridge-Bo"]
+  })
+}
+
+test "stopping during a call is prompt, and isn't taken for silence" {
+  with_trips([sample_trip("ridge", ["08:00"])], () => {
+    set_peer("messages", :stall)
+    worker = start_command(watch)
+    wait(5s)
+    worker.signal(:term)
+    expect worker.wait_for_exit(1s) == 0
+    expect worker.stderr() == "trip ridge: watching\n"
+  })
+}
+
+// ## Any failure at any point
+
+// The worker is started again, as a service manager would do. If it's still running, the second one
+// is refused.
+fn restart() { _ = start_command("watch --poll 10s --wait 1m") }
+
+test "whatever fails, each contact is alerted once, in order, with their time to answer" {
+  with_trips([sample_trip("ridge", ["08:00"])], () => {
+    Peers.hiker_writes("ridge", "07:59", arrives: "09:01")
+    simulate(() => {
+      restart()
+      wait(75s)
+    })
+
+    restart()
+    expect becomes_true(5m, () => Peers.delivered.size >= 3)
+    expect Peers.recipients()[..3] == ["ridge-Ann", "ridge-Bo", "ridge-Cy"]
+    for i in 1..3 {
+      expect Peers.delivered[i].steady_at - Peers.delivered[i - 1].steady_at >= 1m
+    }
+  })
+}
+
+test "whatever fails, an acknowledgment ends the trip and isn't forgotten" {
+  with_trips([sample_trip("ridge", ["08:00"])], () => {
+    _ = start_command("watch --poll 10s")
+    wait(5s)
+    Peers.acknowledge("ridge-Ann", "09:00")
+    simulate(() => wait(10s))
+
+    _ = start_command("watch --poll 10s")
+    expect becomes_true(2m, () => read_file("data/ended/ridge") is not none)
+    expect Peers.recipients() == ["ridge-Ann"]
+  })
+}
