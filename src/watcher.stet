@@ -1,7 +1,11 @@
 // The worker. Each trip has a task of its own, so a slow call holds up only that trip.
 import backoff
+import error
+import io
 import queue
+import semaphore
 import tasks
+import unix
 import ./alert_service { AlertService }
 import ./escalation { Acknowledgment, Alarm, Change, News, Progress }
 import ./message_service { Inbox, MessageService }
@@ -28,9 +32,30 @@ unique type RosterEntry { id: Text } cleanup Roster.leave(id)
 fn Watched.enter(edit self, id: Str) -> Bool { @ids.add(id) }
 fn Watched.leave(edit self, id: Str) { @ids.swap_remove(id) }
 
+// Calls that hang mustn't use up the process's file descriptors, or no alert could be sent and
+// nothing saved. So each service gets a third of them, which is usually more than it ever needs.
+shared port MessageCalls = semaphore.Semaphore
+shared port AlertCalls = semaphore.Semaphore
+shared port Saves = semaphore.Semaphore
+
+const max_saves = 16
+
+// A round goes on without the news that it can't ask for in this time. An alert keeps its place.
+const max_queue_time = 30s
+
+fn calls_per_service() -> Size {
+  :ok(max_files, _) =
+    Process.resource_limit(:files) else fail error.other("can't read the limit on open files")
+  max(max_files / 3, 1)
+}
+
 // Watches every trip, including those that are added later, until it's canceled.
 pub fn Watcher.run(self) {
-  with Roster = Watched {} {
+  permits = calls_per_service()
+  with Roster = Watched {},
+      MessageCalls = semaphore.Semaphore.new(permits),
+      AlertCalls = semaphore.Semaphore.new(permits),
+      Saves = semaphore.Semaphore.new(max_saves) {
     queue.Queue<Text>.new(64).feed_workers(
       max_tasks: tasks.unlimited,
       start => @scan(start),
@@ -63,6 +88,7 @@ fn Watcher.scan(self, start: fn(take Text) -> Bool) {
 type Tracked { trip: Trip, progress: Progress, saved: Progress }
 
 fn Watcher.watch(self, id: Str) {
+  if @was_ended(id) { return }  // It may have ended since the scan listed it.
   trip = @store.trip(id)
   progress = @load_progress(id) else return
   var tracked = Tracked { trip, progress, saved: progress }
@@ -71,7 +97,7 @@ fn Watcher.watch(self, id: Str) {
     if tracked.progress.awaits_check_in(trip, Clock.now()) { @run_round(edit tracked) }
     @save(edit tracked)
     if tracked.progress.is_finished(trip) {
-      as_cleanup(() => @store.end(id))
+      write(() => @store.end(id))
       break
     }
 
@@ -95,17 +121,23 @@ fn Watcher.was_ended(self, id: Str) -> Bool {
 fn Watcher.load_progress(self, id: Str) -> Progress? {
   backoff.retry_any_failure(() => @store.progress(id), first_delay: 2s) catch e {
     if tasks.is_canceled() { return none }
+    if e is io.Error(failure) and failure.reason is :too_many { fail failure }  // The file is fine.
     log(id, "starting over, since its progress can't be read: {e}")
     @store.set_progress_aside(id) catch failure { log(id, "can't set it aside: {failure}") }
     Progress {}
   }
 }
 
+// Changes the disk, even if the worker is being stopped.
+fn write(change: fn() fails error.Error | io.Error) {
+  as_cleanup(() => semaphore.with_permit(Saves, change))
+}
+
 // A failing disk mustn't silence an alarm, so the trip goes on, and each round tries the save
 // again.
 fn Watcher.save(self, edit tracked: Tracked) {
   if tracked.progress == tracked.saved { return }
-  as_cleanup(() => @store.save_progress(tracked.trip.id, tracked.progress)) catch e {
+  write(() => @store.save_progress(tracked.trip.id, tracked.progress)) catch e {
     return log(tracked.trip.id, "can't save its progress: {e}")
   }
 
@@ -150,7 +182,11 @@ fn Watcher.run_round(self, edit tracked: Tracked) {
 
 // Returns none if the service didn't answer.
 fn Watcher.check_messages(self, trip: Trip, progress: Progress) -> Inbox? {
-  inbox = @messages.fetch(trip.device, progress.last_written) catch e {
+  inbox = semaphore.with_permit(
+    MessageCalls,
+    max_queue_time,
+    () => @messages.fetch(trip.device, progress.last_written),
+  ) catch e {
     log_failure(trip, "can't fetch messages: {e}")
     return none
   }
@@ -166,7 +202,11 @@ type AlarmStatus = unknown | unanswered | acknowledged(Acknowledgment)
 
 fn Watcher.check_alarm(self, trip: Trip, progress: Progress) -> AlarmStatus {
   alarm = progress.alarm else return :unknown
-  found = @alerts.acknowledgment(trip, alarm) catch e {
+  found = semaphore.with_permit(
+    AlertCalls,
+    max_queue_time,
+    () => @alerts.acknowledgment(trip, alarm),
+  ) catch e {
     log_failure(trip, "can't collect acknowledgments: {e}")
     return :unknown
   }
@@ -181,7 +221,7 @@ fn Watcher.deliver(
   alert: alert_service.Alert,
   status: AlarmStatus,
 ) -> Delivery {
-  receipt = @alerts.send(trip, alarm, alert) catch e {
+  receipt = semaphore.with_permit(AlertCalls, () => @alerts.send(trip, alarm, alert)) catch e {
     log_failure(trip, "can't alert {alert.to.name}: {e}")
 
     // It only counts against the contact if the service has just answered another call.

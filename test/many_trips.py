@@ -1,17 +1,19 @@
 #!/usr/bin/env python3
 # Runs the built worker, $PROGRAM, on many trips at once, over real sockets and on a real disk. Some
-# trips' calls hang, and the worker is killed in the middle of every escalation.
+# trips' calls hang, and the worker is killed in the middle of every escalation. Then it's run again
+# with so few file descriptors that the hanging calls could take them all.
 import asyncio
 import collections
 import datetime
 import json
 import os
 import resource
+import shutil
 import subprocess
 import time
 import urllib.parse
 
-TRIPS = int(os.environ.get("TRIPS", 400))
+TRIPS = int(os.environ.get("TRIPS", 1200))
 KINDS = ["silent", "stale", "safe", "hanging"]
 CONTACTS = ["Ann", "Bo", "Cy"]
 
@@ -77,19 +79,16 @@ def add_trips():
         subprocess.run([os.environ["PROGRAM"], "add", "trip.json"], check=True, stdout=subprocess.DEVNULL)
 
 
-def start_worker():
+def start_worker(max_files=None):
     url = f"http://127.0.0.1:{os.environ['PORT']}"
     settings = {"MESSAGES_URL": url, "MESSAGES_TOKEN": "m", "ALERTS_URL": url, "ALERTS_TOKEN": "a"}
     command = [os.environ["PROGRAM"], "watch", "--poll", "1s", "--wait", "3s"]
+    if max_files:
+        command = ["sh", "-c", f'ulimit -n {max_files} && exec "$@"', "sh", *command]
     return subprocess.Popen(command, env={**os.environ, **settings}, stderr=open("worker.log", "a"))
 
 
-async def main():
-    _, most_files = resource.getrlimit(resource.RLIMIT_NOFILE)
-    resource.setrlimit(resource.RLIMIT_NOFILE, (most_files, most_files))
-    await asyncio.start_server(serve, "127.0.0.1", int(os.environ["PORT"]), backlog=4096)
-    add_trips()
-
+async def test_a_kill_loses_no_place():
     worker = start_worker()
     try:
         await until("every first alert", lambda: all(alerted[id] for id in overdue))
@@ -106,6 +105,31 @@ async def main():
 
     for id in answered:
         assert alerted[id] == (CONTACTS if id in overdue else []), (id, alerted[id])
+
+
+async def test_hanging_calls_leave_room_for_alerts():
+    shutil.rmtree("data/progress")
+    shutil.rmtree("data/ended")
+    for record in (accepted, alerted, acknowledged):
+        record.clear()
+
+    worker = start_worker(max_files=256)
+    try:
+        await until("every first alert, with few descriptors", lambda: all(alerted[id] for id in overdue))
+    finally:
+        worker.kill()
+
+    log = open("worker.log").read()
+    assert "too many files" not in log and "too_many" not in log
+
+
+async def main():
+    _, most_files = resource.getrlimit(resource.RLIMIT_NOFILE)
+    resource.setrlimit(resource.RLIMIT_NOFILE, (most_files, most_files))
+    await asyncio.start_server(serve, "127.0.0.1", int(os.environ["PORT"]), backlog=4096)
+    add_trips()
+    await test_a_kill_loses_no_place()
+    await test_hanging_calls_leave_room_for_alerts()
 
 
 asyncio.run(main())
