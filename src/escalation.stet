@@ -23,6 +23,9 @@ pub data Progress {
 
 pub Progress is Json { is_saved = true }
 
+// What's saved is what a restart reads back.
+claim every progress: Progress { json.try_decode<Progress>(json.encode(progress)) == progress }
+
 pub type Change = raised(missed: Moment) | called_off | acknowledged(by: Text) | unanswered
 
 // A device whose clock is fast would otherwise meet checkpoints that are still to come.
@@ -74,11 +77,19 @@ pub fn Progress.overdue_since(self, trip: Trip, alarm: Alarm) -> Moment {
 
 // Returns whether there's nothing left to watch for.
 pub fn Progress.is_finished(self, trip: Trip) -> Bool {
+  // A hiker is never dropped during an alarm, or while there's a checkpoint that they could miss.
+  claim result == (@alarm is none and every due in trip.checkpoints { not is_open(self, due) })
+
   @alarm is none and trip.checkpoints.all(due => @is_settled(due))
 }
 
 // Returns whether the hiker's messages could make a difference yet.
 pub fn Progress.awaits_check_in(self, trip: Trip, now: Moment) -> Bool {
+  // A round is only skipped if it couldn't have raised an alarm, or moved one on.
+  claim if not result {
+    @alarm is none and every due in trip.checkpoints { due > now or not is_open(self, due) }
+  }
+
   @alarm is not none or trip.checkpoints.any(due => due <= now and not @is_settled(due))
 }
 
@@ -126,9 +137,13 @@ pub fn Progress.advance(edit self, trip: Trip, news: News, now: Moment, wait: Du
     }
   }
 
+  // An alarm that has ended leaves its checkpoint settled, so it isn't raised again at once.
+  claim if old @alarm is some(alarm) and @alarm is none { not is_open(self, alarm.missed) }
+
   // The hiker is only ever credited with a message that they wrote, and none is forgotten.
   claim every time: Moment {
-    @has_met(time) == wrote_after(old self, news.messages, now, time)
+    (@last_written is some(written) and written > time)
+      == wrote_after(old self, news.messages, now, time)
   }
 
   @hear(news.messages, now)
@@ -164,6 +179,11 @@ spec fn wrote_after(was: Progress, messages: [Message], now: Moment, time: Momen
 
 spec fn is_answered_for(progress: Progress, due: Moment) -> Bool {
   progress.acknowledged_through is some(through) and due <= through
+}
+
+spec fn is_open(progress: Progress, due: Moment) -> Bool {
+  not is_answered_for(progress, due)
+    and not (progress.last_written is some(written) and written > due)
 }
 
 spec fn is_missed(was: Progress, trip: Trip, news: News, now: Moment, due: Moment) -> Bool {

@@ -30,3 +30,16 @@ test "a trip that couldn't be watched is refused" {
   expect problem(`"hiker"`, `"grace_minutes": 0, "hiker"`).contains("at least 1")
   expect problem(`"hiker"`, `"grace_minute": 5, "hiker"`).contains("grace_minute")
 }
+
+test "any trip that's accepted can be read back as it was saved" (trip: Trip) {
+  expect json.decode_saved<Trip>(json.encode(trip)) == trip
+}
+
+test "so can one at the ends of the calendar, or with very close checkpoints" {
+  times = each(
+    `"0000-01-01T00:00:00+02:00", "9999-12-31T23:59:59-02:00"`,
+    `"2027-03-01T12:00:00.000001Z", "2027-03-01T12:00:00.000002Z"`,
+  )
+  trip = parse(ridge.replace(`"2027-03-01T12:00:00Z", "2027-03-01T16:00:00+02:00"`, times))
+  expect json.decode_saved<Trip>(json.encode(trip)) == trip
+}
