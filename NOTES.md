@@ -16,3 +16,27 @@
 4. My contacts are alerted in order, each with time to answer, until one of them acknowledges.
 5. Stopping and restarting never loses an escalation's place: nobody is skipped or alerted twice.
 6. Trouble with somebody else's trip never holds up mine.
+
+## Other rules
+- Each contact's wait starts when the alert service accepts their alert, and follows the wall clock.
+  After a long stop, the escalation goes on with the next contact, and doesn't rush to catch up.
+- Any contact who was alerted may acknowledge, even after their turn. That answers for every
+  checkpoint whose grace period had ended by then. The next one that's missed raises a new alarm,
+  from the first contact.
+- A trip has one alarm at a time. Missing another checkpoint during it doesn't start the list over.
+- Any message counts as a check-in, since its text isn't read. A garbled one never counts, and nor
+  does one that's dated after the service received it. One dated in the future waits for that time.
+- If messages can't be fetched, that counts as silence, and the alert says so. If acknowledgments
+  can't be fetched, the escalation goes on.
+- While the alert service is down, nobody loses their turn. A contact is passed over if the service
+  refuses their address, or if their alert fails in ten rounds in which it answered another call.
+- If the disk fails, alerts still go out, and the save is tried again each round.
+- Progress that can't be read is renamed to ID.json.damaged, and the trip starts over from what the
+  services remember. A plan that can't be read is logged as NOT WATCHED at every poll.
+- Each service's calls may take a third of the process's file descriptors. Only if that many are
+  hanging at once do other trips wait. Their alerts then go out late, and after 30 s without their
+  messages they count as silent.
+- A trip can't be changed, and its id can't be reused. To change plans, add a new trip and end the
+  old one. An ended trip's files are kept, and a round that's under way may still send its alert.
+- A trip whose checkpoints are already past is accepted, and raises its alarm at once.
+- Only one worker can watch a data folder at a time.
