@@ -35,11 +35,7 @@ fn Progress.hear(edit self, messages: [Message], now: Moment) {
   claim self == Progress { ..old self, last_written: @last_written }
   claim every time: Moment { @has_met(time) == wrote_after(old self, messages, now, time) }
 
-  for at, message in messages {
-    invariant every time: Moment {
-      @has_met(time) == wrote_after(old self, messages[..at], now, time)
-    }
-
+  for message in messages {
     if message.is_misdated() or message.written_at > now { continue }
     if @last_written is some(newest) and newest >= message.written_at { continue }
     @last_written = message.written_at
