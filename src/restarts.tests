@@ -1,7 +1,7 @@
 // These tests stop the real worker and break its disk. Each begins at 09:00.
 import server/scenarios {
-  Peers, checkpoint, kill, power_loss, read_file, run_command, set_disk_fault, set_peer,
-  start_command, wait, write_file,
+  Peers, checkpoint, kill, power_loss, read_file, read_file_bytes, run_command, set_disk_fault,
+  set_peer, start_command, wait, write_file,
 }
 import ./samples { sample_trip }
 import ./scene { Services, wait_until, with_trips }
@@ -95,6 +95,26 @@ test "damaged progress is set aside, and the escalation finds its place again" {
     wait_until("09:14")
     expect Peers.timeline() == in_turn
     expect read_file("data/progress/ridge.json.damaged") == "garbage"
+  })
+}
+
+test "progress that can't be read for lack of file descriptors isn't taken for damaged" {
+  with_trips([ridge()], () => {
+    _ = start_command(watch)
+    wait_until("09:09")
+    kill()
+
+    // The worker reads the plan, and then runs out of descriptors at each try at the progress.
+    Fs.read.answer_next(:ok(read_file_bytes("data/trips/ridge.json") else panic("no plan")))
+    for _ in 0..4 { Fs.read.answer_next(:failed(:too_many)) }
+
+    since = checkpoint()
+    worker = start_command(watch)
+    wait_until("09:14")
+    expect worker.stderr().contains("ridge: NOT WATCHED")
+    expect read_file("data/progress/ridge.json.damaged") is none
+    expect Peers.timeline() == in_turn
+    expect since.outgoing_calls("PUT").size == 1
   })
 }
 
