@@ -85,6 +85,25 @@ test "a full disk doesn't silence the alarm, and the progress is saved once ther
   })
 }
 
+test "a last check-in isn't forgotten while the disk won't take the trip's end" {
+  with_trips([sample_trip("ridge", ["09:01"], grace_minutes: 5)], () => {
+    Peers.hiker_writes("ridge", "09:02", arrives: "09:02")
+    _ = start_command(watch)
+    wait_until("09:01")
+    set_disk_fault(each(:full, :error))
+    wait_until("09:03")
+
+    // A worker that forgot the message couldn't fetch it again, and would raise the alarm.
+    set_peer("messages", :down, optional: true)
+    wait_until("09:08")
+    expect Peers.delivered.is_empty()
+
+    set_disk_fault(:ok)
+    wait_until("09:09")
+    expect read_file("data/ended/ridge") is not none
+  })
+}
+
 test "damaged progress is set aside, and the escalation finds its place again" {
   with_trips([ridge()], () => {
     _ = start_command(watch)

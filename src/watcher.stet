@@ -96,11 +96,7 @@ fn Watcher.watch(self, id: Str) {
   while not @was_ended(id) {
     if tracked.progress.awaits_check_in(trip, Clock.now()) { @run_round(edit tracked) }
     @save(edit tracked)
-    if tracked.progress.is_finished(trip) {
-      write(() => @store.end(id))
-      break
-    }
-
+    if tracked.progress.is_finished(trip) and @mark_ended(id) { break }
     if tasks.sleep(@poll) is not :woke { return }
   }
 
@@ -113,6 +109,18 @@ fn Watcher.was_ended(self, id: Str) -> Bool {
     log(id, "can't tell whether it was ended: {e}")
     false
   }
+}
+
+// Returns whether it worked. If it didn't, the task has to stay and try again, since a new one
+// would start from whatever progress was last saved, and might not know that the hiker had checked
+// in.
+fn Watcher.mark_ended(self, id: Str) -> Bool {
+  write(() => @store.end(id)) catch e {
+    log(id, "can't record that it has ended: {e}")
+    return false
+  }
+
+  true
 }
 
 // Damaged progress mustn't leave a hiker unwatched, so the trip starts over. The services remember
