@@ -133,6 +133,14 @@ pub fn Progress.advance(edit self, trip: Trip, news: News, now: Moment, wait: Du
     }
   }
 
+  // It does answer for every checkpoint whose grace period had ended by then, so that the same
+  // silence never raises a second alarm.
+  claim if old @alarm is not none and news.acknowledgment is some(answer) {
+    every due in trip.checkpoints {
+      if min(answer.at, now) - due >= 1m * trip.grace_minutes { not is_open(self, due) }
+    }
+  }
+
   // An alarm that has ended leaves its checkpoint settled, so it isn't raised again at once.
   claim if old @alarm is some(alarm) and @alarm is none { not is_open(self, alarm.missed) }
 
