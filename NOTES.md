@@ -24,6 +24,8 @@
   checkpoint whose grace period had ended by then. The next one that's missed raises a new alarm,
   from the first contact.
 - A trip has one alarm at a time. Missing another checkpoint during it doesn't start the list over.
+- An alert names the earliest checkpoint that's neither met nor answered for. If a late message has
+  met the one that raised the alarm, that's a later one, whose grace period may still be running.
 - Any message counts as a check-in, since its text isn't read. A garbled one never counts, and nor
   does one that's dated after the service received it. One dated in the future waits for that time.
 - If messages can't be fetched, that counts as silence, and the alert says so. If acknowledgments

@@ -30,6 +30,10 @@ fn readable(moment: Moment) -> Text {
 // Returns the alert for the contact whose turn it is.
 pub fn compose(trip: Trip, progress: Progress, alarm: Alarm, has_checked_messages: Bool) -> Alert {
   claim result.to == trip.contacts[alarm.turn.number % trip.contacts.size]
+  claim result.text.starts_with(
+    "{trip.hiker} is overdue on the trip {trip.id}, and was due to check in at "
+      + "{readable(progress.overdue_since(trip, alarm))}."
+  )
 
   due = readable(progress.overdue_since(trip, alarm))
   var text = "{trip.hiker} is overdue on the trip {trip.id}, and was due to check in at {due}."

@@ -68,6 +68,13 @@ fn answered_through(trip: Trip, alarm: Alarm, answer: Acknowledgment, now: Momen
 // Returns the checkpoint to tell contacts about. That's the alarm's own, unless a late message has
 // shown that the hiker went silent at a later one.
 pub fn Progress.overdue_since(self, trip: Trip, alarm: Alarm) -> Moment {
+  // It's the earliest checkpoint that the hiker hasn't met, and that nobody has answered for.
+  claim if any due in trip.checkpoints { is_open(self, due) } {
+    trip.checkpoints.has(result)
+      and is_open(self, result)
+      and every due in trip.checkpoints { due >= result or not is_open(self, due) }
+  }
+
   trip.checkpoints.first_where(due => not @is_settled(due)) else alarm.missed
 }
 
@@ -97,6 +104,13 @@ pub fn Progress.advance(edit self, trip: Trip, news: News, now: Moment, wait: Du
   claim if old @alarm is none {
     (@alarm is not none)
       == any due in trip.checkpoints { is_missed(old self, trip, news, now, due) }
+  }
+
+  // It's raised for the earliest such checkpoint.
+  claim if old @alarm is none and @alarm is some(alarm) {
+    trip.checkpoints.has(alarm.missed)
+      and is_missed(old self, trip, news, now, alarm.missed)
+      and every due in trip.checkpoints { due >= alarm.missed or not is_open(self, due) }
   }
 
   // It ends with an acknowledgment, or a message from after every checkpoint that has come due.
@@ -144,6 +158,15 @@ pub fn Progress.advance(edit self, trip: Trip, news: News, now: Moment, wait: Du
   // An alarm that has ended leaves its checkpoint settled, so it isn't raised again at once.
   claim if old @alarm is some(alarm) and @alarm is none { not is_open(self, alarm.missed) }
 
+  // Contacts are never told that the hiker missed a check-in that's known to be made, or that's
+  // still to come. The alarm's own checkpoint stays due even if the clock is set back.
+  claim if is_sound(old self, trip) and @alarm is some(alarm) {
+    named = @overdue_since(trip, alarm)
+    trip.checkpoints.has(named) and is_open(self, named) and named <= max(now, alarm.missed)
+  }
+
+  claim if is_sound(old self, trip) { is_sound(self, trip) }
+
   // The hiker is only ever credited with a message that they wrote, and none is forgotten.
   claim every time: Moment {
     (@last_written is some(written) and written > time)
@@ -188,6 +211,15 @@ spec fn is_answered_for(progress: Progress, due: Moment) -> Bool {
 spec fn is_open(progress: Progress, due: Moment) -> Bool {
   not is_answered_for(progress, due)
     and not (progress.last_written is some(written) and written > due)
+}
+
+// This holds of a new trip, and every round keeps it.
+pub spec fn is_sound(progress: Progress, trip: Trip) -> Bool {
+  if progress.alarm is some(alarm) {
+    trip.checkpoints.has(alarm.missed) and not is_answered_for(progress, alarm.missed)
+  } else {
+    true
+  }
 }
 
 spec fn is_missed(was: Progress, trip: Trip, news: News, now: Moment, due: Moment) -> Bool {
