@@ -1,7 +1,7 @@
 // The rules for one trip. Nothing here reads a clock, a file or the network.
 import json { Json }
 import ./trips { Trip }
-import ./turns { Turn }
+import ./turns { Delivery, Turn }
 
 // `written_at` is by the hiker's device, and `received_at` by the message service.
 pub data Message is Json { written_at: Moment, received_at: Moment }
@@ -194,6 +194,39 @@ pub fn Progress.advance(edit self, trip: Trip, news: News, now: Moment, wait: Du
   has_moved_on = alarm.turn.expire(now, wait)
   @alarm = alarm
   if has_moved_on { :unanswered } else { none }
+}
+
+// Returns the alarm if the contact whose turn it is has yet to be alerted.
+pub fn Progress.owed_alert(self) -> Alarm? {
+  claim result
+    == if @alarm is some(alarm) and alarm.turn.stage is :sending(_) { @alarm } else { none }
+
+  alarm = try @alarm
+  if alarm.turn.stage is :waiting(_) { none } else { alarm }
+}
+
+// Records a try at sending the alert that's owed, and returns whether its contact was passed over.
+pub fn Progress.record(edit self, delivery: Delivery) -> Bool {
+  require @owed_alert() is not none
+
+  edit alarm = @alarm else panic("no alert is owed")
+  alarm.turn.record(delivery)
+}
+
+// A claim can't call a method that edits, so these two return what it would leave. The
+// worker's claims use them.
+pub fn Progress.advanced(self, trip: Trip, news: News, now: Moment, wait: Duration) -> Progress {
+  var after = copy self
+  _ = after.advance(trip, news, now, wait)
+  after
+}
+
+pub fn Progress.recorded(self, delivery: Delivery) -> Progress {
+  require @owed_alert() is not none
+
+  var after = copy self
+  _ = after.record(delivery)
+  after
 }
 
 // ## The claims' terms, which share no code with the rules

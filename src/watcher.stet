@@ -51,6 +51,11 @@ fn calls_per_service() -> Size {
 
 // Watches every trip, including those that are added later, until it's canceled.
 pub fn Watcher.run(self) {
+  // Every alert comes from a round, so the claims on a round cover them all.
+  claim never uses AlertService.send except [Watcher.deliver]
+  claim never uses Watcher.deliver except [Watcher.alert]
+  claim never uses Watcher.alert except [Watcher.run_round]
+
   permits = calls_per_service()
   with Roster = Watched {},
       MessageCalls = semaphore.Semaphore.new(permits),
@@ -81,6 +86,9 @@ fn Watcher.scan(self, start: fn(take Text) -> Bool) {
     if tasks.sleep(@poll) is not :woke { return }
   }
 }
+
+// This has a name of its own so that a claim can ask what it answered.
+fn is_stopping() -> Bool { tasks.is_canceled() }
 
 // ## One trip
 
@@ -128,7 +136,7 @@ fn Watcher.mark_ended(self, id: Str) -> Bool {
 // Returns none if the task is canceled.
 fn Watcher.load_progress(self, id: Str) -> Progress? {
   backoff.retry_any_failure(() => @store.progress(id), first_delay: 2s) catch e {
-    if tasks.is_canceled() { return none }
+    if is_stopping() { return none }
     if e is io.Error(failure) and failure.reason is :too_many { fail failure }  // The file is fine.
     log(id, "starting over, since its progress can't be read: {e}")
     @store.set_progress_aside(id) catch failure { log(id, "can't set it aside: {failure}") }
@@ -144,6 +152,17 @@ fn write(change: fn() fails error.Error | io.Error) {
 // A failing disk mustn't silence an alarm, so the trip goes on, and each round tries the save
 // again.
 fn Watcher.save(self, edit tracked: Tracked) {
+  claim tracked.trip == old tracked.trip and tracked.progress == old tracked.progress
+
+  // The progress is saved unless the write fails, and only counts as saved if the store took it.
+  claim before Store.save_progress(_, id, progress) {
+    id == old tracked.trip.id and progress == old tracked.progress
+  }
+
+  claim tracked.saved
+    == if Store.save_progress returned _ { tracked.progress } else { old tracked.saved }
+  claim tracked.saved == tracked.progress or write failed _
+
   if tracked.progress == tracked.saved { return }
   write(() => @store.save_progress(tracked.trip.id, tracked.progress)) catch e {
     return log(tracked.trip.id, "can't save its progress: {e}")
@@ -156,36 +175,91 @@ fn Watcher.save(self, edit tracked: Tracked) {
 // If a service can't be reached, the round goes on without it, since silence has to raise the
 // alarm.
 fn Watcher.run_round(self, edit tracked: Tracked) {
+  // Unless the worker is stopping, the rules are applied once, to what the services have just said.
+  claim Watcher.decide.calls.size <= 1
+  claim Watcher.decide called or is_stopping returned true
+  claim before Watcher.decide(_, given, news) {
+    given == old tracked
+      and (any Watcher.check_messages returned inbox { news.messages == (inbox?.messages else []) })
+      and any Watcher.check_alarm returned status {
+        news.acknowledgment == if status is :acknowledged(answer) { answer } else { none }
+      }
+  }
+
+  // An alert goes out exactly when the rules leave one owed, and then just one.
+  claim (Watcher.alert called)
+    == any Watcher.decide(_, decided) returned _ { decided.progress.owed_alert() is not none }
+  claim Watcher.alert.calls.size <= 1
+  claim before Watcher.alert(_, given) {
+    any Watcher.decide(_, decided) returned _ { given == decided }
+  }
+
+  // Nothing else changes the progress.
+  claim every Watcher.alert(_, alerted) returned _ { tracked == alerted }
+  claim Watcher.alert called or every Watcher.decide(_, decided) returned _ { tracked == decided }
+  claim Watcher.decide called or tracked == old tracked
+
   trip = tracked.trip
   (inbox, status) = tasks.all(
     () => @check_messages(trip, tracked.progress),
     () => @check_alarm(trip, tracked.progress),
   )
-  if tasks.is_canceled() { return }
+  if is_stopping() { return }
 
   news = News {
     messages: inbox?.messages else [],
     acknowledgment: if status is :acknowledged(answer) { answer } else { none },
   }
 
-  change = tracked.progress.advance(trip, news, Clock.now(), @wait)
-  if change is some(made) { log_change(trip, made) }
+  @decide(edit tracked, news)
+  if tracked.progress.owed_alert() is not none {
+    @alert(edit tracked, has_checked_messages: inbox is not none, status: status)
+  }
+}
 
-  var alarm = tracked.progress.alarm else return
-  if alarm.turn.stage is :waiting(_) { return }
+// Applies the rules to the news, as of this moment.
+fn Watcher.decide(self, edit tracked: Tracked, news: News) {
+  claim any Clock.now returned now {
+    tracked == Tracked {
+      ..old tracked,
+      progress: (old tracked.progress).advanced(tracked.trip, news, now, @wait),
+    }
+  }
+
+  change = tracked.progress.advance(tracked.trip, news, Clock.now(), @wait)
+  if change is some(made) { log_change(tracked.trip, made) }
+}
+
+// Makes one try at sending the alert that's owed.
+fn Watcher.alert(self, edit tracked: Tracked, has_checked_messages: Bool, status: AlarmStatus) {
+  require tracked.progress.owed_alert() is not none
+
+  // It's this turn's alert, to this turn's contact, and only once the turn's save has been tried.
+  claim Watcher.deliver.calls.size == 1
+  claim before Watcher.deliver(_, trip, alarm, alert) {
+    trip == old tracked.trip
+      and alarm == old tracked.progress.alarm
+      and alert == alert_service.compose(trip, old tracked.progress, alarm, has_checked_messages)
+      and any Watcher.save(_, kept) returned _ { kept.progress == old tracked.progress }
+  }
+
+  // The progress changes by how that try ended, and by nothing else.
+  claim tracked.trip == old tracked.trip
+  claim every Watcher.deliver returned delivery {
+    tracked.progress == (old tracked.progress).recorded(delivery)
+  }
 
   // Save before anyone is alerted. If a crash forgot the alarm, a message that's too old to call it
   // off could still keep it from being raised again.
   @save(edit tracked)
 
-  alert =
-    alert_service.compose(trip, tracked.progress, alarm, has_checked_messages: inbox is not none)
+  trip = tracked.trip
+  alarm = tracked.progress.alarm else panic("no alert is owed")
+  alert = alert_service.compose(trip, tracked.progress, alarm, has_checked_messages)
   delivery = @deliver(trip, alarm, alert, status)
-  if alarm.turn.record(delivery) {
+  if tracked.progress.record(delivery) {
     log(trip.id, "passing over {alert.to.name}, who can't be reached")
   }
-
-  tracked.progress.alarm = alarm
 }
 
 // Returns none if the service didn't answer.
@@ -229,11 +303,23 @@ fn Watcher.deliver(
   alert: alert_service.Alert,
   status: AlarmStatus,
 ) -> Delivery {
+  // The service is asked just once, unless the worker is stopped while this waits in line.
+  claim AlertService.send.calls.size <= 1
+  claim AlertService.send called or semaphore.with_permit failed _
+  claim before AlertService.send(_, sent_trip, sent_alarm, sent) {
+    sent_trip == trip and sent_alarm == alarm and sent == alert
+  }
+
+  // A contact only counts as alerted, or as out of reach, on the service's word.
+  claim (result is :accepted(_)) == (AlertService.send returned :accepted(_))
+  claim (result is :refused) == (AlertService.send returned :refused)
+  claim if result is :failed { status is not :unknown }
+
   receipt = semaphore.with_permit(AlertCalls, () => @alerts.send(trip, alarm, alert)) catch e {
     log_failure(trip, "can't alert {alert.to.name}: {e}")
 
     // It only counts against the contact if the service has just answered another call.
-    return if status is :unknown or tasks.is_canceled() { :service_down } else { :failed }
+    return if status is :unknown or is_stopping() { :service_down } else { :failed }
   }
 
   :accepted(age) = receipt else return :refused
@@ -256,5 +342,5 @@ fn log_change(trip: Trip, change: Change) {
 
 // A call that was cut off by the worker's own shutdown isn't a service's fault.
 fn log_failure(trip: Trip, failure: LogLine) {
-  if not tasks.is_canceled() { log(trip.id, failure) }
+  if not is_stopping() { log(trip.id, failure) }
 }
