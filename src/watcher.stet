@@ -96,6 +96,28 @@ fn is_stopping() -> Bool { tasks.is_canceled() }
 type Tracked { trip: Trip, progress: Progress, saved: Progress }
 
 fn Watcher.watch(self, id: Str) {
+  // The first round begins from the progress that was loaded, and each other where the last ended.
+  claim before Watcher.run_round(_, given) {
+    Store.trip(id: id) returned given.trip
+      and if Watcher.run_round called {
+        last Watcher.run_round(_, left) returned _ and given.progress == left.progress
+      } else {
+        any Watcher.load_progress(_, loaded_id) returned loaded {
+          loaded_id == id and loaded == given.progress
+        }
+      }
+  }
+
+  // What a round changed is saved, or at least tried, before the next one.
+  claim before Watcher.run_round {
+    after Watcher.run_round returned _ { Watcher.save called }
+  }
+
+  // The worker only ends a trip that's finished.
+  claim before Watcher.mark_ended(_, ended) {
+    ended == id and last Watcher.save(_, kept) returned _ and kept.progress.is_finished(kept.trip)
+  }
+
   if @was_ended(id) { return }  // It may have ended since the scan listed it.
   trip = @store.trip(id)
   progress = @load_progress(id) else return
@@ -135,6 +157,11 @@ fn Watcher.mark_ended(self, id: Str) -> Bool {
 // its messages, alerts and acknowledgments, so it soon catches up.
 // Returns none if the task is canceled.
 fn Watcher.load_progress(self, id: Str) -> Progress? {
+  claim if succeeds and result is some(progress) {
+    Store.progress(id: id) returned progress
+      or (Store.set_progress_aside(id: id) called and progress == Progress {})
+  }
+
   backoff.retry_any_failure(() => @store.progress(id), first_delay: 2s) catch e {
     if is_stopping() { return none }
     if e is io.Error(failure) and failure.reason is :too_many { fail failure }  // The file is fine.
