@@ -241,7 +241,7 @@ spec fn is_answered_for(progress: Progress, due: Moment) -> Bool {
   progress.acknowledged_through is some(through) and due <= through
 }
 
-spec fn is_open(progress: Progress, due: Moment) -> Bool {
+pub spec fn is_open(progress: Progress, due: Moment) -> Bool {
   not is_answered_for(progress, due)
     and not (progress.last_written is some(written) and written > due)
 }

@@ -1,0 +1,158 @@
+// A trip's whole life, for the prover. The program never runs this.
+//
+// A History takes the worker's steps, with the real rules, in any order and any number of times.
+// The claims in watcher.stet say that the worker's rounds are made of these steps. The services may
+// say anything, and the clock may show any time.
+import ./escalation { Alarm, News, Progress, is_open, is_sound }
+import ./trips { Trip }
+import ./turns { Delivery }
+
+// A try at sending an alert. The service knows the alert by `missed` and `number`, and drops a
+// repeat.
+data Try { missed: Moment, number: Size, delivery: Delivery, made_at: Moment }
+
+// `ended` has the checkpoints whose alarms were acknowledged or called off.
+data State { progress: Progress = Progress {}, ended: List<Moment> = [] }
+
+pub type History {
+  trip: Trip,
+  wait: Duration,
+  memory: State = State {},
+  disk: State = State {},
+  tries: List<Try> = [],
+  latest: Moment,  // the latest time that the clock has shown
+  was_clock_set_back: Bool = false,
+  has_disk_failed: Bool = false,
+}
+  // Nobody is skipped, whatever the disk does.
+  claim every sent in @tries {
+    every earlier in 0..sent.number { has_had_turn(@tries, sent.missed, earlier) }
+  }
+
+  // Nobody is alerted twice. An escalation never goes back to an earlier contact, and only starts
+  // again under a new name once its alarm has ended.
+  claim @has_disk_failed or every i in 0..@tries.size {
+    every earlier in @tries[..i] {
+      if earlier.missed == @tries[i].missed {
+        earlier.number <= @tries[i].number
+      } else {
+        @disk.ended.has(earlier.missed)
+      }
+    }
+  }
+
+  // Each contact has all their time to answer, however many restarts come in it.
+  claim @has_disk_failed
+    or @was_clock_set_back
+    or every i in 1..@tries.size { had_time(@tries[i - 1], @tries[i], @wait) }
+
+  // These carry the three above from each step to the next.
+  claim is_faithful(self, @memory) and is_faithful(self, @disk)
+  claim every missed in @disk.ended { @memory.ended.has(missed) }
+  claim @has_disk_failed or (is_current(self, @memory) and is_current(self, @disk))
+
+pub fn History.new(trip: Trip, wait: Duration, now: Moment) -> History {
+  History { trip, wait, latest: now }
+}
+
+// ## The steps
+
+pub fn History.decide(edit self, news: News, now: Moment) {
+  @read_clock(now)
+  after = @memory.progress.advanced(@trip, news, now, @wait)
+  var ended = copy @memory.ended
+  if @memory.progress.alarm is some(alarm) and after.alarm is none { ended.push(alarm.missed) }
+  @memory = State { progress: after, ended }
+}
+
+pub fn History.save(edit self, does_work: Bool) {
+  if does_work { @disk = @memory } else { @has_disk_failed = true }
+}
+
+// This is any stop, even a power cut. One that comes during a call is an alert that ends with
+// `:service_down`, which changes nothing, and then this.
+pub fn History.restart(edit self) { @memory = @disk }
+
+// After this, the next start is from nothing.
+pub fn History.damage_disk(edit self) {
+  @has_disk_failed = true
+  @disk = State {}
+}
+
+pub fn History.alert(edit self, does_save_work: Bool, delivery: Delivery) {
+  require @memory.progress.owed_alert() is not none
+
+  // Nobody is alerted about an alarm that has ended, unless a stop came before its end was saved.
+  claim @tries.last() is some(sent) and not (old @memory.ended).has(sent.missed)
+
+  @save(does_save_work)
+  made_at = @latest
+  if delivery is :accepted(at) { @latest = max(@latest, at) }
+  alarm = @memory.progress.alarm else panic("no alert is owed")
+  after = @memory.progress.recorded(delivery)
+  @tries.push(Try { missed: alarm.missed, number: alarm.turn.number, delivery, made_at })
+  @memory.progress = after
+}
+
+fn History.read_clock(edit self, now: Moment) {
+  if now < @latest { @was_clock_set_back = true } else { @latest = now }
+}
+
+// ## The claims' terms
+
+spec fn failures(tries: [Try], missed: Moment, number: Int) -> Int {
+  tries.count(past => past.missed == missed and past.number == number and past.delivery is :failed)
+}
+
+// The contact was alerted, or their address was refused, or their alert failed ten times.
+spec fn has_had_turn(tries: [Try], missed: Moment, number: Int) -> Bool {
+  failures(tries, missed, number) >= 10 or any past in tries {
+    past.missed == missed and past.number == number and past.delivery is :accepted(_) | :refused
+  }
+}
+
+spec fn had_time(last: Try, next: Try, wait: Duration) -> Bool {
+  if last.missed == next.missed and last.number != next.number and last.delivery is :accepted(at) {
+    next.made_at >= at + wait
+  } else {
+    true
+  }
+}
+
+// The state may be out of date, but all that it records did happen.
+spec fn is_faithful(history: History, state: State) -> Bool {
+  if any missed in state.ended { is_open(state.progress, missed) } { return false }
+
+  Alarm { missed, turn } = state.progress.alarm else return true
+  is_sound(state.progress, history.trip)
+    and not state.ended.has(missed)
+    and (every earlier in 0..turn.number { has_had_turn(history.tries, missed, earlier) })
+    and match turn.stage {
+      :sending(count) => count <= failures(history.tries, missed, turn.number)
+      :waiting(_) => has_had_turn(history.tries, missed, turn.number)
+    }
+}
+
+// The state is behind none of the tries.
+spec fn is_current(history: History, state: State) -> Bool {
+  keeps_time(history, state.progress) and every past in history.tries {
+    state.ended.has(past.missed)
+      or (state.progress.alarm is some(alarm)
+        and alarm.missed == past.missed
+        and past.number <= alarm.turn.number)
+  }
+}
+
+// If the last try was accepted, its wait is counted from then, or is already over.
+spec fn keeps_time(history: History, progress: Progress) -> Bool {
+  Alarm { missed, turn } = progress.alarm else return true
+  last = history.tries.last() else return true
+  :accepted(at) = last.delivery else return true
+  if last.missed != missed or history.was_clock_set_back { return true }
+
+  at <= history.latest and match turn.stage {
+    _ if last.number < turn.number => history.latest >= at + history.wait
+    :waiting(since) => since == at
+    :sending(_) => true
+  }
+}

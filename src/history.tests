@@ -1,0 +1,20 @@
+import ./samples { at, sample_trip }
+
+// The claims would also hold of steps that did nothing.
+test "a history has the tries that the worker would make" {
+  var history = History(sample_trip("ridge", ["12:00"]), 15m, at("12:00"))
+  history.decide(News {}, at("12:30"))
+  history.alert(does_save_work: true, delivery: :accepted(at("12:30")))
+  history.restart()  // That the alert was accepted hadn't been saved, so it's repeated.
+  history.alert(does_save_work: true, delivery: :accepted(at("12:30")))
+  history.save(does_work: true)
+  history.restart()
+  history.decide(News {}, at("12:44"))
+  expect history.memory.progress.owed_alert() is none
+
+  history.decide(News {}, at("12:45"))
+  history.alert(does_save_work: true, delivery: :refused)
+  history.alert(does_save_work: true, delivery: :failed)
+  expect history.tries.map(sent => sent.number) == [0, 0, 1, 2]
+  expect not history.has_disk_failed and not history.was_clock_set_back
+}
