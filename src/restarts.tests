@@ -4,7 +4,7 @@ import server/scenarios {
   set_peer, start_command, wait, write_file,
 }
 import ./samples { sample_trip }
-import ./scene { Services, wait_until, with_trips }
+import ./scene { Services, Stop, stop_worker, wait_until, with_trips }
 import ./trips { Trip }
 
 with scenarios
@@ -15,20 +15,11 @@ const in_turn: List<Text> = ["09:02 ridge-Ann", "09:07 ridge-Bo", "09:12 ridge-C
 
 fn ridge() -> Trip { sample_trip("ridge", ["09:01"], grace_minutes: 1) }
 
-type Stop = signal | kill | power_loss
-
 test "a restart keeps the escalation's place, and the rest of the wait" {
   with_trips([ridge()], () => {
     worker = start_command(watch)
     wait_until("09:09")
-    match each(Stop.all) {
-      :signal => {
-        worker.signal(:term)
-        expect worker.wait_for_exit(1s) == 0
-      }
-      :kill => kill()
-      :power_loss => power_loss()
-    }
+    stop_worker(worker, each(Stop.all))
 
     since = checkpoint()
     _ = start_command(watch)

@@ -2,8 +2,8 @@
 import json
 import time
 import server/scenarios {
-  FakeResponse, HostProcess, PeerRequest, Peers, checkpoint, peer_address, run_command,
-  start_command, wait, write_file,
+  FakeResponse, HostProcess, PeerRequest, Peers, checkpoint, kill, peer_address, power_loss,
+  run_command, start_command, wait, write_file,
 }
 import ./escalation { Acknowledgment, Message }
 import ./main
@@ -30,6 +30,7 @@ pub shared data Services {
 
   // Calls about these devices and addresses get these responses.
   broken: Map<Text, FakeResponse> = Map(),
+  receipt_delay_ms: Int = 0,  // how long after a new alert has gone out its reply comes
 }
 
 pub Services is Peers {
@@ -81,17 +82,17 @@ fn Services.accept_alert(edit self, alarm: Str, number: Str, request: PeerReques
     steady_at: Clock.monotonic(),
   })
 
-  FakeResponse { status: 201, body: `{"age_seconds": 0}` }
+  FakeResponse { status: 201, body: `{"age_seconds": 0}`, delay_ms: @receipt_delay_ms }
 }
 
 pub fn Services.hiker_writes(edit self, trip: Str, written: Str, arrives: Str) {
   @messages.push(("{trip}-device", Message { written_at: at(written), received_at: at(arrives) }))
 }
 
-// The contact answers the last alert that they got.
+// The contact answers the last alert that they got. The service keeps an alarm's first answer.
 pub fn Services.acknowledge(edit self, to: Str, time_of_day: Str) {
   alert = @delivered.last_where(alert => alert.to == to) else panic("they weren't alerted")
-  @acknowledgments[alert.alarm] = Acknowledgment { by: to, at: at(time_of_day) }
+  _ = @acknowledgments.get_or_insert(alert.alarm, Acknowledgment { by: to, at: at(time_of_day) })
 }
 
 pub fn Services.recipients(self) -> List<Text> { @delivered.map(alert => alert.to) }
@@ -121,10 +122,25 @@ pub fn add_trip(trip: Trip) {
   expect run_command("add new.json").exit_code == 0
 }
 
+pub type Stop = signal | kill | power_loss
+
+pub fn stop_worker(worker: HostProcess, how: Stop) {
+  match how {
+    :signal => {
+      worker.signal(:term)
+      expect worker.wait_for_exit(1s) == 0
+    }
+    :kill => kill()
+    :power_loss => power_loss()
+  }
+}
+
+pub fn wait_until(time_of_day: Str) { wait_until_moment(at(time_of_day)) }
+
 // Waits in short steps, since a scene skips some of a worker's rounds in a long one.
-pub fn wait_until(time_of_day: Str) {
+pub fn wait_until_moment(moment: Moment) {
   loop {
-    left = at(time_of_day) - Moment.from_ms(checkpoint().at)
+    left = moment - Moment.from_ms(checkpoint().at)
     if left <= 0s { return }
     wait(min(left, 10m))
   }

@@ -1,0 +1,194 @@
+// This test draws a whole morning at random: checkpoints, late messages, acknowledgments, outages
+// and stops. The real worker has to send just the alerts that a plain model does, each in the same
+// minute. `stet test src/timelines.tests --for 5m` draws more.
+//
+// Things happen as a minute begins, and the worker's rounds come 10 s and 40 s into it. So no
+// timing is close, and the model can count in whole minutes, from 09:00.
+import random { Rng }
+import time
+import server/scenarios { HostProcess, Peers, read_file, set_peer, start_command }
+import ./samples { at, sample_trip }
+import ./scene { Services, Stop, stop_worker, wait_until_moment, with_trips }
+import ./trips { Trip }
+
+with scenarios
+with Peers = Services {}
+
+const last_minute = 30
+const names: List<Text> = ["Ann", "Bo", "Cy"]
+
+// The wait is a little short, so that it's over by the round that comes two minutes later.
+const wait_minutes = 2
+const watch = "watch --poll 30s --wait 115s"
+
+fn clock(minute: Int) -> Text { "09:{minute.zero_pad(2)}" }
+
+// ## The model, which is written from SPEC.md and NOTES.md
+
+data Alarm { missed: Int, alerts_sent: Int = 0, next_alert_at: Int }
+data Alert { alarm: Int, to: Text, summary: Text }
+
+data Hike {
+  id: Text,
+  checkpoints: List<Int>,
+  grace: Int,
+  arrived: List<Int> = [],         // when each message that the service has was written
+  known: List<Int> = [],           // those that the worker could have fetched
+  answers: Map<Int, Int> = Map(),  // when each alarm was first acknowledged
+  heard_answers: List<Int> = [],   // the times of those that ended an alarm
+  alarm: Alarm? = none,
+  alerts: List<Alert> = [],
+}
+
+data Reach { messages: Bool, alerts: Bool }
+
+fn Hike.has_met(self, due: Int) -> Bool { @known.any(written => written > due) }
+
+fn Hike.first_open(self) -> Int? {
+  @checkpoints.first_where(due => {
+    not @has_met(due) and not @heard_answers.any(answered => due + @grace <= answered)
+  })
+}
+
+// Does what a running worker owes the hiker in this minute.
+fn Hike.pass(edit self, minute: Int, reach: Reach) {
+  if reach.messages { @known = @arrived }
+  if @alarm is some(alarm) {
+    if @checkpoints.all(due => due > minute or @has_met(due)) {
+      @alarm = none
+    } else if reach.alerts and @answers.get(alarm.missed) is some(answered) {
+      @heard_answers.push(answered)
+      @alarm = none
+    }
+  }
+
+  due = @first_open() else return
+  if @alarm is none and due + @grace <= minute {
+    @alarm = Alarm { missed: due, next_alert_at: minute }
+  }
+
+  alarm = @alarm else return
+  if minute < alarm.next_alert_at or not reach.alerts { return }
+  to = "{@id}-{names[alarm.alerts_sent % names.size]}"
+  summary = summarize(clock(minute), to, clock(due), is_unsure: not reach.messages)
+  @alerts.push(Alert { alarm: alarm.missed, to, summary })
+  @alarm = Alarm {
+    ..alarm,
+    alerts_sent: alarm.alerts_sent + 1,
+    next_alert_at: minute + wait_minutes,
+  }
+}
+
+fn summarize(sent: Str, to: Str, due: Str, is_unsure: Bool) -> Text {
+  "{sent} {to} about {due}{if is_unsure { ", unsure" } else { "" }}"
+}
+
+// ## Drawing a morning
+
+fn one_in(edit rng: Rng, odds: Int) -> Bool { rng.below(odds) == 0 }
+
+// Checkpoints may be close enough for their grace periods to overlap.
+fn draw_hike(edit rng: Rng, id: Str) -> Hike {
+  var checkpoints = List<Int>(), due = 0
+  for _ in 0..=rng.below(5) {
+    due += 1 + rng.below(7)
+    checkpoints.push(due)
+  }
+
+  Hike { id, checkpoints, grace: 1 + rng.below(4) }
+}
+
+// A message is up to five minutes late. Anyone who has been alerted may answer, even about an alarm
+// that's over.
+fn draw_news(edit rng: Rng, edit hike: Hike, minute: Int) {
+  if one_in(edit rng, 6) {
+    written = max(minute - rng.below(6), 0)
+    hike.arrived.push(written)
+    Peers.hiker_writes(hike.id, clock(written), arrives: clock(minute))
+  }
+
+  to = "{hike.id}-{names[rng.below(names.size)]}"
+  if one_in(edit rng, 4) and hike.alerts.last_where(alert => alert.to == to) is some(alert) {
+    _ = hike.answers.get_or_insert(alert.alarm, minute)
+    Peers.acknowledge(to, clock(minute))
+  }
+}
+
+// A 401 isn't retried, so an outage doesn't shift the rounds.
+fn draw_outages(edit rng: Rng) -> Reach {
+  reach = Reach { messages: not one_in(edit rng, 8), alerts: not one_in(edit rng, 8) }
+  set_peer("messages", if reach.messages { :ok } else { :status(401) }, optional: true)
+  set_peer("alerts", if reach.alerts { :ok } else { :status(401) }, optional: true)
+  reach
+}
+
+fn draw_stop(edit rng: Rng) -> Stop { Stop.all[rng.below(Stop.all.size)] }
+
+// ## Playing it
+
+fn wait_into(minute: Int, offset: Duration) { wait_until_moment(at(clock(minute)) + offset) }
+
+// Starts the worker if it's stopped, and may stop it again between the minute's two rounds.
+// Returns the one that's left running.
+fn play_rounds(edit rng: Rng, running: HostProcess?, minute: Int) -> HostProcess {
+  // This stop comes when the first round's alerts have gone out, but before their replies.
+  is_cut_off = one_in(edit rng, 6)
+  if is_cut_off { Peers.receipt_delay_ms = 5_000 }
+  wait_into(minute, 10s)
+  worker = running else start_command(watch)
+  if not is_cut_off { return worker }
+
+  wait_into(minute, 13s)
+  stop_worker(worker, draw_stop(edit rng))
+  Peers.receipt_delay_ms = 0
+  wait_into(minute, 40s)
+  start_command(watch)
+}
+
+fn delivered_summaries(id: Str) -> List<Text> {
+  Peers.delivered.filter(alert => alert.to.starts_with("{id}-")).map(alert => {
+    due = alert.text.cut_text("due to check in at ").1 else panic("it names no checkpoint")
+    is_unsure = alert.text.contains("can't be reached")
+    summarize(
+      "{time.time_of_day(alert.at)}".first_bytes(5),
+      alert.to,
+      due.first_bytes(5),
+      is_unsure,
+    )
+  })
+}
+
+fn Hike.trip(self) -> Trip {
+  times = @checkpoints.map(due => clock(due))
+  sample_trip(@id, times.map(time => time[..]), @grace)
+}
+
+test "whatever happens in a morning, the worker sends just the alerts that are owed" (seed: u32) {
+  set_time_limit(120s)
+  var rng = random.new(seed)
+  var hikes = List<Hike>()
+  for id in ["ridge", "gorge", "marsh", "coast"] { hikes.push(draw_hike(edit rng, id)) }
+
+  with_trips(hikes.map(hike => hike.trip()), () => {
+    var worker: HostProcess? = none, restart_at = 0
+    for minute in 1..=last_minute {
+      wait_into(minute, 0s)
+      for edit hike in hikes { draw_news(edit rng, edit hike, minute) }
+      reach = draw_outages(edit rng)
+      if worker is some(running) and one_in(edit rng, 6) {
+        stop_worker(running, draw_stop(edit rng))
+        worker = none
+        restart_at = minute + rng.below(5)
+      }
+
+      if minute < restart_at { continue }
+      worker = play_rounds(edit rng, worker, minute)
+      wait_into(minute, 50s)
+      for edit hike in hikes {
+        hike.pass(minute, reach)
+        expect delivered_summaries(hike.id) == hike.alerts.map(alert => alert.summary)
+        expect (read_file("data/ended/{hike.id}") is not none) == (hike.first_open() is none)
+      }
+    }
+  })
+}
