@@ -1,11 +1,15 @@
 // These tests stop the real worker and break its disk. Each begins at 09:00.
+import json
+import sim
 import server/scenarios {
-  Peers, checkpoint, kill, power_loss, read_file, read_file_bytes, run_command, set_disk_fault,
-  set_peer, start_command, wait, write_file,
+  Peers, checkpoint, kill, power_loss, read_file, read_file_bytes, remove_file, run_command,
+  set_disk_fault, set_peer, start_command, wait, write_file,
 }
-import ./samples { sample_trip }
+import ./escalation { Alarm, Progress }
+import ./samples { at, sample_trip }
 import ./scene { Services, Stop, stop_worker, wait_until, with_trips }
 import ./trips { Trip }
+import ./turns { Turn }
 
 with scenarios
 with Peers = Services {}
@@ -130,11 +134,29 @@ test "progress that can't be read for lack of file descriptors isn't taken for d
 
 test "a damaged trip is reported, and the others are watched" {
   with_trips([ridge()], () => {
-    write_file("data/trips/gorge.json", "garbage")
+    // Watching a copy of ridge's plan as gorge would mix up the two trips' progress.
+    write_file("data/trips/gorge.json", each("garbage", json.encode(ridge())))
     worker = start_command(watch)
     wait_until("09:03")
     expect Peers.recipients() == ["ridge-Ann"]
     expect worker.stderr().contains("gorge: NOT WATCHED")
+  })
+}
+
+test "a panic in one trip's task stops no other trip, and the next scan takes that one up again" {
+  sim.allow_panics(1)
+  with_trips([ridge(), sample_trip("gorge", ["08:00"])], () => {
+    // No turn can follow this one, so moving on from it panics.
+    last_turn = Turn { number: 1 << 56, stage: :waiting(at("08:30")) }
+    stuck = Progress { alarm: Alarm { missed: at("08:00"), turn: last_turn } }
+    write_file("data/progress/gorge.json", json.encode(stuck))
+    _ = start_command(watch)
+    wait(10s)
+    expect Peers.delivered.is_empty()
+
+    remove_file("data/progress/gorge.json")
+    wait_until("09:03")
+    expect Peers.timeline() == ["09:00 gorge-Ann", "09:02 ridge-Ann"]
   })
 }
 
