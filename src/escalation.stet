@@ -209,6 +209,10 @@ pub fn Progress.owed_alert(self) -> Alarm? {
 pub fn Progress.record(edit self, delivery: Delivery) -> Bool {
   require @owed_alert() is not none
 
+  // Only the turn changes, so no delivery ever ends an alarm.
+  claim old @alarm is some(was) and @alarm is some(alarm) and alarm.missed == was.missed
+  claim self == Progress { ..old self, alarm: @alarm }
+
   edit alarm = @alarm else panic("no alert is owed")
   alarm.turn.record(delivery)
 }

@@ -207,9 +207,13 @@ fn Watcher.run_round(self, edit tracked: Tracked) {
   claim Watcher.decide called or is_stopping returned true
   claim before Watcher.decide(_, given, news) {
     given == old tracked
-      and (any Watcher.check_messages returned inbox { news.messages == (inbox?.messages else []) })
-      and any Watcher.check_alarm returned status {
-        news.acknowledgment == if status is :acknowledged(answer) { answer } else { none }
+      and (any Watcher.check_messages(_, trip, progress) returned inbox {
+        (trip, progress) == (given.trip, given.progress)
+          and news.messages == (inbox?.messages else [])
+      })
+      and any Watcher.check_alarm(_, trip, progress) returned status {
+        (trip, progress) == (given.trip, given.progress)
+          and news.acknowledgment == if status is :acknowledged(answer) { answer } else { none }
       }
   }
 
@@ -291,6 +295,14 @@ fn Watcher.alert(self, edit tracked: Tracked, has_checked_messages: Bool, status
 
 // Returns none if the service didn't answer.
 fn Watcher.check_messages(self, trip: Trip, progress: Progress) -> Inbox? {
+  // It asks about this hiker's device, and passes on just what the service answered.
+  claim before MessageService.fetch(_, device, written_after) {
+    device == trip.device and written_after == progress.last_written
+  }
+
+  claim every MessageService.fetch returned inbox { result == inbox }
+  claim result is none or MessageService.fetch returned _
+
   inbox = semaphore.with_permit(
     MessageCalls,
     max_queue_time,
@@ -310,6 +322,17 @@ fn Watcher.check_messages(self, trip: Trip, progress: Progress) -> Inbox? {
 type AlarmStatus = unknown | unanswered | acknowledged(Acknowledgment)
 
 fn Watcher.check_alarm(self, trip: Trip, progress: Progress) -> AlarmStatus {
+  // It asks about this alarm, and passes on just what the service answered.
+  claim before AlertService.acknowledgment(_, asked_trip, alarm) {
+    asked_trip == trip and alarm == progress.alarm
+  }
+
+  claim every AlertService.acknowledgment returned found {
+    result == if found is some(answer) { :acknowledged(answer) } else { :unanswered }
+  }
+
+  claim result is :unknown or AlertService.acknowledgment returned _
+
   alarm = progress.alarm else return :unknown
   found = semaphore.with_permit(
     AlertCalls,
