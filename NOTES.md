@@ -32,9 +32,12 @@
   can't be fetched, the escalation goes on.
 - While the alert service is down, nobody loses their turn. A contact is passed over if the service
   refuses their address, or if their alert fails in ten rounds in which it answered another call.
-- If the disk fails, alerts still go out, and the save is tried again each round.
+- If the disk fails, alerts still go out, and the save is tried again each round. A finished trip
+  stays in the worker until its end is saved. A restart before a save works goes back to the last
+  one that did. If a late message has met the alarm's checkpoint by then, the list may start over.
 - Progress that can't be read is renamed to ID.json.damaged, and the trip starts over from what the
-  services remember. A plan that can't be read is logged as NOT WATCHED at every poll.
+  services remember. A plan that can't be read is logged as NOT WATCHED at every poll. So is a trip
+  whose progress can't be read for lack of file descriptors, and that progress is left as it is.
 - Each service's calls may take a third of the process's file descriptors. Only if that many are
   hanging at once do other trips wait. Their alerts then go out late, and after 30 s without their
   messages they count as silent.

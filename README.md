@@ -63,19 +63,49 @@ Both take `Authorization: Bearer TOKEN`, and use JSON with RFC 3339 times. src/s
   `{"acknowledgment": null}`.
 
 ## What's proved, and what's tested
-These are proved of the rules that decide each round, for any trip, messages and time:
+**The rules** (src/escalation.stet, src/turns.stet) are proved for any trip, messages and time:
 - If no alarm is under way, one is raised exactly when a checkpoint's grace period has passed with no
-  message written after it, and no contact has answered for it.
+  message written after it, and no contact has answered for it. It's raised for the earliest.
 - An alarm ends exactly when it's acknowledged, or there's a message written after every checkpoint
   that has come due. An older message never ends it, and nor does one dated after its own arrival.
-- An acknowledgment never excuses a later checkpoint that the hiker still had time to meet.
+- An acknowledgment answers for every checkpoint whose grace period had ended by then, and never
+  excuses a later one that the hiker still had time to meet.
+- An alert names the earliest checkpoint that's neither met nor answered for, and that one has come
+  due. How its time is spelled, and the rest of the alert's text, are only tested.
 - An alarm starts with the first contact and moves on one at a time: when their time to answer is
   over, or their alert is refused or has failed ten times.
 - A trip only counts as finished when it has no alarm and every checkpoint is met or answered for.
 - Progress reads back from its JSON exactly as it was.
 
-The worker around those rules is only tested: fetching messages and acknowledgments, sending alerts,
-telling an outage from a bad contact, timeouts and retries, keeping trips from holding each other up,
-and keeping an escalation's place through a restart. The tests run it against the fake services with
-lost replies, hangs, a full disk, kills and power cuts. A script runs the built program on 1,200
-trips at once, and by hand it has run 10,000, in about 240 MB. Trip files are checked as they're read.
+**A round** of the real worker (src/watcher.stet) is proved, whatever the services and the disk do:
+- Unless the worker is stopping, it applies the rules once, to what the services said of that trip.
+- It tries to send one alert if the rules leave one owed, and otherwise none. That's the alert for
+  the contact whose turn it is, and the turn's save is tried first. No other part of the worker sends.
+- A contact only counts as alerted, or as refused, if the alert service said so.
+- It goes on from where the last round ended, or from the progress that was loaded. The worker only
+  ends a trip that's finished.
+
+**A whole escalation** is proved of a model (src/history.stet), which takes a round's steps with the
+real rules, in any order and any number of times, with restarts anywhere:
+- Nobody is skipped, even if saves fail or progress is damaged. Before a contact is tried, each
+  earlier one was alerted, or refused, or their alert failed ten times.
+- Nobody is alerted twice for one turn, as long as the disk works. The escalation never goes back to
+  an earlier turn, and only starts again once its alarm has ended. A try may be repeated under the
+  same name, so this relies on the alert service to drop repeats.
+- Each contact has all their time to answer, as long as the disk works and the clock isn't set back.
+- No alert is tried for an alarm that has ended, unless its end was lost: by a stop that came before
+  it was saved, or by damage to the disk.
+
+The proofs stop there. That the model's steps are the worker's is seen by reading it beside the
+claims on a round, and it assumes that a restart finds what was last saved.
+
+**Only tested:** that every trip gets its rounds, and on time; the requests to both services and the
+reading of their replies, including how long ago an alert was accepted; timeouts and retries; the
+files in the data folder; and keeping trips from holding each other up.
+- The real worker runs against the fake services with lost replies, hangs, a failing disk, no file
+  descriptors left, a panic in one trip, kills and power cuts.
+- src/timelines.tests draws checkpoints, late messages, acknowledgments, outages and stops together,
+  and compares every alert with a plain model's, minute by minute.
+- A script runs the built program on 1,200 trips at once. By hand it has run 10,000, in about 240 MB.
+
+**Checked at run time:** trip files and saved progress, against their types, as they're read.
