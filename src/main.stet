@@ -8,6 +8,7 @@ import error
 import io
 import json
 import sockets
+import unix
 import web
 import ./alert_service { AlertService }
 import ./message_service { MessageService }
@@ -67,7 +68,14 @@ fn watch(folder: Path, timing: Timing) {
   }
 
   _lock = worker.store.lock_for_watching()
+  run_until_stopped(worker)
+}
 
+// A print blocks every task while its reader is stalled, so this list mustn't have Log, Stderr,
+// Stdout or Console.
+fn run_until_stopped(worker: Watcher)
+    uses files, network, tasks, Clock, Process, Random, Signals.catch, Signals.received,
+      Signals.release, client.Limiters {
   // The watcher logs each failure itself, with the trip that it belongs to.
   with Http = client.new_pool(quiet: true) {
     _ = sockets.until_signal([:int, :term, :hup], 10s, () => worker.run())
