@@ -11,6 +11,7 @@ import sockets
 import unix
 import web
 import ./alert_service { AlertService }
+import ./log_queue { Backlog, QueuedLog }
 import ./message_service { MessageService }
 import ./watcher { Watcher }
 import ./store
@@ -68,16 +69,16 @@ fn watch(folder: Path, timing: Timing) {
   }
 
   _lock = worker.store.lock_for_watching()
-  run_until_stopped(worker)
+  with Backlog = log_queue.new_backlog() { log_queue.write_during(() => run_until_stopped(worker)) }
 }
 
 // A print blocks every task while its reader is stalled, so this list mustn't have Log, Stderr,
 // Stdout or Console.
 fn run_until_stopped(worker: Watcher)
     uses files, network, tasks, Clock, Process, Random, Signals.catch, Signals.received,
-      Signals.release, client.Limiters {
+      Signals.release, client.Limiters, Backlog, Log.implement {
   // The watcher logs each failure itself, with the trip that it belongs to.
-  with Http = client.new_pool(quiet: true) {
+  with Log = QueuedLog {}, Http = client.new_pool(quiet: true) {
     _ = sockets.until_signal([:int, :term, :hup], 10s, () => worker.run())
   }
 }
