@@ -80,6 +80,15 @@ test "a full disk doesn't silence the alarm, and the progress is saved once ther
   })
 }
 
+test "a worker that's started on a failing disk still raises the alarm" {
+  with_trips([ridge()], () => {
+    set_disk_fault(:error)
+    _ = start_command(watch)
+    wait_until("09:14")
+    expect Peers.timeline() == in_turn
+  })
+}
+
 test "a last check-in isn't forgotten while the disk won't take the trip's end" {
   with_trips([sample_trip("ridge", ["09:01"], grace_minutes: 5)], () => {
     Peers.hiker_writes("ridge", "09:02", arrives: "09:02")
