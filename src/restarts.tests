@@ -2,8 +2,8 @@
 import json
 import sim
 import server/scenarios {
-  Peers, checkpoint, kill, power_loss, read_file, read_file_bytes, remove_file, run_command,
-  set_disk_fault, set_peer, start_command, wait, write_file,
+  DiskFault, Peers, checkpoint, kill, power_loss, read_file, read_file_bytes, remove_file,
+  run_command, set_disk_fault, set_peer, start_command, wait, write_file,
 }
 import ./escalation { Alarm, Progress }
 import ./samples { at, sample_trip }
@@ -83,6 +83,22 @@ test "a full disk doesn't silence the alarm, and the progress is saved once ther
 test "a worker that's started on a failing disk still raises the alarm" {
   with_trips([ridge()], () => {
     set_disk_fault(:error)
+    _ = start_command(watch)
+    wait_until("09:14")
+    expect Peers.timeline() == in_turn
+  })
+}
+
+test "however the disk fails for good, and whenever the worker restarts, nobody misses an alert" {
+  with_trips([ridge()], () => {
+    fault: DiskFault = each(:full, :error, :error_after(each(1..4)))
+    (fails_at, stops_at) = each(("09:00", "09:01"), ("09:01", "09:03"), ("09:04", "09:09"))
+    worker = start_command(watch)
+    wait_until(fails_at)
+    set_disk_fault(fault, checks_next_run: false)
+    wait_until(stops_at)
+    stop_worker(worker, each(Stop.all))
+
     _ = start_command(watch)
     wait_until("09:14")
     expect Peers.timeline() == in_turn
