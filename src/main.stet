@@ -63,7 +63,7 @@ fn watch(folder: Path, timing: Timing) {
       with_retries(web.from_env(url: "MESSAGES_URL", bearer: "MESSAGES_TOKEN"))
     ),
     alerts: AlertService(with_retries(web.from_env(url: "ALERTS_URL", bearer: "ALERTS_TOKEN"))),
-    store: store.open(folder),
+    store: store.open_for_watching(folder),
     poll: timing.poll,
     wait: timing.wait,
   }

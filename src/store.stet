@@ -9,11 +9,16 @@ import ./trips { Trip }
 pub type Store { root: Path }
 
 // The folders are private, since they say who is away from home and how to reach their family.
-pub fn open(root: Path) -> Store {
-  io.make_private_folders("{root}/trips")
-  io.make_private_folders("{root}/progress")
-  io.make_private_folders("{root}/ended")
+pub fn open(root: Path, durable: Bool = true) -> Store {
+  io.make_private_folders("{root}/trips", durable)
+  io.make_private_folders("{root}/progress", durable)
+  io.make_private_folders("{root}/ended", durable)
   Store { root }
+}
+
+// A disk that can't sync mustn't keep the worker from starting. Its saves will report the trouble.
+pub fn open_for_watching(root: Path) -> Store {
+  open(root) catch _ { open(root, durable: false) }
 }
 
 // Keeps out a second worker. The system releases the lock however this process ends.
