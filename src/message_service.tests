@@ -37,3 +37,33 @@ test "an error or a strange reply isn't taken for an empty inbox" {
   reply = each(web.reply(404), web.reply(500), web.reply(200, `{}`), web.reply(200, "<html>"))
   with Http = web.FakeHttp { replies: [reply] } { expect service().fetch("sat-1", none) fails _ }
 }
+
+// ## Text that was garbled on its way
+
+// Returns what's fetched when an old message and a check-in both have this text.
+fn fetch_with_text(text: [u8]) -> Inbox {
+  body = concat([
+    `{"messages": [`,
+    `{"written_at": "2027-03-01T08:00:00Z", "received_at": "2027-03-01T08:10:00Z", "text": "`,
+    text,
+    `"}, {"written_at": "2027-03-01T12:05:00Z", "received_at": "2027-03-01T12:20:00Z", "text": "`,
+    text,
+    `"}]}`,
+  ])
+  with Http = web.FakeHttp { replies: [:response(web.Response { status: 200, body })] } {
+    service().fetch("sat-1", none)
+  }
+}
+
+fn both_messages() -> Inbox {
+  Inbox {
+    messages: [
+      Message { written_at: at("08:00"), received_at: at("08:10") },
+      Message { written_at: at("12:05"), received_at: at("12:20") },
+    ],
+  }
+}
+
+test "a text that was cut off inside an emoji hides no message" {
+  expect fetch_with_text(concat(["All well ", "👍".bytes[..2]])) == both_messages()
+}
