@@ -1,4 +1,4 @@
-import ./samples { at, sample_trip }
+import ./samples { at, quotable, reply_of, sample_trip }
 import ./turns { Turn }
 
 fn ridge() -> Trip { sample_trip("ridge", ["12:00", "14:00"]) }
@@ -54,4 +54,17 @@ test "an alarm has an acknowledgment or none" {
   }
 
   expect http.sent[0].url == "https://alerts.example/alarms/ridge_1803902400000"
+}
+
+test "whatever bytes a contact's name has, their acknowledgment counts" (name: List<u8>) {
+  reply =
+    reply_of([`{"acknowledgment": {"by": "`, quotable(name), `", "at": "2027-03-01T12:40:00Z"}}`])
+  with Http = web.FakeHttp { replies: [reply] } {
+    expect service().acknowledgment(ridge(), second_turn())?.at == at("12:40")
+  }
+}
+
+test "whatever bytes come with a receipt, the alert counts as accepted" (note: List<u8>) {
+  reply = reply_of([`{"age_seconds": 0, "note": "`, quotable(note), `"}`])
+  with Http = web.FakeHttp { replies: [reply] } { expect send_second() == :accepted(0s) }
 }

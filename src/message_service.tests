@@ -1,4 +1,4 @@
-import ./samples { at }
+import ./samples { at, quotable, reply_of }
 
 fn service() -> MessageService {
   MessageService(web.Client { site: web.site("https://sat.example") })
@@ -42,7 +42,7 @@ test "an error or a strange reply isn't taken for an empty inbox" {
 
 // Returns what's fetched when an old message and a check-in both have this text.
 fn fetch_with_text(text: [u8]) -> Inbox {
-  body = concat([
+  reply = reply_of([
     `{"messages": [`,
     `{"written_at": "2027-03-01T08:00:00Z", "received_at": "2027-03-01T08:10:00Z", "text": "`,
     text,
@@ -50,9 +50,7 @@ fn fetch_with_text(text: [u8]) -> Inbox {
     text,
     `"}]}`,
   ])
-  with Http = web.FakeHttp { replies: [:response(web.Response { status: 200, body })] } {
-    service().fetch("sat-1", none)
-  }
+  with Http = web.FakeHttp { replies: [reply] } { service().fetch("sat-1", none) }
 }
 
 fn both_messages() -> Inbox {
@@ -66,4 +64,8 @@ fn both_messages() -> Inbox {
 
 test "a text that was cut off inside an emoji hides no message" {
   expect fetch_with_text(concat(["All well ", "👍".bytes[..2]])) == both_messages()
+}
+
+test "whatever bytes a text has, every message counts" (text: List<u8>) {
+  expect fetch_with_text(quotable(text)) == both_messages()
 }

@@ -1,5 +1,6 @@
-// A trip and its times, for the tests of every module.
+// A trip, its times and replies, for the tests of every module.
 import time
+import web
 import ./trips { Contact, Trip }
 
 // Returns a time such as "12:30" on the day that a scene starts, which it does at 09:00.
@@ -16,4 +17,13 @@ pub fn sample_trip(id: Str, checkpoints: [Str], grace_minutes: Int = 30) -> Trip
     grace_minutes,
     contacts: ["Ann", "Bo", "Cy"].map(name => Contact { name, address: "sms:{id}-{name}" }),
   }
+}
+
+// Makes any bytes fit between JSON's quotes, without making them valid UTF-8.
+pub fn quotable(bytes: [u8]) -> List<u8> {
+  bytes.filter(byte => byte >= ' ' and byte != '"' and byte != '\\')
+}
+
+pub fn reply_of(parts: [[u8]]) -> web.SendResult {
+  :response(web.Response { status: 200, body: concat(parts) })
 }
