@@ -26,8 +26,9 @@
 - A trip has one alarm at a time. Missing another checkpoint during it doesn't start the list over.
 - An alert names the earliest checkpoint that's neither met nor answered for. If a late message has
   met the one that raised the alarm, that's a later one, whose grace period may still be running.
-- Any message counts as a check-in, since its text isn't read. A garbled one never counts, and nor
-  does one that's dated after the service received it. One dated in the future waits for that time.
+- Any message counts as a check-in, even if its text isn't valid UTF-8. One whose times are garbled
+  never counts, and nor does one that's dated after the service received it. One dated in the future
+  waits for that time.
 - If messages can't be fetched, that counts as silence, and the alert says so. If acknowledgments
   can't be fetched, the escalation goes on.
 - While the alert service is down, nobody loses their turn. A contact is passed over if the service

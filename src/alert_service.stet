@@ -4,6 +4,7 @@ import json { Json }
 import time
 import web
 import ./escalation { Acknowledgment, Alarm, Progress }
+import ./replies
 import ./trips { Contact, Trip }
 
 pub type AlertService { api: web.Client }
@@ -61,10 +62,10 @@ pub fn AlertService.send(self, trip: Trip, alarm: Alarm, alert: Alert) -> Receip
     return :refused
   }
 
-  :accepted(Duration.from_seconds(response.parse_json<Accepted>().age_seconds))
+  :accepted(Duration.from_seconds(replies.parse<Accepted>(response).age_seconds))
 }
 
 // This covers every alert of the alarm, so a contact can still answer once their turn is over.
 pub fn AlertService.acknowledgment(self, trip: Trip, alarm: Alarm) -> Acknowledgment? {
-  @api.get_json<AlarmStatus>("/alarms/{alarm_id(trip, alarm)}").acknowledgment
+  replies.get<AlarmStatus>(@api, "/alarms/{alarm_id(trip, alarm)}").acknowledgment
 }

@@ -2,6 +2,7 @@
 import json { Json }
 import web
 import ./escalation { Message }
+import ./replies
 
 pub type MessageService { api: web.Client }
 
@@ -21,7 +22,7 @@ pub fn MessageService.fetch(self, device: Str, written_after: Moment?) -> Inbox 
     "/messages?device={device}"
   }
 
-  listed = @api.get_json<Listing>(path).messages
+  listed = replies.get<Listing>(@api, path).messages
   messages = listed
     .filter_map(raw => json.try_decode<Message>(raw.text()))
     .filter(message => not message.is_misdated())
