@@ -69,6 +69,15 @@ test "an alert whose replies are lost reaches its contact once" {
   })
 }
 
+test "a contact has all their time, though their receipt's age isn't a whole number" {
+  with_trips([due_at_once("ridge")], () => {
+    Peers.broken["ridge-Ann"] = FakeResponse { body: `{"age_seconds": 0.25}` }
+    _ = start_command("watch --wait 15m")
+    wait_until("09:18")
+    expect Peers.timeline() == ["09:17 ridge-Bo"]  // The fake doesn't list Ann's, at 09:02.
+  })
+}
+
 // ## Trouble with one trip
 
 test "a contact who can't be reached is passed over" {
