@@ -68,3 +68,13 @@ test "whatever bytes come with a receipt, the alert counts as accepted" (note: L
   reply = reply_of([`{"age_seconds": 0, "note": "`, quotable(note), `"}`])
   with Http = web.FakeHttp { replies: [reply] } { expect send_second() == :accepted(0s) }
 }
+
+// A service whose clock was set back gives an age below zero.
+test "whatever a receipt's age is, the alert counts as accepted, and never in the future" (
+  ms: i32,
+) {
+  reply = web.reply(200, "\{\"age_seconds\": {F64(ms) / 1000.0}\}")
+  with Http = web.FakeHttp { replies: [reply] } {
+    expect send_second() == :accepted(if ms > 0 { Duration.from_ms(ms) } else { 0s })
+  }
+}
