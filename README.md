@@ -57,7 +57,8 @@ Both take `Authorization: Bearer TOKEN`, and use JSON with RFC 3339 times. src/s
 `ridge_1815213600000`. Its alerts are numbered from 0.
 - `PUT /alarms/ALARM/alerts/N` with `{"to": {"name": "…", "address": "…"}, "text": "…"}` sends an
   alert, unless that one has been sent already. It answers `{"age_seconds": 0}`, or for a repeat how
-  long ago it was first accepted. A 422 means that the address can't be reached.
+  long ago it was first accepted, which may have a fraction. A 422 means that the address can't be
+  reached.
 - `GET /alarms/ALARM` gives the first acknowledgment of any of its alerts, as
   `{"acknowledgment": {"by": "…", "at": "…"}}`. If there's none, or the alarm is unknown, it answers
   `{"acknowledgment": null}`.

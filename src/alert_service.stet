@@ -14,7 +14,7 @@ pub data Alert is Json { to: Contact, text: Text }
 // `age` is how long ago the service first accepted the alert, which is 0 unless this was a repeat.
 pub type Receipt = accepted(age: Duration) | refused
 
-data Accepted is Json { age_seconds: Size }
+data Accepted is Json { age_seconds: F64 }
 data AlarmStatus is Json { acknowledgment: Acknowledgment? = none }
 
 pub fn AlertService.new(take api: web.Client) -> AlertService { AlertService { api } }
@@ -62,7 +62,9 @@ pub fn AlertService.send(self, trip: Trip, alarm: Alarm, alert: Alert) -> Receip
     return :refused
   }
 
-  :accepted(Duration.from_seconds(replies.parse<Accepted>(response).age_seconds))
+  // The alert went out, so if its age can't be right, the contact's time starts now.
+  age = Duration.from_float_seconds(replies.parse<Accepted>(response).age_seconds) else 0s
+  :accepted(max(age, 0s))
 }
 
 // This covers every alert of the alarm, so a contact can still answer once their turn is over.
