@@ -155,6 +155,13 @@ pub fn Progress.advance(edit self, trip: Trip, news: News, now: Moment, wait: Du
     }
   }
 
+  // What a contact has answered for stays answered for.
+  claim if is_sound(old self, trip) {
+    every due in trip.checkpoints {
+      if is_answered_for(old self, due) { is_answered_for(self, due) }
+    }
+  }
+
   // An alarm that has ended leaves its checkpoint settled, so it isn't raised again at once.
   claim if old @alarm is some(alarm) and @alarm is none { not is_open(self, alarm.missed) }
 

@@ -56,6 +56,10 @@ pub fn Watcher.run(self) {
   claim never uses Watcher.deliver except [Watcher.alert]
   claim never uses Watcher.alert except [Watcher.run_round]
 
+  // Likewise, the claims on `watch` cover every end of a trip.
+  claim never uses Store.end except [Watcher.mark_ended]
+  claim never uses Watcher.mark_ended except [Watcher.watch]
+
   permits = calls_per_service()
   with Roster = Watched {},
       MessageCalls = semaphore.Semaphore.new(permits),
@@ -145,6 +149,9 @@ fn Watcher.was_ended(self, id: Str) -> Bool {
 // would start from whatever progress was last saved, and might not know that the hiker had checked
 // in.
 fn Watcher.mark_ended(self, id: Str) -> Bool {
+  claim before Store.end(_, ended) { ended == id }
+  claim result == (Store.end returned _)
+
   write(() => @store.end(id)) catch e {
     log(id, "can't record that it has ended: {e}")
     return false
@@ -295,7 +302,9 @@ fn Watcher.alert(self, edit tracked: Tracked, has_checked_messages: Bool, status
 
 // Returns none if the service didn't answer.
 fn Watcher.check_messages(self, trip: Trip, progress: Progress) -> Inbox? {
-  // It asks about this hiker's device, and passes on just what the service answered.
+  // It asks about this hiker's device, unless it gives up waiting in line, and passes on just what
+  // the service answered.
+  claim MessageService.fetch called or semaphore.with_permit failed _
   claim before MessageService.fetch(_, device, written_after) {
     device == trip.device and written_after == progress.last_written
   }
@@ -322,7 +331,11 @@ fn Watcher.check_messages(self, trip: Trip, progress: Progress) -> Inbox? {
 type AlarmStatus = unknown | unanswered | acknowledged(Acknowledgment)
 
 fn Watcher.check_alarm(self, trip: Trip, progress: Progress) -> AlarmStatus {
-  // It asks about this alarm, and passes on just what the service answered.
+  // It asks about this alarm, unless it gives up waiting in line, and passes on just what the
+  // service answered.
+  claim progress.alarm is none
+    or AlertService.acknowledgment called
+    or semaphore.with_permit failed _
   claim before AlertService.acknowledgment(_, asked_trip, alarm) {
     asked_trip == trip and alarm == progress.alarm
   }
@@ -364,6 +377,11 @@ fn Watcher.deliver(
   claim (result is :accepted(_)) == (AlertService.send returned :accepted(_))
   claim (result is :refused) == (AlertService.send returned :refused)
   claim if result is :failed { status is not :unknown }
+
+  // Their time to answer runs from when the service says that it accepted the alert.
+  claim after AlertService.send returned :accepted(age) {
+    any Clock.now returned now { result == :accepted(now - age) }
+  }
 
   receipt = semaphore.with_permit(AlertCalls, () => @alerts.send(trip, alarm, alert)) catch e {
     log_failure(trip, "can't alert {alert.to.name}: {e}")
