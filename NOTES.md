@@ -5,13 +5,33 @@
   checkpoint. So one written at 11:59, or at 12:00 exactly, doesn't meet a 12:00 checkpoint, and
   hikers have to be told so.
 - **When has a checkpoint "come due"?** At its own time, and not when its grace period ends. So at
-  14:10, a message written at 13:00 can't call off an alarm if there was a 14:00 checkpoint.
+  14:10, a message written at 13:00 can't call off an alarm if there was a 14:00 checkpoint. If the
+  network was down from 12:00 until then, contacts hear of a hiker who has missed nothing. And one
+  who acknowledges at 14:15 is alerted again at 14:30. Counting from the end of the grace period
+  would prevent both, but would call off more alarms.
 - **Should contacts hear that an alarm was called off?** SPEC.md only cancels pending alerts, so
   those who were already alerted get no all-clear.
+- **When should a failing alert cost a contact their turn?** Only while acknowledgments can be
+  fetched. So if Ann's alert and that call both keep failing, Bo is never tried, though he could be
+  reached. And if the service refuses every alert with a 429 or 503, but answers that call, Ann loses
+  her turn. Always moving on after a set time would cure the first, and make the second more common.
+- **How fast may a device's clock be?** Not at all: a check-in that's dated a second after the service
+  received it is ignored, and the alert may say that no message has been seen. It could count as
+  written when it was received, but then an old, delayed message could call off an alarm.
+- **Should messages from before a trip be read?** They are, so an alert may quote the time of one
+  from the device's last user. A history of over 16 MB, or about 170,000 bare messages, can't be
+  fetched at all, so that hiker is always silent. Trips have no start time to ask from.
+- **Must alerts go out while the disk hangs,** as a dead network mount does? They all wait for it,
+  and nothing is logged. Going on would mean abandoning saves that might land later, out of order.
+- **Who should hear that a trip isn't watched?** A plan that can't be read is only logged. Nothing
+  warns anyone if the worker itself is down.
+- **Should a full line of calls count as silence?** It does, so with very few file descriptors, other
+  trips' hanging calls can raise a false alarm. Waiting instead would delay true ones.
 
 ## Rules that must always hold
 1. If I miss a check-in and my grace period passes, my contacts are alerted.
-2. Nobody is alarmed before my grace period is over, or about a check-in that's known to be made.
+2. No alarm is raised before my grace period is over, and no alert is about a check-in that's known
+   to be made.
 3. A message that I wrote before my latest checkpoint never calls off the alarm.
 4. My contacts are alerted in order, each with time to answer, until one of them acknowledges.
 5. Stopping and restarting never loses an escalation's place: nobody is skipped or alerted twice.
@@ -33,14 +53,16 @@
   can't be fetched, the escalation goes on.
 - While the alert service is down, nobody loses their turn. A contact is passed over if the service
   refuses their address, or if their alert fails in ten rounds in which it answered another call.
-- If the disk fails, alerts still go out, and the save is tried again each round. A finished trip
-  stays in the worker until its end is saved. A restart before a save works goes back to the last
-  one that did. If a late message has met the alarm's checkpoint by then, the list may start over.
+- If the disk won't take saves, the worker still starts and alerts still go out, and the save is
+  tried again each round. A finished trip stays in the worker until its end is saved. A restart
+  before a save works goes back to the last one that did. If a late message has met the alarm's
+  checkpoint by then, the list may start over.
 - Progress that can't be read is renamed to ID.json.damaged, and the trip starts over from what the
   services remember. A plan that can't be read is logged as NOT WATCHED at every poll. So is a trip
   whose progress can't be read for lack of file descriptors, and that progress is left as it is.
 - If nobody is reading the log, alerts still go out. Some 100,000 lines can wait in memory, and later
-  ones are dropped. Those that are waiting are lost at a kill, or 2 s after a stop.
+  ones are dropped. Those that are waiting are lost at a kill, or 2 s after a stop. The report
+  of a panic doesn't go through that queue, and holds up the worker until it's read.
 - Each service's calls may take a third of the process's file descriptors. Only if that many are
   hanging at once do other trips wait. Their alerts then go out late, and after 30 s without their
   messages they count as silent.

@@ -30,7 +30,8 @@ out/escalator end ridge       # only if plans change: a finished trip ends by it
 ```
 
 Everything is kept in ./data, or in the folder that `--data` names. The worker can be stopped or
-killed at any time, so run it under a service manager that restarts it.
+killed at any time, so run it under a service manager that restarts it. Keep the folder on a local
+disk, since one that hangs stops every alert.
 
 **Hikers have to write after each checkpoint's time,** and within its grace period.
 
@@ -69,22 +70,28 @@ Both take `Authorization: Bearer TOKEN`, and use JSON with RFC 3339 times. src/s
   message written after it, and no contact has answered for it. It's raised for the earliest.
 - An alarm ends exactly when it's acknowledged, or there's a message written after every checkpoint
   that has come due. An older message never ends it, and nor does one dated after its own arrival.
-- An acknowledgment answers for every checkpoint whose grace period had ended by then, and never
-  excuses a later one that the hiker still had time to meet.
+- An acknowledgment answers, for good, for every checkpoint whose grace period had ended by then. It
+  never excuses a later one that the hiker still had time to meet.
 - An alert names the earliest checkpoint that's neither met nor answered for, and that one has come
-  due. How its time is spelled, and the rest of the alert's text, are only tested.
+  due, though its grace period may still be running. How its time is spelled, and the rest of the
+  alert's text, are only tested.
 - An alarm starts with the first contact and moves on one at a time: when their time to answer is
-  over, or their alert is refused or has failed ten times.
+  over, or their alert is refused or has failed ten times. A failure only counts if the service has
+  just answered another call. While it doesn't, the alarm stays with that contact.
 - A trip only counts as finished when it has no alarm and every checkpoint is met or answered for.
 - Progress reads back from its JSON exactly as it was.
 
 **A round** of the real worker (src/watcher.stet) is proved, whatever the services and the disk do:
-- Unless the worker is stopping, it applies the rules once, to what the services said of that trip.
+- Unless the worker is stopping, it asks for that trip's messages and acknowledgment, and applies the
+  rules once to the answers. A call that fails, or waits too long in line, counts as no news.
 - It tries to send one alert if the rules leave one owed, and otherwise none. That's the alert for
   the contact whose turn it is, and the turn's save is tried first. No other part of the worker sends.
-- A contact only counts as alerted, or as refused, if the alert service said so.
+- A contact only counts as alerted, or as refused, if the alert service said so. Their time to answer
+  runs from when it says that it accepted the alert.
 - It goes on from where the last round ended, or from the progress that was loaded. The worker only
   ends a trip that's finished.
+
+The compiler also checks that the running worker's code prints only through a queue.
 
 **A whole escalation** is proved of a model (src/history.stet), which takes a round's steps with the
 real rules, in any order and any number of times, with restarts anywhere:
@@ -93,7 +100,8 @@ real rules, in any order and any number of times, with restarts anywhere:
 - Nobody is alerted twice for one turn, as long as the disk works. The escalation never goes back to
   an earlier turn, and only starts again once its alarm has ended. A try may be repeated under the
   same name, so this relies on the alert service to drop repeats.
-- Each contact has all their time to answer, as long as the disk works and the clock isn't set back.
+- Each contact whose alert the service confirmed has all their time to answer, as long as the disk
+  works and the clock isn't set back. That's time by the clock, so setting it forward cuts it short.
 - No alert is tried for an alarm that has ended, unless its end was lost: by a stop that came before
   it was saved, or by damage to the disk.
 
@@ -102,11 +110,12 @@ claims on a round, and it assumes that a restart finds what was last saved.
 
 **Only tested:** that every trip gets its rounds, and on time; the requests to both services and the
 reading of their replies, including how long ago an alert was accepted; timeouts and retries; the
-files in the data folder; and keeping trips from holding each other up.
+files in the data folder; and keeping trips, or an unread log, from holding others up.
 - The real worker runs against the fake services with lost replies, hangs, a failing disk, no file
-  descriptors left, a panic in one trip, kills and power cuts.
+  descriptors left, a panic in one trip, kills and power cuts. It's also restarted on a failing disk.
 - src/timelines.tests draws checkpoints, late messages, acknowledgments, outages and stops together,
   and compares every alert with a plain model's, minute by minute.
 - A script runs the built program on 1,200 trips at once. By hand it has run 10,000, in about 240 MB.
+  Another runs it with a log that nobody reads.
 
 **Checked at run time:** trip files and saved progress, against their types, as they're read.
