@@ -61,8 +61,7 @@
   services remember. A plan that can't be read is logged as NOT WATCHED at every poll. So is a trip
   whose progress can't be read for lack of file descriptors, and that progress is left as it is.
 - If nobody is reading the log, alerts still go out. Some 100,000 lines can wait in memory, and later
-  ones are dropped. Those that are waiting are lost at a kill, or 2 s after a stop. The report
-  of a panic doesn't go through that queue, and holds up the worker until it's read.
+  ones are dropped. Those that are waiting are lost at a kill, or 2 s after a stop.
 - Each service's calls may take a third of the process's file descriptors. Only if that many are
   hanging at once do other trips wait. Their alerts then go out late, and after 30 s without their
   messages they count as silent.
