@@ -25,10 +25,12 @@ pub data Delivered {
 
 pub shared data Services {
   messages: List<(Text, Message)> = [],  // Each is hidden until the time that it's received.
+  tries: List<Text> = [],                // every request to send an alert, as in "ridge-Ann 0"
   delivered: List<Delivered> = [],
   acknowledgments: Map<Text, Acknowledgment> = Map(),
 
-  // Calls about these devices and addresses get these responses.
+  // Calls about these devices and addresses get these responses. Under a trip's id, it's the calls
+  // for that trip's acknowledgments.
   broken: Map<Text, FakeResponse> = Map(),
   receipt_delay_ms: Int = 0,  // how long after a new alert has gone out its reply comes
 }
@@ -41,6 +43,7 @@ pub Services is Peers {
       ("alerts", ["PUT", "alarms", alarm, "alerts", number]) =>
         @accept_alert(alarm, number, request)
       ("alerts", ["GET", "alarms", alarm]) => {
+        if @broken.get(alarm.cut('_').0) is some(response) { return response }
         answer = @acknowledgments.get(alarm).map(found => json.encode(found)) else "null"
         FakeResponse { body: "\{\"acknowledgment\": {answer}\}" }
       }
@@ -65,6 +68,7 @@ fn Services.list_messages(self, request: PeerRequest) -> FakeResponse {
 
 fn Services.accept_alert(edit self, alarm: Str, number: Str, request: PeerRequest) -> FakeResponse {
   to = copy request.text_at("to.address").trim_prefix("sms:")
+  @tries.push("{to} {number}")
   if @broken.get(to) is some(response) { return response }
 
   if @delivered.first_where(alert => alert.alarm == alarm and alert.number == number)
