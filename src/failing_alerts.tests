@@ -1,7 +1,9 @@
 // These tests run the real worker against an alert service that won't take some alerts.
-import server/scenarios { FakeResponse, Peers, start_command, wait }
+import random { Rng }
+import server/scenarios { FakeResponse, HostProcess, Peers, becomes_true, start_command, wait }
 import ./samples { sample_trip }
 import ./scene { Services, Stop, stop_worker, wait_until, with_trips }
+import ./trips { Contact, Trip }
 
 with scenarios
 with Peers = Services {}
@@ -56,4 +58,96 @@ fn wait_for_pause() {
     wait(5s)
     if Peers.tries.size == count { return }
   }
+}
+
+// ## Any mix of failures
+
+// Draws a trip that's already overdue, with up to four contacts.
+fn draw_trip(edit rng: Rng) -> Trip {
+  contacts = List.filled_by(1 + rng.below(4), i => Contact { name: "C{i}", address: "sms:c{i}" })
+  Trip { ..sample_trip("ridge", ["08:00"]), contacts }
+}
+
+// The last two are a dropped connection and a hang.
+fn draw_failure(edit rng: Rng) -> FakeResponse {
+  failures = [401, 422, 429, 500, 503, 0].map(status => FakeResponse { status })
+    + [FakeResponse { delay_ms: 3_600_000 }]
+  failures[rng.below(failures.size)]
+}
+
+test "whichever other calls fail, the first contact who can be reached is alerted" (seed: u32) {
+  set_time_limit(120s)
+  var rng = random.new(seed)
+  trip = draw_trip(edit rng)
+  with_trips([trip], () => {
+    reachable = rng.below(trip.contacts.size)
+    for i in 0..reachable { Peers.broken["c{i}"] = draw_failure(edit rng) }
+    for name in ["ridge", "ridge-device"] {
+      if rng.below(3) > 0 { Peers.broken[name] = draw_failure(edit rng) }
+    }
+
+    _ = start_command("watch")
+    expect becomes_true(25m, () => not Peers.delivered.is_empty())
+    expect Peers.recipients() == ["c{reachable}"]
+  })
+}
+
+// A plain model of one alarm, written from the rule in README.md. A wait lasts for two rounds.
+data Model { turn: Int = 0, failed_rounds: Int = 0, next_round: Int = 0, tries: List<Text> = [] }
+
+// `statuses` has the service's answer for each contact in this round.
+fn Model.play(edit self, round: Int, statuses: [Int]) {
+  if round < @next_round { return }
+
+  reach = if @failed_rounds >= 10 { statuses.size } else { 1 }
+  for number in @turn..@turn + reach {
+    contact = number % statuses.size
+    @tries.push("c{contact} {number}")
+    is_accepted = statuses[contact] == 201
+    if is_accepted or (statuses[contact] == 422 and number == @turn) {
+      @turn = number + 1
+      @failed_rounds = 0
+      if is_accepted { @next_round = round + 2 }
+      return
+    }
+  }
+
+  @failed_rounds += 1
+}
+
+// None of these is retried within a round, so the rounds keep their times.
+const drawn_statuses: List<Int> = [201, 422, 401, 500, 500, 500, 500, 500]
+
+test "as failures come and go, each round tries just the contacts that it should" (seed: u32) {
+  set_time_limit(120s)
+  var rng = random.new(seed), model = Model {}
+  trip = draw_trip(edit rng)
+  var statuses = List.filled(trip.contacts.size, 500)
+  watch = "watch --wait 45s"
+  with_trips([trip], () => {
+    var worker: HostProcess? = none
+    for round in 0..45 {
+      Peers.broken.clear()
+      if rng.below(2) == 0 { Peers.broken["ridge"] = FakeResponse { status: 500 } }
+      for i in 0..statuses.size {
+        if rng.below(8) == 0 { statuses[i] = drawn_statuses[rng.below(drawn_statuses.size)] }
+        if statuses[i] != 201 { Peers.broken["c{i}"] = FakeResponse { status: statuses[i] } }
+      }
+
+      // Each round comes 10 s after the draw.
+      wait(10s)
+      running = worker else start_command(watch)
+      worker = running
+      wait(10s)
+      model.play(round, statuses)
+      expect Peers.tries == model.tries
+
+      if rng.below(8) == 0 {
+        stop_worker(running, Stop.all[rng.below(Stop.all.size)])
+        worker = none
+      }
+
+      wait(10s)
+    }
+  })
 }

@@ -104,10 +104,16 @@ spec fn failures(tries: [Try], missed: Moment, number: Int) -> Int {
   tries.count(past => past.missed == missed and past.number == number and past.delivery is :failed)
 }
 
-// The contact was alerted, or their address was refused, or their alert failed ten times.
+// The contact was alerted, or their address was refused, or their alert failed and a later
+// contact's was accepted.
 spec fn has_had_turn(tries: [Try], missed: Moment, number: Int) -> Bool {
-  failures(tries, missed, number) >= 10 or any past in tries {
-    past.missed == missed and past.number == number and past.delivery is :accepted(_) | :refused
+  any past in tries {
+    past.missed == missed and match past.delivery {
+      :accepted(_) =>
+        past.number == number or (past.number > number and failures(tries, missed, number) > 0)
+      :refused => past.number == number
+      else => false
+    }
   }
 }
 
