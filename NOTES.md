@@ -11,10 +11,12 @@
   would prevent both, but would call off more alarms.
 - **Should contacts hear that an alarm was called off?** SPEC.md only cancels pending alerts, so
   those who were already alerted get no all-clear.
-- **When should a failing alert cost a contact their turn?** Only while acknowledgments can be
-  fetched. So if Ann's alert and that call both keep failing, Bo is never tried, though he could be
-  reached. And if the service refuses every alert with a 429 or 503, but answers that call, Ann loses
-  her turn. Always moving on after a set time would cure the first, and make the second more common.
+- **Is it all right that an alert with a lost reply counts as failed?** The service can't be asked
+  whether one went out. So if every reply is lost for ten rounds, the eleventh alerts the whole list
+  at once. Likewise, if the worker stops before it has saved that a stand-in was alerted, the next
+  round starts with the contact whose turn it was, who may be alerted in the stand-in's time.
+  Resuming at the stand-in would prevent that, but a restart that ends an outage could then cost the
+  first contact their turn. Either way, nobody gets the same alert twice.
 - **How fast may a device's clock be?** Not at all: a check-in that's dated a second after the service
   received it is ignored, and the alert may say that no message has been seen. It could count as
   written when it was received, but then an old, delayed message could call off an alarm.
@@ -33,9 +35,14 @@
 2. No alarm is raised before my grace period is over, and no alert is about a check-in that's known
    to be made.
 3. A message that I wrote before my latest checkpoint never calls off the alarm.
-4. My contacts are alerted in order, each with time to answer, until one of them acknowledges.
+4. My contacts are alerted in order, each with time to answer once their alert is known to be
+   accepted, until one of them acknowledges.
 5. Stopping and restarting never loses an escalation's place: nobody is skipped or alerted twice.
 6. Trouble with somebody else's trip never holds up mine.
+7. If I'm overdue and the service will take an alert for any of my contacts, one is alerted,
+   whichever other calls fail.
+8. A contact is only passed over if their address is refused, or if their alert fails and another
+   contact's is then accepted.
 
 ## Other rules
 - Each contact's wait starts when the alert service accepts their alert, and follows the wall clock.
@@ -51,8 +58,10 @@
   waits for that time.
 - If messages can't be fetched, that counts as silence, and the alert says so. If acknowledgments
   can't be fetched, the escalation goes on.
-- While the alert service is down, nobody loses their turn. A contact is passed over if the service
-  refuses their address, or if their alert fails in ten rounds in which it answered another call.
+- If the alert service recovers in the middle of a round that's trying stand-ins, the turn goes to
+  whoever is tried next. News isn't fetched again during a round.
+- A 422 for a stand-in only sends the round on to the next contact. After a 422 for the contact whose
+  turn it is, the next one is tried in the next round. A try that a stop cuts off isn't a failure.
 - If the disk won't take saves, the worker still starts and alerts still go out, and the save is
   tried again each round. A finished trip stays in the worker until its end is saved. A restart
   before a save works goes back to the last one that did. If a late message has met the alarm's

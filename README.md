@@ -42,8 +42,15 @@ disk, since one that hangs stops every alert.
 | The pause between a trip's rounds of checking and retrying | 30 seconds | `watch --poll 30s` |
 | A call's time limit | 10 seconds, and 3 attempts in a round | |
 
-If nobody answers, it starts again from the first contact, and never gives up. NOTES.md has the
-smaller rules.
+If nobody answers, it starts again from the first contact, and never gives up.
+
+**If a contact's alert fails** in ten rounds, each later round tries it first, and then tries the
+other contacts as *stand-ins*: once each, down the list and round to the top. It stops at the first
+alert that's accepted. It's then that contact's turn, and those tried before them are passed over. If
+none is accepted, nobody loses their turn. A contact whose address is refused in their turn is passed
+over at once.
+
+NOTES.md has the smaller rules.
 
 ## The two services
 Both take `Authorization: Bearer TOKEN`, and use JSON with RFC 3339 times. src/scene.tests fakes them.
@@ -55,7 +62,8 @@ Both take `Authorization: Bearer TOKEN`, and use JSON with RFC 3339 times. src/s
   and the second by the service's.
 
 **Alerts.** An alarm is named by its trip and the missed checkpoint in Unix milliseconds, as in
-`ridge_1815213600000`. Its alerts are numbered from 0.
+`ridge_1815213600000`. Its alerts are numbered from 0, down the list and round again, so a contact
+who's passed over leaves a gap.
 - `PUT /alarms/ALARM/alerts/N` with `{"to": {"name": "…", "address": "…"}, "text": "…"}` sends an
   alert, unless that one has been sent already. It answers `{"age_seconds": 0}`, or for a repeat how
   long ago it was first accepted, which may have a fraction. A 422 means that the address can't be
@@ -75,17 +83,19 @@ Both take `Authorization: Bearer TOKEN`, and use JSON with RFC 3339 times. src/s
 - An alert names the earliest checkpoint that's neither met nor answered for, and that one has come
   due, though its grace period may still be running. How its time is spelled, and the rest of the
   alert's text, are only tested.
-- An alarm starts with the first contact and moves on one at a time: when their time to answer is
-  over, or their alert is refused or has failed ten times. A failure only counts if the service has
-  just answered another call. While it doesn't, the alarm stays with that contact.
+- An alarm starts with the first contact. It moves on by one when their time to answer is over or
+  their address is refused, and to a stand-in whose alert is accepted. Nothing else moves it.
 - A trip only counts as finished when it has no alarm and every checkpoint is met or answered for.
 - Progress reads back from its JSON exactly as it was.
 
 **A round** of the real worker (src/watcher.stet) is proved, whatever the services and the disk do:
 - Unless the worker is stopping, it asks for that trip's messages and acknowledgment, and applies the
   rules once to the answers. A call that fails, or waits too long in line, counts as no news.
-- It tries to send one alert if the rules leave one owed, and otherwise none. That's the alert for
-  the contact whose turn it is, and the turn's save is tried first. No other part of the worker sends.
+- It tries contacts if the rules leave an alert owed, and otherwise none. It starts with the contact
+  whose turn it is, and the turn's save is tried first. No other part of the worker sends.
+- It goes on down the list exactly when that alert has failed in ten rounds and fails again, whatever
+  the other calls did. Unless the worker is stopping, it then tries each other contact once, until an
+  alert is accepted.
 - A contact only counts as alerted, or as refused, if the alert service said so. Their time to answer
   runs from when it says that it accepted the alert.
 - It goes on from where the last round ended, or from the progress that was loaded. The worker only
@@ -95,13 +105,14 @@ The compiler also checks that the running worker's code prints only through a qu
 
 **A whole escalation** is proved of a model (src/history.stet), which takes a round's steps with the
 real rules, in any order and any number of times, with restarts anywhere:
-- Nobody is skipped, even if saves fail or progress is damaged. Before a contact is tried, each
-  earlier one was alerted, or refused, or their alert failed ten times.
+- Nobody is skipped, even if saves fail or progress is damaged. Before it's a contact's turn, each
+  earlier one was alerted, or refused, or their alert failed and a stand-in's was then accepted.
 - Nobody is alerted twice for one turn, as long as the disk works. The escalation never goes back to
   an earlier turn, and only starts again once its alarm has ended. A try may be repeated under the
   same name, so this relies on the alert service to drop repeats.
 - Each contact whose alert the service confirmed has all their time to answer, as long as the disk
   works and the clock isn't set back. That's time by the clock, so setting it forward cuts it short.
+  It needn't hold if a stop comes before the confirmation is saved, and stand-ins are being tried.
 - No alert is tried for an alarm that has ended, unless its end was lost: by a stop that came before
   it was saved, or by damage to the disk.
 
@@ -114,7 +125,8 @@ files in the data folder; and keeping trips, or an unread log, from holding othe
 - The real worker runs against the fake services with lost replies, hangs, a failing disk, no file
   descriptors left, a panic in one trip, kills and power cuts. It's also restarted on a failing disk.
 - src/timelines.tests draws checkpoints, late messages, acknowledgments, outages and stops together,
-  and compares every alert with a plain model's, minute by minute.
+  and compares every alert with a plain model's, minute by minute. src/failing_alerts.tests draws
+  failing alerts and restarts, and compares every try, round by round.
 - A script runs the built program on 1,200 trips at once. By hand it has run 10,000, in about 240 MB.
   Another runs it with a log that nobody reads.
 

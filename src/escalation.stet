@@ -14,6 +14,13 @@ pub data News { messages: List<Message> = [], acknowledgment: Acknowledgment? = 
 // `missed` is the checkpoint that raised it.
 pub data Alarm { missed: Moment, turn: Turn = Turn {} }
 
+// Returns the alarm as it would be this many places down the list, to name a stand-in's alert by.
+pub fn Alarm.ahead_by(self, places: Size) -> Alarm {
+  claim result.missed == @missed and result.turn.number == @turn.number + places
+
+  Alarm { ..self, turn: Turn { ..@turn, number: @turn.number + places } }
+}
+
 // All that has to survive a restart.
 pub data Progress {
   last_written: Moment? = none,          // when the hiker's newest message was written
@@ -212,8 +219,8 @@ pub fn Progress.owed_alert(self) -> Alarm? {
   if alarm.turn.stage is :waiting(_) { none } else { alarm }
 }
 
-// Records a try at sending the alert that's owed, and returns whether its contact was passed over.
-pub fn Progress.record(edit self, delivery: Delivery) -> Bool {
+// Records a try at sending the alert that's owed, or a stand-in's, as `Turn.record` does.
+pub fn Progress.record(edit self, ahead: Size, delivery: Delivery) -> Bool {
   require @owed_alert() is not none
 
   // Only the turn changes, so no delivery ever ends an alarm.
@@ -221,7 +228,7 @@ pub fn Progress.record(edit self, delivery: Delivery) -> Bool {
   claim self == Progress { ..old self, alarm: @alarm }
 
   edit alarm = @alarm else panic("no alert is owed")
-  alarm.turn.record(delivery)
+  alarm.turn.record(ahead, delivery)
 }
 
 // A claim can't call a method that edits, so these two return what it would leave. The
@@ -232,11 +239,11 @@ pub fn Progress.advanced(self, trip: Trip, news: News, now: Moment, wait: Durati
   after
 }
 
-pub fn Progress.recorded(self, delivery: Delivery) -> Progress {
+pub fn Progress.recorded(self, ahead: Size, delivery: Delivery) -> Progress {
   require @owed_alert() is not none
 
   var after = copy self
-  _ = after.record(delivery)
+  _ = after.record(ahead, delivery)
   after
 }
 

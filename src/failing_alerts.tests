@@ -51,6 +51,19 @@ test "while every alert fails, nobody loses their turn, though acknowledgments w
   })
 }
 
+test "a stand-in whose reply was cut off by a stop isn't alerted twice, and keeps their time" {
+  with_overdue_hiker(["ridge-Ann"], 500, () => {
+    Peers.receipt_delay_ms = 8_000
+    worker = start_command("watch")
+    wait(5m + 4s)
+    stop_worker(worker, each(Stop.all))
+    wait_until("12:40")
+    _ = start_command("watch")
+    wait_until("12:52")
+    expect Peers.timeline() == ["12:35 ridge-Bo", "12:50 ridge-Cy"]
+  })
+}
+
 // Waits until the worker is between two rounds.
 fn wait_for_pause() {
   loop {

@@ -1,10 +1,10 @@
 // These tests run the real worker against services that fail. Each begins at 09:00.
 import server/scenarios {
-  Behavior, FakeResponse, Peers, becomes_true, checkpoint, read_file, set_peer, set_peer_behavior,
-  start_command, wait,
+  Behavior, FakeResponse, HostProcess, Peers, becomes_true, checkpoint, read_file, set_peer,
+  set_peer_behavior, start_command, wait,
 }
 import ./samples { sample_trip }
-import ./scene { Services, wait_until, with_trips }
+import ./scene { Services, Stop, stop_worker, wait_until, with_trips }
 import ./trips { Trip }
 
 with scenarios
@@ -34,14 +34,49 @@ test "if messages can't be fetched, the alarm is raised anyway, and says so" {
 test "while the alert service is down, nobody loses their turn" {
   with_trips([due_at_once("ridge")], () => {
     set_peer("alerts", each(:down, :stall, :status(401), :status(503)))
-    _ = start_command(watch)
+    worker = start_command(watch)
     wait_until("09:25")
+    wait_for_failure(worker, "Cy")  // That's the end of a round.
     set_peer("alerts", :ok)
-    wait_until("09:29")
+    wait(4m)
     expect Peers.recipients() == ["ridge-Ann"]
-    wait_until("09:32")
+    wait(3m)
     expect Peers.recipients() == ["ridge-Ann", "ridge-Bo"]
   })
+}
+
+test "if it recovers in the middle of a round, the turn goes to whoever is tried next" {
+  with_trips([due_at_once("ridge")], () => {
+    set_peer("alerts", :stall)
+    worker = start_command(watch)
+    wait_until("09:25")
+    wait_for_failure(worker, "Ann")
+    set_peer("alerts", :ok)
+    wait(4m)
+    expect Peers.recipients() == ["ridge-Bo"]
+    expect worker.stderr().ends_with("trip ridge: passing over Ann, who can't be reached\n")
+  })
+}
+
+test "stopping while a stand-in is being tried costs nobody their turn" {
+  with_trips([due_at_once("ridge")], () => {
+    set_peer("alerts", :stall)
+    worker = start_command(watch)
+    wait_until("09:25")
+    wait_for_failure(worker, "Ann")
+    stop_worker(worker, each(Stop.all))
+    set_peer("alerts", :ok)
+    _ = start_command(watch)
+    wait(1m)
+    expect Peers.recipients() == ["ridge-Ann"]
+  })
+}
+
+// Waits for the next time that this contact's alert fails.
+fn wait_for_failure(worker: HostProcess, name: Str) {
+  line = "can't alert {name}"
+  count = worker.stderr().count(line)
+  while worker.stderr().count(line) == count { wait(1s) }
 }
 
 test "a message cancels an alert that was still waiting to be sent" {

@@ -8,8 +8,17 @@ import ./trips { Trip }
 import ./turns { Delivery }
 
 // A try at sending an alert. The service knows the alert by `missed` and `number`, and drops a
-// repeat.
-data Try { missed: Moment, number: Size, delivery: Delivery, made_at: Moment }
+// repeat. `turn` is the number whose turn it was, so `number` is above it for a stand-in.
+data Try {
+  missed: Moment,
+  turn: Size,
+  number: Size,
+  delivery: Delivery,
+  made_at: Moment,
+  follows_forgotten: Bool,  // A stop came before the last try's outcome was saved.
+}
+
+type Outcome = unsaved | saved | forgotten
 
 // `ended` has the checkpoints whose alarms were acknowledged or called off.
 data State { progress: Progress = Progress {}, ended: List<Moment> = [] }
@@ -20,21 +29,26 @@ pub type History {
   memory: State = State {},
   disk: State = State {},
   tries: List<Try> = [],
+  ahead: Size = 0,  // how far down the list this round has gone
+  last_outcome: Outcome = :saved,
   latest: Moment,  // the latest time that the clock has shown
   was_clock_set_back: Bool = false,
   has_disk_failed: Bool = false,
 }
   // Nobody is skipped, whatever the disk does.
   claim every sent in @tries {
-    every earlier in 0..sent.number { has_had_turn(@tries, sent.missed, earlier) }
+    every earlier in 0..sent.turn { has_had_turn(@tries, sent.missed, earlier) }
   }
 
-  // Nobody is alerted twice. An escalation never goes back to an earlier contact, and only starts
+  // A stand-in is another contact, and is only tried once all those before them have been.
+  claim every sent in @tries { may_try(@tries, @trip, sent.missed, sent.turn, sent.number) }
+
+  // Nobody is alerted twice. An escalation never goes back to an earlier turn, and only starts
   // again under a new name once its alarm has ended.
   claim @has_disk_failed or every i in 0..@tries.size {
     every earlier in @tries[..i] {
       if earlier.missed == @tries[i].missed {
-        earlier.number <= @tries[i].number
+        earlier.turn <= @tries[i].turn
       } else {
         @disk.ended.has(earlier.missed)
       }
@@ -46,10 +60,19 @@ pub type History {
     or @was_clock_set_back
     or every i in 1..@tries.size { had_time(@tries[i - 1], @tries[i], @wait) }
 
-  // These carry the three above from each step to the next.
+  // These carry the four above from each step to the next.
+  claim @ahead == 0 or (@tries.last() is some(last) and last.delivery is not :accepted(_))
+  claim @ahead == 0
+    or (@memory.progress.alarm is some(alarm)
+      and alarm.turn.stage is :sending(count)
+      and count >= 10
+      and may_try(@tries, @trip, alarm.missed, alarm.turn.number, alarm.turn.number + @ahead))
   claim is_faithful(self, @memory) and is_faithful(self, @disk)
   claim every missed in @disk.ended { @memory.ended.has(missed) }
   claim @has_disk_failed or (is_current(self, @memory) and is_current(self, @disk))
+  claim @has_disk_failed
+    or ((@last_outcome is :forgotten or keeps_stand_in(self, @memory.progress))
+      and (@last_outcome is not :saved or keeps_stand_in(self, @disk.progress)))
 
 pub fn History.new(trip: Trip, wait: Duration, now: Moment) -> History {
   History { trip, wait, latest: now }
@@ -59,6 +82,7 @@ pub fn History.new(trip: Trip, wait: Duration, now: Moment) -> History {
 
 pub fn History.decide(edit self, news: News, now: Moment) {
   @read_clock(now)
+  @ahead = 0
   after = @memory.progress.advanced(@trip, news, now, @wait)
   var ended = copy @memory.ended
   if @memory.progress.alarm is some(alarm) and after.alarm is none { ended.push(alarm.missed) }
@@ -66,12 +90,22 @@ pub fn History.decide(edit self, news: News, now: Moment) {
 }
 
 pub fn History.save(edit self, does_work: Bool) {
-  if does_work { @disk = @memory } else { @has_disk_failed = true }
+  if not does_work {
+    @has_disk_failed = true
+    return
+  }
+
+  @disk = @memory
+  if @last_outcome is :unsaved { @last_outcome = :saved }
 }
 
 // This is any stop, even a power cut. One that comes during a call is an alert that ends with
-// `:service_down`, which changes nothing, and then this.
-pub fn History.restart(edit self) { @memory = @disk }
+// `:interrupted`, which changes nothing, and then this.
+pub fn History.restart(edit self) {
+  @memory = @disk
+  @ahead = 0
+  if @last_outcome is :unsaved { @last_outcome = :forgotten }
+}
 
 // After this, the next start is from nothing.
 pub fn History.damage_disk(edit self) {
@@ -79,6 +113,7 @@ pub fn History.damage_disk(edit self) {
   @disk = State {}
 }
 
+// Makes the round's next try.
 pub fn History.alert(edit self, does_save_work: Bool, delivery: Delivery) {
   require @memory.progress.owed_alert() is not none
 
@@ -89,9 +124,20 @@ pub fn History.alert(edit self, does_save_work: Bool, delivery: Delivery) {
   made_at = @latest
   if delivery is :accepted(at) { @latest = max(@latest, at) }
   alarm = @memory.progress.alarm else panic("no alert is owed")
-  after = @memory.progress.recorded(delivery)
-  @tries.push(Try { missed: alarm.missed, number: alarm.turn.number, delivery, made_at })
+  var after = copy @memory.progress
+  goes_on = after.record(@ahead, delivery)
+  @tries.push(Try {
+    missed: alarm.missed,
+    turn: alarm.turn.number,
+    number: alarm.turn.number + @ahead,
+    delivery,
+    made_at,
+    follows_forgotten: @last_outcome is :forgotten,
+  })
+
   @memory.progress = after
+  @last_outcome = :unsaved
+  @ahead = if goes_on and @ahead + 1 < @trip.contacts.size { @ahead + 1 } else { 0 }
 }
 
 fn History.read_clock(edit self, now: Moment) {
@@ -100,24 +146,43 @@ fn History.read_clock(edit self, now: Moment) {
 
 // ## The claims' terms
 
-spec fn failures(tries: [Try], missed: Moment, number: Int) -> Int {
-  tries.count(past => past.missed == missed and past.number == number and past.delivery is :failed)
+// Counts a contact's failures in their own turn, of which a round has one at most.
+spec fn failures(tries: [Try], missed: Moment, turn: Int) -> Int {
+  tries.count(past => {
+    past.missed == missed and past.turn == turn and past.number == turn and past.delivery is :failed
+  })
 }
 
-// The contact was alerted, or their address was refused, or their alert failed and a later
-// contact's was accepted.
-spec fn has_had_turn(tries: [Try], missed: Moment, number: Int) -> Bool {
+spec fn was_turned_down(tries: [Try], missed: Moment, turn: Int, number: Int) -> Bool {
   any past in tries {
-    past.missed == missed and match past.delivery {
-      :accepted(_) =>
-        past.number == number or (past.number > number and failures(tries, missed, number) > 0)
-      :refused => past.number == number
-      else => false
-    }
+    past.missed == missed
+      and past.turn == turn
+      and past.number == number
+      and past.delivery is :failed | :refused
   }
 }
 
+spec fn may_try(tries: [Try], trip: Trip, missed: Moment, turn: Int, number: Int) -> Bool {
+  turn <= number < turn + trip.contacts.size
+    and (number == turn or failures(tries, missed, turn) > 10)
+    and every earlier in turn..number { was_turned_down(tries, missed, turn, earlier) }
+}
+
+// The contact was alerted, or their address was refused, or a stand-in was alerted after they had
+// been tried.
+spec fn has_had_turn(tries: [Try], missed: Moment, number: Int) -> Bool {
+  any past in tries {
+    past.missed == missed
+      and ((past.delivery is :accepted(_) and past.turn <= number <= past.number)
+        or (past.delivery is :refused and past.number == number))
+  }
+}
+
+// If a stop came before a stand-in's alert was saved, the next round can't know of it, and starts
+// with the contact whose turn it was.
 spec fn had_time(last: Try, next: Try, wait: Duration) -> Bool {
+  if last.number > last.turn and next.follows_forgotten { return true }
+
   if last.missed == next.missed and last.number != next.number and last.delivery is :accepted(at) {
     next.made_at >= at + wait
   } else {
@@ -145,7 +210,7 @@ spec fn is_current(history: History, state: State) -> Bool {
     state.ended.has(past.missed)
       or (state.progress.alarm is some(alarm)
         and alarm.missed == past.missed
-        and past.number <= alarm.turn.number)
+        and past.turn <= alarm.turn.number)
   }
 }
 
@@ -161,4 +226,13 @@ spec fn keeps_time(history: History, progress: Progress) -> Bool {
     :waiting(since) => since == at
     :sending(_) => true
   }
+}
+
+// If the last try was a stand-in's and was accepted, the turn has passed to them, or beyond.
+spec fn keeps_stand_in(history: History, progress: Progress) -> Bool {
+  Alarm { missed, turn } = progress.alarm else return true
+  last = history.tries.last() else return true
+  if last.missed != missed or last.delivery is not :accepted(_) { return true }
+
+  last.number < turn.number or (last.number == turn.number and turn.stage is :waiting(_))
 }

@@ -18,3 +18,13 @@ test "a history has the tries that the worker would make" {
   expect history.tries.map(sent => sent.number) == [0, 0, 1, 2]
   expect not history.has_disk_failed and not history.was_clock_set_back
 }
+
+test "a history goes round the list after ten failed rounds, and stops at a stand-in" {
+  var history = History(sample_trip("ridge", ["12:00"]), 15m, at("12:00"))
+  history.decide(News {}, at("12:30"))
+  for _ in 0..14 { history.alert(does_save_work: true, delivery: :failed) }
+  history.alert(does_save_work: true, delivery: :accepted(at("12:36")))
+  history.decide(News {}, at("12:51"))
+  history.alert(does_save_work: true, delivery: :failed)
+  expect history.tries[9..].map(sent => sent.number) == [0, 0, 1, 2, 0, 1, 2]
+}

@@ -1,8 +1,8 @@
 // An alarm's place in its list of contacts.
 import json { Json }
 
-// After this many tries at one alert, while the alert service answers other calls, the trouble is
-// taken to be with that contact.
+// Once an alert has failed in this many rounds, each later round that it fails in goes on down the
+// list. A contact who is tried like that, ahead of their turn, is a stand-in.
 pub const max_failures = 10
 
 pub type Stage = sending(failures: Size) | waiting(since: Moment)
@@ -13,9 +13,9 @@ pub data Turn is Json { number: Size = 0, stage: Stage = :sending(0) }
 // How a try at sending an alert ended.
 pub type Delivery =
   | accepted(at: Moment)
-  | refused       // This contact can't be reached, so there's no use in trying again.
-  | failed        // The service is answering, but it didn't take this alert.
-  | service_down  // No other contact could be alerted either.
+  | refused      // This contact can't be reached, so there's no use in trying again.
+  | failed       // The trouble may be with this contact, or with the whole service.
+  | interrupted  // The worker is stopping.
 
 pub fn Turn.contact_index(self, contact_count: Size) -> Size {
   require contact_count > 0
@@ -42,31 +42,36 @@ pub fn Turn.expire(edit self, now: Moment, wait: Duration) -> Bool {
   false
 }
 
-// Records a try at sending this turn's alert, and returns whether its contact was passed over.
-pub fn Turn.record(edit self, delivery: Delivery) -> Bool {
+// Records a try at alerting the contact who is `ahead` places down the list from this turn's, and
+// returns whether the round should go on to the one after them.
+pub fn Turn.record(edit self, ahead: Size, delivery: Delivery) -> Bool {
   require @stage is :sending(_)
 
-  // The wait starts when the alert is accepted, and an outage costs nobody their turn.
-  claim if delivery is :accepted(at) { self == Turn { number: old @number, stage: :waiting(at) } }
-  claim if delivery is :service_down { self == old self }
-
-  // Only a contact who can't be reached is passed over, and nobody is passed over with them.
-  claim result
-    == (delivery is :refused or (delivery is :failed and old @stage is :sending(n) and n >= 9))
-  claim if result { self == Turn { number: old @number + 1, stage: :sending(0) } }
-  claim if delivery is :failed and not result and old @stage is :sending(n) {
-    self == Turn { number: old @number, stage: :sending(n + 1) }
+  // Whoever's alert is accepted has the turn, and their wait starts then.
+  claim if delivery is :accepted(at) {
+    self == Turn { number: old @number + ahead, stage: :waiting(at) }
   }
+
+  // Otherwise a contact only loses their turn if their own address is refused.
+  claim if delivery is :refused and ahead == 0 {
+    self == Turn { number: old @number + 1, stage: :sending(0) }
+  } else if delivery is :failed and old @stage is :sending(n) and n < 10 {
+    self == Turn { number: old @number, stage: :sending(n + 1) }
+  } else {
+    delivery is :accepted(_) or self == old self
+  }
+
+  claim result
+    == ((delivery is :failed and old @stage is :sending(n) and n >= 10)
+      or (delivery is :refused and ahead > 0))
 
   :sending(failures) = @stage else panic("the alert hasn't been sent")
   match delivery {
-    :accepted(at) => @stage = :waiting(at)
-    :service_down => {}
-    :failed if failures + 1 < max_failures => @stage = :sending(failures + 1)
-    :failed | :refused => {
-      self = @next()
-      return true
-    }
+    :accepted(at) => self = Turn { number: @number + ahead, stage: :waiting(at) }
+    :refused if ahead == 0 => self = @next()
+    :failed if failures < max_failures => @stage = :sending(failures + 1)
+    :failed | :refused => return true
+    :interrupted => {}
   }
 
   false

@@ -4,7 +4,7 @@ test "each contact has the whole wait, and after the last the list starts over" 
   var turn = Turn {}, now = at("12:30"), order = List<Int>()
   for _ in 0..5 {
     order.push(turn.contact_index(3))
-    expect not turn.record(:accepted(now))
+    expect not turn.record(0, :accepted(now))
     expect not turn.expire(now + 15m - 1ms, 15m)
     now += 15m
     expect turn.expire(now, 15m)
@@ -15,17 +15,26 @@ test "each contact has the whole wait, and after the last the list starts over" 
 
 test "however long the service is down, the first contact stays first" {
   var turn = Turn {}
-  for _ in 0..100 { expect not turn.record(:service_down) }
+  for round in 1..=100 {
+    expect not turn.record(0, :interrupted)
+    expect turn.record(0, :failed) == (round > 10)
+  }
+
   expect not turn.expire(at("23:00"), 15m)
-  expect turn == Turn {}
+  expect turn == Turn { number: 0, stage: :sending(10) }
 }
 
-test "a contact is passed over when refused, or at the tenth failure" {
-  var turn = Turn {}
-  expect turn.record(:refused)
-  for _ in 0..9 { expect not turn.record(:failed) }
-  expect turn.record(:failed)
-  expect turn == Turn { number: 2 }
+test "a contact is passed over when refused, or when a stand-in's alert is accepted" {
+  var turn = Turn { stage: :sending(each(0, 10)) }
+  expect not turn.record(0, :refused)
+  expect turn == Turn { number: 1 }
+
+  for _ in 0..10 { expect not turn.record(0, :failed) }
+  expect turn.record(0, :failed)
+  expect turn.record(1, each(:failed, :refused))
+  expect turn.number == 1
+  expect not turn.record(2, :accepted(at("12:35")))
+  expect turn == Turn { number: 3, stage: :waiting(at("12:35")) }
 }
 
 test "setting the clock back doesn't stall the escalation" {

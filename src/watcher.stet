@@ -11,7 +11,7 @@ import ./escalation { Acknowledgment, Alarm, Change, News, Progress }
 import ./message_service { Inbox, MessageService }
 import ./store { Store }
 import ./trips { Trip }
-import ./turns { Delivery }
+import ./turns { Delivery, Turn }
 
 pub data Watcher {
   store: Store,
@@ -218,13 +218,12 @@ fn Watcher.run_round(self, edit tracked: Tracked) {
         (trip, progress) == (given.trip, given.progress)
           and news.messages == (inbox?.messages else [])
       })
-      and any Watcher.check_alarm(_, trip, progress) returned status {
-        (trip, progress) == (given.trip, given.progress)
-          and news.acknowledgment == if status is :acknowledged(answer) { answer } else { none }
+      and any Watcher.check_alarm(_, trip, progress) returned answer {
+        (trip, progress) == (given.trip, given.progress) and news.acknowledgment == answer
       }
   }
 
-  // An alert goes out exactly when the rules leave one owed, and then just one.
+  // Contacts are tried exactly when the rules leave an alert owed, and then just once.
   claim (Watcher.alert called)
     == any Watcher.decide(_, decided) returned _ { decided.progress.owed_alert() is not none }
   claim Watcher.alert.calls.size <= 1
@@ -238,20 +237,15 @@ fn Watcher.run_round(self, edit tracked: Tracked) {
   claim Watcher.decide called or tracked == old tracked
 
   trip = tracked.trip
-  (inbox, status) = tasks.all(
+  (inbox, acknowledgment) = tasks.all(
     () => @check_messages(trip, tracked.progress),
     () => @check_alarm(trip, tracked.progress),
   )
   if is_stopping() { return }
 
-  news = News {
-    messages: inbox?.messages else [],
-    acknowledgment: if status is :acknowledged(answer) { answer } else { none },
-  }
-
-  @decide(edit tracked, news)
+  @decide(edit tracked, News { messages: inbox?.messages else [], acknowledgment })
   if tracked.progress.owed_alert() is not none {
-    @alert(edit tracked, has_checked_messages: inbox is not none, status: status)
+    @alert(edit tracked, has_checked_messages: inbox is not none)
   }
 }
 
@@ -268,36 +262,64 @@ fn Watcher.decide(self, edit tracked: Tracked, news: News) {
   if change is some(made) { log_change(tracked.trip, made) }
 }
 
-// Makes one try at sending the alert that's owed.
-fn Watcher.alert(self, edit tracked: Tracked, has_checked_messages: Bool, status: AlarmStatus) {
+// Tries the alert that's owed, and then stand-ins for as long as the rules say to go on.
+fn Watcher.alert(self, edit tracked: Tracked, has_checked_messages: Bool) {
   require tracked.progress.owed_alert() is not none
 
-  // It's this turn's alert, to this turn's contact, and only once the turn's save has been tried.
-  claim Watcher.deliver.calls.size == 1
+  // It starts with this turn's alert, once the turn's save has been tried, and goes down the list
+  // one contact at a time, trying none twice.
   claim before Watcher.deliver(_, trip, alarm, alert) {
     trip == old tracked.trip
-      and alarm == old tracked.progress.alarm
+      and Watcher.deliver.calls.size < trip.contacts.size
+      and old tracked.progress.alarm is some(owed)
+      and alarm.missed == owed.missed
+      and alarm.turn.number == owed.turn.number + Watcher.deliver.calls.size
       and alert == alert_service.compose(trip, old tracked.progress, alarm, has_checked_messages)
       and any Watcher.save(_, kept) returned _ { kept.progress == old tracked.progress }
   }
 
-  // The progress changes by how that try ended, and by nothing else.
-  claim tracked.trip == old tracked.trip
-  claim every Watcher.deliver returned delivery {
-    tracked.progress == (old tracked.progress).recorded(delivery)
+  // It only goes on to a stand-in when that's called for, and doesn't give up while it is.
+  claim before Watcher.deliver {
+    Watcher.deliver.calls.size == 0 or needs_stand_in(old tracked.progress)
   }
+
+  claim Watcher.deliver.calls.size == tracked.trip.contacts.size
+    or not needs_stand_in(old tracked.progress)
+
+  // The progress changes by how the last try ended, and by nothing else.
+  claim tracked.trip == old tracked.trip
+  claim last Watcher.deliver returned delivery
+    and tracked.progress
+      == (old tracked.progress).recorded(Watcher.deliver.calls.size - 1, delivery)
 
   // Save before anyone is alerted. If a crash forgot the alarm, a message that's too old to call it
   // off could still keep it from being raised again.
   @save(edit tracked)
 
+  spec saved = tracked
   trip = tracked.trip
-  alarm = tracked.progress.alarm else panic("no alert is owed")
-  alert = alert_service.compose(trip, tracked.progress, alarm, has_checked_messages)
-  delivery = @deliver(trip, alarm, alert, status)
-  if tracked.progress.record(delivery) {
-    log(trip.id, "passing over {alert.to.name}, who can't be reached")
+  owed = tracked.progress.alarm else panic("no alert is owed")
+  for ahead in 0..trip.contacts.size {
+    invariant Watcher.deliver.calls.size == ahead and tracked == saved
+    invariant ahead == 0 or needs_stand_in(saved.progress)
+
+    alarm = owed.ahead_by(ahead)
+    alert = alert_service.compose(trip, tracked.progress, alarm, has_checked_messages)
+    if not tracked.progress.record(ahead, @deliver(trip, alarm, alert)) { break }
   }
+
+  alarm = tracked.progress.alarm else panic("no try ends an alarm")
+  log_passed_over(trip, owed.turn, alarm.turn)
+}
+
+// The turn's alert had already failed in ten rounds, and the latest try failed too, or was at a
+// stand-in whose address was refused.
+spec fn needs_stand_in(was: Progress) -> Bool {
+  was.alarm is some(owed)
+    and owed.turn.stage is :sending(failures)
+    and failures >= 10
+    and last Watcher.deliver returned delivery
+    and (delivery is :failed or (delivery is :refused and Watcher.deliver.calls.size > 1))
 }
 
 // Returns none if the service didn't answer.
@@ -328,9 +350,8 @@ fn Watcher.check_messages(self, trip: Trip, progress: Progress) -> Inbox? {
   inbox
 }
 
-type AlarmStatus = unknown | unanswered | acknowledged(Acknowledgment)
-
-fn Watcher.check_alarm(self, trip: Trip, progress: Progress) -> AlarmStatus {
+// Returns none if there's no acknowledgment, or the service didn't answer.
+fn Watcher.check_alarm(self, trip: Trip, progress: Progress) -> Acknowledgment? {
   // It asks about this alarm, unless it gives up waiting in line, and passes on just what the
   // service answered.
   claim progress.alarm is none
@@ -340,32 +361,21 @@ fn Watcher.check_alarm(self, trip: Trip, progress: Progress) -> AlarmStatus {
     asked_trip == trip and alarm == progress.alarm
   }
 
-  claim every AlertService.acknowledgment returned found {
-    result == if found is some(answer) { :acknowledged(answer) } else { :unanswered }
-  }
+  claim every AlertService.acknowledgment returned found { result == found }
+  claim result is none or AlertService.acknowledgment returned _
 
-  claim result is :unknown or AlertService.acknowledgment returned _
-
-  alarm = progress.alarm else return :unknown
-  found = semaphore.with_permit(
+  alarm = try progress.alarm
+  semaphore.with_permit(
     AlertCalls,
     max_queue_time,
     () => @alerts.acknowledgment(trip, alarm),
   ) catch e {
     log_failure(trip, "can't collect acknowledgments: {e}")
-    return :unknown
+    none
   }
-
-  if found is some(answer) { :acknowledged(answer) } else { :unanswered }
 }
 
-fn Watcher.deliver(
-  self,
-  trip: Trip,
-  alarm: Alarm,
-  alert: alert_service.Alert,
-  status: AlarmStatus,
-) -> Delivery {
+fn Watcher.deliver(self, trip: Trip, alarm: Alarm, alert: alert_service.Alert) -> Delivery {
   // The service is asked just once, unless the worker is stopped while this waits in line.
   claim AlertService.send.calls.size <= 1
   claim AlertService.send called or semaphore.with_permit failed _
@@ -376,7 +386,9 @@ fn Watcher.deliver(
   // A contact only counts as alerted, or as out of reach, on the service's word.
   claim (result is :accepted(_)) == (AlertService.send returned :accepted(_))
   claim (result is :refused) == (AlertService.send returned :refused)
-  claim if result is :failed { status is not :unknown }
+
+  // Any other try counts as failed, unless the worker is stopping.
+  claim if result is :interrupted { is_stopping returned true }
 
   // Their time to answer runs from when the service says that it accepted the alert.
   claim after AlertService.send returned :accepted(age) {
@@ -385,9 +397,7 @@ fn Watcher.deliver(
 
   receipt = semaphore.with_permit(AlertCalls, () => @alerts.send(trip, alarm, alert)) catch e {
     log_failure(trip, "can't alert {alert.to.name}: {e}")
-
-    // It only counts against the contact if the service has just answered another call.
-    return if status is :unknown or is_stopping() { :service_down } else { :failed }
+    return if is_stopping() { :interrupted } else { :failed }
   }
 
   :accepted(age) = receipt else return :refused
@@ -405,6 +415,13 @@ fn log_change(trip: Trip, change: Change) {
     :called_off => log(trip.id, "alarm called off by a message from the hiker")
     :acknowledged(by) => log(trip.id, "alarm acknowledged by {by}")
     :unanswered => log(trip.id, "nobody has answered, so moving on")
+  }
+}
+
+fn log_passed_over(trip: Trip, from: Turn, to: Turn) {
+  for number in from.number..to.number {
+    contact = trip.contacts[Turn { number }.contact_index(trip.contacts.size)]
+    log(trip.id, "passing over {contact.name}, who can't be reached")
   }
 }
 
