@@ -90,7 +90,11 @@ fn Services.accept_alert(edit self, alarm: Str, number: Str, request: PeerReques
 }
 
 pub fn Services.hiker_writes(edit self, trip: Str, written: Str, arrives: Str) {
-  @messages.push(("{trip}-device", Message { written_at: at(written), received_at: at(arrives) }))
+  @device_sends(trip, dated: at(written), arrives: at(arrives))
+}
+
+pub fn Services.device_sends(edit self, trip: Str, dated: Moment, arrives: Moment) {
+  @messages.push(("{trip}-device", Message { written_at: dated, received_at: arrives }))
 }
 
 // The contact answers the last alert that they got. The service keeps an alarm's first answer.
@@ -100,6 +104,12 @@ pub fn Services.acknowledge(edit self, to: Str, time_of_day: Str) {
 }
 
 pub fn Services.recipients(self) -> List<Text> { @delivered.map(alert => alert.to) }
+
+// Returns the text of the last alert that this contact got.
+pub fn Services.text_for(self, to: Str) -> Text {
+  alert = @delivered.last_where(alert => alert.to == to) else panic("they weren't alerted")
+  alert.text
+}
 
 // Returns who was alerted and in which minute, as in "09:35 ridge-Ann".
 pub fn Services.timeline(self) -> List<Text> {

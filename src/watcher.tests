@@ -1,6 +1,6 @@
 // These tests run the real worker against fake services. Each begins at 09:00.
 import server/scenarios { Peers, checkpoint, read_file, run_command, start_command }
-import ./samples { sample_trip }
+import ./samples { at, sample_trip }
 import ./scene { Services, add_trip, wait_until, with_trips }
 
 with scenarios
@@ -86,5 +86,32 @@ test "ending a trip stops its alarm, and no other" {
     expect run_command("end ridge").exit_code == 0
     wait_until("09:18")
     expect Peers.timeline() == ["09:10 ridge-Ann", "09:11 gorge-Ann", "09:16 gorge-Bo"]
+  })
+}
+
+// ## A device whose clock is fast
+
+fn due_at_noon(id: Str) -> Trip { sample_trip(id, ["12:00"]) }
+
+test "a message dated up to two minutes after its receipt counts as written when it was received" {
+  with_trips(["ridge", "gorge", "marsh"].map(id => due_at_noon(id)), () => {
+    Peers.device_sends("ridge", dated: at("12:07"), arrives: at("12:05"))
+    Peers.device_sends("gorge", dated: at("12:07") + 1s, arrives: at("12:05"))
+    Peers.device_sends("marsh", dated: at("12:00") + 30s, arrives: at("12:00"))
+    wait_until("11:59")
+    _ = start_command("watch")
+    wait_until("12:40")
+    expect Peers.timeline().sorted() == ["12:30 gorge-Ann", "12:30 marsh-Ann"]
+    expect Peers.text_for("gorge-Ann").contains("No message from them has been seen.")
+    expect Peers.text_for("marsh-Ann").contains("Their last message was written at 12:00 UTC")
+  })
+}
+
+test "a check-in that's dated two seconds after its receipt alarms nobody" {
+  with_trips([ridge()], () => {
+    Peers.device_sends("ridge", dated: at("09:05") + 32s, arrives: at("09:05") + 30s)
+    _ = start_command("watch")
+    wait_until("09:20")
+    expect Peers.timeline() == []
   })
 }
