@@ -187,6 +187,13 @@ pub fn Progress.advance(edit self, trip: Trip, news: News, now: Moment, wait: Du
       == wrote_after(old self, news.messages, now, time)
   }
 
+  // What the service had received by a checkpoint's time never meets it, whatever its date.
+  claim every due in trip.checkpoints {
+    if @has_met(due) and not (old self).has_met(due) {
+      any message in news.messages { message.received_at > due }
+    }
+  }
+
   @hear(news.messages, now)
   var alarm = @alarm else {
     missed = try @first_missed(trip, now)
@@ -251,7 +258,10 @@ pub fn Progress.recorded(self, ahead: Size, delivery: Delivery) -> Progress {
 
 spec fn wrote_after(was: Progress, messages: [Message], now: Moment, time: Moment) -> Bool {
   (was.last_written is some(written) and written > time) or any message in messages {
-    time < message.written_at <= message.received_at and message.written_at <= now
+    message.written_at - message.received_at <= 120s
+      and time < message.written_at
+      and time < message.received_at
+      and (message.written_at <= now or message.received_at <= now)
   }
 }
 

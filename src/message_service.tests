@@ -33,6 +33,16 @@ test "a garbled or misdated message doesn't hide a good one" {
   }
 }
 
+test "a message is passed on unless it's dated over two minutes after its receipt" (drawn: i16) {
+  lead = each(Duration.from_ms(Int(drawn) * 10), 120s, 120s + 1ms)
+  message = Message { written_at: at("12:05") + lead, received_at: at("12:05") }
+  reply = web.reply(200, json.object().put("messages", [message]).finish())
+  with Http = web.FakeHttp { replies: [reply] } {
+    expect service().fetch("sat-1", none)
+      == if lead <= 120s { Inbox { messages: [message] } } else { Inbox { unusable: 1 } }
+  }
+}
+
 test "an error or a strange reply isn't taken for an empty inbox" {
   reply = each(web.reply(404), web.reply(500), web.reply(200, `{}`), web.reply(200, "<html>"))
   with Http = web.FakeHttp { replies: [reply] } { expect service().fetch("sat-1", none) fails _ }

@@ -1,6 +1,6 @@
-// This test draws a whole morning at random: checkpoints, late messages, acknowledgments, outages
-// and stops. The real worker has to send just the alerts that a plain model does, each in the same
-// minute. `stet test src/timelines.tests --for 5m` draws more.
+// This test draws a whole morning at random: checkpoints, late messages, fast clocks,
+// acknowledgments, outages and stops. The real worker has to send just the alerts that a plain
+// model does, each in the same minute. `stet test src/timelines.tests --for 5m` draws more.
 //
 // Things happen as a minute begins, and the worker's rounds come 10 s and 40 s into it. So no
 // timing is close, and the model can count in whole minutes, from 09:00.
@@ -32,7 +32,7 @@ data Hike {
   id: Text,
   checkpoints: List<Int>,
   grace: Int,
-  arrived: List<Int> = [],         // when each message that the service has was written
+  arrived: List<Int> = [],         // when each message that the service has counts as written
   known: List<Int> = [],           // those that the worker could have fetched
   answers: Map<Int, Int> = Map(),  // when each alarm was first acknowledged
   heard_answers: List<Int> = [],   // the times of those that ended an alarm
@@ -52,7 +52,8 @@ fn Hike.first_open(self) -> Int? {
 
 // Does what a running worker owes the hiker in this minute.
 fn Hike.pass(edit self, minute: Int, reach: Reach) {
-  if reach.messages { @known = @arrived }
+  is_awaited = @alarm is not none or (@first_open() is some(open) and open <= minute)
+  if is_awaited and reach.messages { @known = @arrived }
   if @alarm is some(alarm) {
     if @checkpoints.all(due => due > minute or @has_met(due)) {
       @alarm = none
@@ -70,7 +71,8 @@ fn Hike.pass(edit self, minute: Int, reach: Reach) {
   alarm = @alarm else return
   if minute < alarm.next_alert_at or not reach.alerts { return }
   to = "{@id}-{names[alarm.alerts_sent % names.size]}"
-  summary = summarize(clock(minute), to, clock(due), is_unsure: not reach.messages)
+  quoted = @known.max().map(written => clock(written)) else "never"
+  summary = summarize(clock(minute), to, clock(due), quoted, is_unsure: not reach.messages)
   @alerts.push(Alert { alarm: alarm.missed, to, summary })
   @alarm = Alarm {
     ..alarm,
@@ -79,8 +81,8 @@ fn Hike.pass(edit self, minute: Int, reach: Reach) {
   }
 }
 
-fn summarize(sent: Str, to: Str, due: Str, is_unsure: Bool) -> Text {
-  "{sent} {to} about {due}{if is_unsure { ", unsure" } else { "" }}"
+fn summarize(sent: Str, to: Str, due: Str, quoted: Str, is_unsure: Bool) -> Text {
+  "{sent} {to} about {due}, last heard {quoted}{if is_unsure { ", unsure" } else { "" }}"
 }
 
 // ## Drawing a morning
@@ -98,13 +100,13 @@ fn draw_hike(edit rng: Rng, id: Str) -> Hike {
   Hike { id, checkpoints, grace: 1 + rng.below(4) }
 }
 
-// A message is up to five minutes late. Anyone who has been alerted may answer, even about an alarm
-// that's over.
+// A message is dated from five minutes before it arrives to three after. Anyone who has been
+// alerted may answer, even about an alarm that's over.
 fn draw_news(edit rng: Rng, edit hike: Hike, minute: Int) {
   if one_in(edit rng, 6) {
-    written = max(minute - rng.below(6), 0)
-    hike.arrived.push(written)
-    Peers.hiker_writes(hike.id, clock(written), arrives: clock(minute))
+    dated = max(minute + 3 - rng.below(9), 0)
+    if dated <= minute + 2 { hike.arrived.push(min(dated, minute)) }
+    Peers.hiker_writes(hike.id, clock(dated), arrives: clock(minute))
   }
 
   to = "{hike.id}-{names[rng.below(names.size)]}"
@@ -148,11 +150,13 @@ fn play_rounds(edit rng: Rng, running: HostProcess?, minute: Int) -> HostProcess
 fn delivered_summaries(id: Str) -> List<Text> {
   Peers.delivered.filter(alert => alert.to.starts_with("{id}-")).map(alert => {
     due = alert.text.cut_text("due to check in at ").1 else panic("it names no checkpoint")
+    quoted = alert.text.cut_text("message was written at ").1 else "never"
     is_unsure = alert.text.contains("can't be reached")
     summarize(
       "{time.time_of_day(alert.at)}".first_bytes(5),
       alert.to,
       due.first_bytes(5),
+      quoted.first_bytes(5),
       is_unsure,
     )
   })
