@@ -17,9 +17,6 @@
   round starts with the contact whose turn it was, who may be alerted in the stand-in's time.
   Resuming at the stand-in would prevent that, but a restart that ends an outage could then cost the
   first contact their turn. Either way, nobody gets the same alert twice.
-- **How fast may a device's clock be?** Not at all: a check-in that's dated a second after the service
-  received it is ignored, and the alert may say that no message has been seen. It could count as
-  written when it was received, but then an old, delayed message could call off an alarm.
 - **Should messages from before a trip be read?** They are, so an alert may quote the time of one
   from the device's last user. A history of over 16 MB, or about 170,000 bare messages, can't be
   fetched at all, so that hiker is always silent. Trips have no start time to ask from.
@@ -43,6 +40,8 @@
    whichever other calls fail.
 8. A contact is only passed over if their address is refused, or if their alert fails and another
    contact's is then accepted.
+9. A message that the service had received by my checkpoint's time never meets that checkpoint,
+   whatever its date.
 
 ## Other rules
 - Each contact's wait starts when the alert service accepts their alert, and follows the wall clock.
@@ -54,8 +53,7 @@
 - An alert names the earliest checkpoint that's neither met nor answered for. If a late message has
   met the one that raised the alarm, that's a later one, whose grace period may still be running.
 - Any message counts as a check-in, even if its text isn't valid UTF-8. One whose times are garbled
-  never counts, and nor does one that's dated after the service received it. One dated in the future
-  waits for that time.
+  never counts. One that counts as written in the future waits for that time.
 - If messages can't be fetched, that counts as silence, and the alert says so. If acknowledgments
   can't be fetched, the escalation goes on.
 - If the alert service recovers in the middle of a round that's trying stand-ins, the turn goes to

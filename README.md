@@ -35,6 +35,10 @@ disk, since one that hangs stops every alert.
 
 **Hikers have to write after each checkpoint's time,** and within its grace period.
 
+**A device's clock may be up to two minutes fast.** A message that's dated up to two minutes after the
+service received it, two minutes included, counts in every way as written when it was received. One
+that's dated later never counts.
+
 | What | Default | Set by |
 |-|-|-|
 | The grace period | 30 minutes | `grace_minutes` |
@@ -77,7 +81,9 @@ who's passed over leaves a gap.
 - If no alarm is under way, one is raised exactly when a checkpoint's grace period has passed with no
   message written after it, and no contact has answered for it. It's raised for the earliest.
 - An alarm ends exactly when it's acknowledged, or there's a message written after every checkpoint
-  that has come due. An older message never ends it, and nor does one dated after its own arrival.
+  that has come due. An older message never ends it.
+- A message counts as written at its date or its receipt, whichever is earlier, unless it's dated over
+  two minutes after its receipt. What the service had received by a checkpoint's time never meets it.
 - An acknowledgment answers, for good, for every checkpoint whose grace period had ended by then. It
   never excuses a later one that the hiker still had time to meet.
 - An alert names the earliest checkpoint that's neither met nor answered for, and that one has come
@@ -124,9 +130,9 @@ reading of their replies, including how long ago an alert was accepted; timeouts
 files in the data folder; and keeping trips, or an unread log, from holding others up.
 - The real worker runs against the fake services with lost replies, hangs, a failing disk, no file
   descriptors left, a panic in one trip, kills and power cuts. It's also restarted on a failing disk.
-- src/timelines.tests draws checkpoints, late messages, acknowledgments, outages and stops together,
-  and compares every alert with a plain model's, minute by minute. src/failing_alerts.tests draws
-  failing alerts and restarts, and compares every try, round by round.
+- src/timelines.tests draws checkpoints, late messages, fast clocks, acknowledgments, outages and
+  stops together, and compares every alert with a plain model's, minute by minute.
+- src/failing_alerts.tests draws failing alerts and restarts, and compares every try, round by round.
 - A script runs the built program on 1,200 trips at once. By hand it has run 10,000, in about 240 MB.
   Another runs it with a log that nobody reads.
 

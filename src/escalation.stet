@@ -35,17 +35,24 @@ claim every progress: Progress { json.try_decode<Progress>(json.encode(progress)
 
 pub type Change = raised(missed: Moment) | called_off | acknowledged(by: Text) | unanswered
 
-// A device whose clock is fast would otherwise meet checkpoints that are still to come.
-pub fn Message.is_misdated(self) -> Bool { @written_at > @received_at }
+// How fast a device's clock may be. If it's out by more, there's no telling when it wrote anything.
+const max_clock_lead = 2m
+
+// Returns when the message counts as written, or none if it never counts. That's never after its
+// receipt, or a fast clock would meet checkpoints that are still to come.
+pub fn Message.counts_from(self) -> Moment? {
+  if @written_at > @received_at + max_clock_lead { none } else { min(@written_at, @received_at) }
+}
 
 fn Progress.hear(edit self, messages: [Message], now: Moment) {
   claim self == Progress { ..old self, last_written: @last_written }
   claim every time: Moment { @has_met(time) == wrote_after(old self, messages, now, time) }
 
   for message in messages {
-    if message.is_misdated() or message.written_at > now { continue }
-    if @last_written is some(newest) and newest >= message.written_at { continue }
-    @last_written = message.written_at
+    written = message.counts_from() else continue
+    if written > now { continue }
+    if @last_written is some(newest) and newest >= written { continue }
+    @last_written = written
   }
 }
 

@@ -65,11 +65,18 @@ test "once the next checkpoint is due, only a message from after that calls off 
   expect progress.tick("14:10", ["14:01"]) == :called_off
 }
 
-test "a message that's dated after its arrival never counts, even once that date has passed" {
+test "a message that's dated long after its arrival never counts, even once that date has passed" {
   news = News { messages: [Message { written_at: at("14:05"), received_at: at("11:00") }] }
   var progress = Progress {}
   expect progress.advance(ridge(), news, at("12:30"), 15m) == :raised(at("12:00"))
   expect progress.advance(ridge(), news, at("14:10"), 15m) is none
+}
+
+test "a message from a fast clock calls off the alarm as soon as it's received" {
+  news = News { messages: [Message { written_at: at("12:42"), received_at: at("12:40") }] }
+  var progress = alarmed()
+  expect progress.advance(ridge(), news, at("12:40"), 15m) == :called_off
+  expect progress.last_written == at("12:40")
 }
 
 test "a message from the future doesn't count yet, even if the service's clock agrees with it" {

@@ -25,6 +25,6 @@ pub fn MessageService.fetch(self, device: Str, written_after: Moment?) -> Inbox 
   listed = replies.get<Listing>(@api, path).messages
   messages = listed
     .filter_map(raw => json.try_decode<Message>(raw.text()))
-    .filter(message => not message.is_misdated())
+    .filter(message => message.counts_from() is not none)
   Inbox { unusable: listed.size - messages.size, messages }
 }
