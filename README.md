@@ -11,6 +11,7 @@ Build it with `stet release -o out/escalator`, and describe a trip in a file suc
   "id": "ridge",
   "hiker": "Hana Novak",
   "device": "sat-4471",
+  "starts": "2027-07-10T06:00:00+02:00",
   "checkpoints": ["2027-07-10T12:00:00+02:00", "2027-07-10T18:00:00+02:00"],
   "grace_minutes": 30,
   "contacts": [
@@ -34,6 +35,8 @@ killed at any time, so run it under a service manager that restarts it. Keep the
 disk, since one that hangs stops every alert.
 
 **Hikers have to write after each checkpoint's time,** and within its grace period.
+
+`starts` is optional, and has to be earlier than the first checkpoint.
 
 **A device's clock may be up to two minutes fast.** A message that's dated up to two minutes after the
 service received it, two minutes included, counts in every way as written when it was received. One

@@ -41,6 +41,33 @@ test "a bad trip is refused, with the reason" {
   })
 }
 
+fn add_starting_at(starts: Str) -> CommandResult {
+  contents = """
+    \{"id": "ridge", "hiker": "Hana Novak", "device": "sat-4471", "starts": "{starts}",
+     "checkpoints": ["2027-07-10T12:00:00+02:00", "2027-07-10T18:00:00+02:00"],
+     "contacts": [\{"name": "Ann", "address": "sms:+15550100"\}]\}
+    """
+  write_file("ridge.json", contents)
+  run_command("add ridge.json")
+}
+
+const added_in_july = "Added ridge. Its first check-in is due at 2027-07-10T10:00:00.000Z.\n"
+
+test "a trip may say when it starts" {
+  with_files(() => {
+    expect add_starting_at("2027-07-10T06:00:00+02:00") == CommandResult { stdout: added_in_july }
+  })
+}
+
+test "a trip that doesn't start before its first checkpoint is refused, and nothing is stored" {
+  with_files(() => {
+    run = add_starting_at(each("2027-07-10T11:00:00Z", "2027-07-10T10:00:00Z"))
+    expect run.exit_code == 1 and run.stdout == "" and run.stderr.contains("starts")
+    expect read_file("data/trips/ridge.json") is none
+    expect add_starting_at("2027-07-10T09:59:59Z") == CommandResult { stdout: added_in_july }
+  })
+}
+
 test "whatever fails, a trip is added whole or not at all" {
   with_files(() => check_all_or_nothing("add ridge.json"))
 }

@@ -17,11 +17,12 @@ pub data Contact { name: Filled, address: Filled }
 pub data Trip {
   id: TripId,
   hiker: Filled,
-  device: Filled,  // The message service knows the hiker's satellite messenger by this.
+  device: Filled,          // The message service knows the hiker's satellite messenger by this.
+  starts: Moment? = none,  // Devices are rented, so messages up to this time are someone else's.
   checkpoints: Checkpoints,
   grace_minutes: GraceMinutes = 30,
   contacts: Contacts,
-}
+} where starts_in_time(starts, checkpoints), "starts must be earlier than the first checkpoint"
 
 pub Contact is Json
 pub Trip is Json { is_saved = true }
@@ -32,6 +33,11 @@ fn is_trip_id(text: Str) -> Bool {
 
 fn is_rising(times: [Moment]) -> Bool {
   times.size > 0 and every i in 1..times.size { times[i - 1] < times[i] }
+}
+
+fn starts_in_time(starts: Moment?, checkpoints: [Moment]) -> Bool {
+  start = starts else return true
+  checkpoints.all(due => start < due)
 }
 
 // An unknown field is refused, since it's probably a misspelled one.

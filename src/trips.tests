@@ -31,6 +31,20 @@ test "a trip that couldn't be watched is refused" {
   expect problem(`"hiker"`, `"grace_minute": 5, "hiker"`).contains("grace_minute")
 }
 
+test "a start has the form of a checkpoint" {
+  starts = each(`"2027-03-01T06:00:00"`, `"2027-03-01"`, "1803880800")
+  expect problem(`"hiker"`, `"starts": ` + starts + `, "hiker"`).contains("starts")
+}
+
+// `add` compares these bytes, to tell a repeat from another trip with the same id.
+test "a trip with no start is saved as it was before trips could have one" {
+  saved = `{"id":"ridge","hiker":"Hana","device":"sat-1",`
+    + `"checkpoints":["2027-03-01T12:00:00.000Z","2027-03-01T14:00:00.000Z"],"grace_minutes":30,`
+    + `"contacts":[{"name":"Ann","address":"sms:1"}]}`
+  expect json.encode(parse(ridge)) == saved
+  expect json.decode_saved<Trip>(saved) == parse(ridge)
+}
+
 test "any trip that's accepted can be read back as it was saved" (trip: Trip) {
   expect json.decode_saved<Trip>(json.encode(trip)) == trip
 }
