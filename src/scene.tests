@@ -1,5 +1,5 @@
 // Fakes of both services, as README.md describes them, and the steps that scenes share.
-import json
+import json { Json }
 import time
 import server/scenarios {
   FakeResponse, HostProcess, PeerRequest, Peers, checkpoint, kill, peer_address, power_loss,
@@ -23,8 +23,11 @@ pub data Delivered {
   steady_at: MonotonicTime,
 }
 
+data Listed is Json { written_at: Moment, received_at: Moment, text: Text }
+
 pub shared data Services {
   messages: List<(Text, Message)> = [],  // Each is hidden until the time that it's received.
+  message_text: Text = "",               // what every message says
   tries: List<Text> = [],                // every request to send an alert, as in "ridge-Ann 0"
   delivered: List<Delivered> = [],
   acknowledgments: Map<Text, Acknowledgment> = Map(),
@@ -63,7 +66,11 @@ fn Services.list_messages(self, request: PeerRequest) -> FakeResponse {
       and message.written_at > (after else Moment.epoch())
   })
 
-  FakeResponse { body: json.object().put("messages", found.map(entry => entry.1)).finish() }
+  listed = found.map(((_, message)) => {
+    Listed { written_at: message.written_at, received_at: message.received_at, text: @message_text }
+  })
+
+  FakeResponse { body: json.object().put("messages", listed).finish() }
 }
 
 fn Services.accept_alert(edit self, alarm: Str, number: Str, request: PeerRequest) -> FakeResponse {

@@ -1,0 +1,45 @@
+// These tests run the real worker on devices that others have used before.
+import server/scenarios { Peers, start_command }
+import ./samples { at, sample_trip }
+import ./scene { Services, wait_until, with_trips }
+import ./trips { Trip }
+
+with scenarios
+with Peers = Services {}
+
+fn from_six(id: Str) -> Trip { Trip { ..sample_trip(id, ["12:00"]), starts: at("06:00") } }
+
+// Gives the trip's device a message at 06:00, and one on each of this many days in earlier months.
+fn add_history(id: Str, days: Int) {
+  Peers.hiker_writes(id, "06:00", arrives: "06:00")
+  for day in 0..days {
+    written = at("07:15") - 24h * (60 + day)
+    Peers.device_sends(id, dated: written, arrives: written)
+  }
+}
+
+fn watch_past_deadline() {
+  wait_until("12:29")
+  _ = start_command("watch")
+  wait_until("12:35")
+}
+
+test "an alert doesn't quote a message from before the trip" {
+  with_trips([from_six("ridge")], () => {
+    add_history("ridge", days: 1)
+    watch_past_deadline()
+    expect Peers.text_for("ridge-Ann").contains("No message from them has been seen.")
+  })
+}
+
+test "17 MB of old messages hide neither a check-in nor a silence" {
+  with_trips([from_six("ridge"), from_six("gorge")], () => {
+    Peers.message_text = "x".repeat(100_000)
+    for id in ["ridge", "gorge"] { add_history(id, days: 175) }
+    Peers.hiker_writes("gorge", "12:10", arrives: "12:10")
+    watch_past_deadline()
+    expect Peers.timeline() == ["12:30 ridge-Ann"]
+    expect Peers.text_for("ridge-Ann").contains("No message from them has been seen.")
+    expect not Peers.text_for("ridge-Ann").contains("can't be reached")
+  })
+}
