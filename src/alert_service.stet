@@ -52,6 +52,13 @@ pub fn compose(trip: Trip, progress: Progress, alarm: Alarm, has_checked_message
   Alert { to: trip.contacts[alarm.turn.contact_index(trip.contacts.size)], text }
 }
 
+// A message from before the trip makes no difference to an alert.
+pub proof fn quotes_no_stranger(trip: Trip, progress: Progress, alarm: Alarm, has_checked: Bool) {
+  require trip.starts is some(start) and progress.last_written is some(written) and written <= start
+  claim compose(trip, progress, alarm, has_checked)
+    == compose(trip, Progress { ..progress, last_written: none }, alarm, has_checked)
+}
+
 // It's safe to call this again for the same turn, since the service sends each alert just once.
 pub fn AlertService.send(self, trip: Trip, alarm: Alarm, alert: Alert) -> Receipt {
   call = web.Request { method: "PUT", body: :json(json.encode(alert)) }

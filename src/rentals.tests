@@ -27,8 +27,19 @@ fn watch_past_deadline() {
 test "an alert doesn't quote a message from before the trip" {
   with_trips([from_six("ridge")], () => {
     add_history("ridge", days: 1)
+    Peers.device_sends("ridge", dated: at("06:02"), arrives: at("06:00"))  // This counts as 06:00.
+    Peers.ignores_written_after = each(false, true)
     watch_past_deadline()
     expect Peers.text_for("ridge-Ann").contains("No message from them has been seen.")
+  })
+}
+
+test "an alert does quote one from just after the start" {
+  with_trips([from_six("ridge")], () => {
+    add_history("ridge", days: 1)
+    Peers.device_sends("ridge", dated: at("06:00") + 1ms, arrives: at("06:05"))
+    watch_past_deadline()
+    expect Peers.text_for("ridge-Ann").contains("last message was written at 06:00 UTC")
   })
 }
 

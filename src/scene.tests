@@ -28,6 +28,7 @@ data Listed is Json { written_at: Moment, received_at: Moment, text: Text }
 pub shared data Services {
   messages: List<(Text, Message)> = [],  // Each is hidden until the time that it's received.
   message_text: Text = "",               // what every message says
+  ignores_written_after: Bool = false,
   tries: List<Text> = [],                // every request to send an alert, as in "ridge-Ann 0"
   delivered: List<Delivered> = [],
   acknowledgments: Map<Text, Acknowledgment> = Map(),
@@ -63,7 +64,7 @@ fn Services.list_messages(self, request: PeerRequest) -> FakeResponse {
   found = @messages.filter(((from, message)) => {
     from == device
       and message.received_at <= request.at
-      and message.written_at > (after else Moment.epoch())
+      and (@ignores_written_after or message.written_at > (after else Moment.epoch()))
   })
 
   listed = found.map(((_, message)) => {

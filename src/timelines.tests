@@ -1,4 +1,4 @@
-// This test draws a whole morning at random: checkpoints, late messages, fast clocks,
+// This test draws a whole morning at random: starts, checkpoints, late messages, fast clocks,
 // acknowledgments, outages and stops. The real worker has to send just the alerts that a plain
 // model does, each in the same minute. `stet test src/timelines.tests --for 5m` draws more.
 //
@@ -30,6 +30,7 @@ data Alert { alarm: Int, to: Text, summary: Text }
 
 data Hike {
   id: Text,
+  starts: Int?,
   checkpoints: List<Int>,
   grace: Int,
   arrived: List<Int> = [],         // when each message that the service has counts as written
@@ -71,7 +72,8 @@ fn Hike.pass(edit self, minute: Int, reach: Reach) {
   alarm = @alarm else return
   if minute < alarm.next_alert_at or not reach.alerts { return }
   to = "{@id}-{names[alarm.alerts_sent % names.size]}"
-  quoted = @known.max().map(written => clock(written)) else "never"
+  own = @known.filter(written => written > (@starts else -1))
+  quoted = own.max().map(written => clock(written)) else "never"
   summary = summarize(clock(minute), to, clock(due), quoted, is_unsure: not reach.messages)
   @alerts.push(Alert { alarm: alarm.missed, to, summary })
   @alarm = Alarm {
@@ -97,7 +99,8 @@ fn draw_hike(edit rng: Rng, id: Str) -> Hike {
     checkpoints.push(due)
   }
 
-  Hike { id, checkpoints, grace: 1 + rng.below(4) }
+  starts: Int? = if one_in(edit rng, 3) { none } else { rng.below(checkpoints[0]) }
+  Hike { id, starts, checkpoints, grace: 1 + rng.below(4) }
 }
 
 // A message is dated from five minutes before it arrives to three after. Anyone who has been
@@ -164,7 +167,8 @@ fn delivered_summaries(id: Str) -> List<Text> {
 
 fn Hike.trip(self) -> Trip {
   times = @checkpoints.map(due => clock(due))
-  sample_trip(@id, times.map(time => time[..]), @grace)
+  trip = sample_trip(@id, times.map(time => time[..]), @grace)
+  Trip { ..trip, starts: @starts.map(minute => at(clock(minute))) }
 }
 
 test "whatever happens in a morning, the worker sends just the alerts that are owed" (seed: u32) {
@@ -173,6 +177,7 @@ test "whatever happens in a morning, the worker sends just the alerts that are o
   var hikes = List<Hike>()
   for id in ["ridge", "gorge", "marsh", "coast"] { hikes.push(draw_hike(edit rng, id)) }
 
+  Peers.ignores_written_after = one_in(edit rng, 2)
   with_trips(hikes.map(hike => hike.trip()), () => {
     var worker: HostProcess? = none, restart_at = 0
     for minute in 1..=last_minute {

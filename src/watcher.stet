@@ -325,10 +325,13 @@ spec fn needs_stand_in(was: Progress) -> Bool {
 // Returns none if the service didn't answer.
 fn Watcher.check_messages(self, trip: Trip, progress: Progress) -> Inbox? {
   // It asks about this hiker's device, unless it gives up waiting in line, and passes on just what
-  // the service answered.
+  // the service answered. It asks for all that's both new and from this trip, and for no more.
   claim MessageService.fetch called or semaphore.with_permit failed _
   claim before MessageService.fetch(_, device, written_after) {
-    device == trip.device and written_after == progress.last_written
+    device == trip.device and every time: Moment {
+      is_after(time, written_after)
+        == (is_after(time, progress.last_written) and is_after(time, trip.starts))
+    }
   }
 
   claim every MessageService.fetch returned inbox { result == inbox }
@@ -349,6 +352,8 @@ fn Watcher.check_messages(self, trip: Trip, progress: Progress) -> Inbox? {
 
   inbox
 }
+
+spec fn is_after(time: Moment, bound: Moment?) -> Bool { if bound is some(limit) { time > limit } else { true } }
 
 // Returns none if there's no acknowledgment, or the service didn't answer.
 fn Watcher.check_alarm(self, trip: Trip, progress: Progress) -> Acknowledgment? {
