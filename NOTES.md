@@ -17,9 +17,6 @@
   round starts with the contact whose turn it was, who may be alerted in the stand-in's time.
   Resuming at the stand-in would prevent that, but a restart that ends an outage could then cost the
   first contact their turn. Either way, nobody gets the same alert twice.
-- **Should messages from before a trip be read?** They are, so an alert may quote the time of one
-  from the device's last user. A history of over 16 MB, or about 170,000 bare messages, can't be
-  fetched at all, so that hiker is always silent. Trips have no start time to ask from.
 - **Must alerts go out while the disk hangs,** as a dead network mount does? They all wait for it,
   and nothing is logged. Going on would mean abandoning saves that might land later, out of order.
 - **Who should hear that a trip isn't watched?** A plan that can't be read is only logged. Nothing

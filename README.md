@@ -36,7 +36,9 @@ disk, since one that hangs stops every alert.
 
 **Hikers have to write after each checkpoint's time,** and within its grace period.
 
-`starts` is optional, and has to be earlier than the first checkpoint.
+**Give a trip `starts` if its device has been used before.** Only messages written after it are asked
+for or quoted. It has to be earlier than the first checkpoint. Without it, an alert may quote the last
+user's message, and a history of over 16 MB can't be fetched, so the hiker counts as silent.
 
 **A device's clock may be up to two minutes fast.** A message that's dated up to two minutes after the
 service received it, two minutes included, counts in every way as written when it was received. One
@@ -92,6 +94,7 @@ who's passed over leaves a gap.
 - An alert names the earliest checkpoint that's neither met nor answered for, and that one has come
   due, though its grace period may still be running. How its time is spelled, and the rest of the
   alert's text, are only tested.
+- A message from at or before `starts` makes no difference to what an alert says.
 - An alarm starts with the first contact. It moves on by one when their time to answer is over or
   their address is refused, and to a stand-in whose alert is accepted. Nothing else moves it.
 - A trip only counts as finished when it has no alarm and every checkpoint is met or answered for.
@@ -100,6 +103,7 @@ who's passed over leaves a gap.
 **A round** of the real worker (src/watcher.stet) is proved, whatever the services and the disk do:
 - Unless the worker is stopping, it asks for that trip's messages and acknowledgment, and applies the
   rules once to the answers. A call that fails, or waits too long in line, counts as no news.
+- It asks for just the messages that were written after both `starts` and the newest that it knows.
 - It tries contacts if the rules leave an alert owed, and otherwise none. It starts with the contact
   whose turn it is, and the turn's save is tried first. No other part of the worker sends.
 - It goes on down the list exactly when that alert has failed in ten rounds and fails again, whatever
@@ -133,8 +137,8 @@ reading of their replies, including how long ago an alert was accepted; timeouts
 files in the data folder; and keeping trips, or an unread log, from holding others up.
 - The real worker runs against the fake services with lost replies, hangs, a failing disk, no file
   descriptors left, a panic in one trip, kills and power cuts. It's also restarted on a failing disk.
-- src/timelines.tests draws checkpoints, late messages, fast clocks, acknowledgments, outages and
-  stops together, and compares every alert with a plain model's, minute by minute.
+- src/timelines.tests draws starts, checkpoints, late messages, fast clocks, acknowledgments, outages
+  and stops together, and compares every alert with a plain model's, minute by minute.
 - src/failing_alerts.tests draws failing alerts and restarts, and compares every try, round by round.
 - A script runs the built program on 1,200 trips at once. By hand it has run 10,000, in about 240 MB.
   Another runs it with a log that nobody reads.

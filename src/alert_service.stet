@@ -38,7 +38,7 @@ pub fn compose(trip: Trip, progress: Progress, alarm: Alarm, has_checked_message
 
   due = readable(progress.overdue_since(trip, alarm))
   var text = "{trip.hiker} is overdue on the trip {trip.id}, and was due to check in at {due}."
-  if progress.last_written is some(written) {
+  if progress.last_heard(trip) is some(written) {
     text.add(" Their last message was written at {readable(written)}.")
   } else {
     text.add(" No message from them has been seen.")

@@ -23,7 +23,7 @@ pub fn Alarm.ahead_by(self, places: Size) -> Alarm {
 
 // All that has to survive a restart.
 pub data Progress {
-  last_written: Moment? = none,          // when the hiker's newest message was written
+  last_written: Moment? = none,          // when the device's newest message was written
   acknowledged_through: Moment? = none,  // contacts have answered for the checkpoints up to this
   alarm: Alarm? = none,
 }
@@ -54,6 +54,13 @@ fn Progress.hear(edit self, messages: [Message], now: Moment) {
     if @last_written is some(newest) and newest >= written { continue }
     @last_written = written
   }
+}
+
+// Returns when the hiker's own newest message was written. The service may have listed one from
+// before the trip, which is someone else's.
+pub fn Progress.last_heard(self, trip: Trip) -> Moment? {
+  written = try @last_written
+  if trip.starts is some(start) and written <= start { none } else { written }
 }
 
 fn Progress.has_met(self, checkpoint: Moment) -> Bool {
@@ -188,7 +195,7 @@ pub fn Progress.advance(edit self, trip: Trip, news: News, now: Moment, wait: Du
 
   claim if is_sound(old self, trip) { is_sound(self, trip) }
 
-  // The hiker is only ever credited with a message that they wrote, and none is forgotten.
+  // The device is only ever credited with a message that it wrote, and none is forgotten.
   claim every time: Moment {
     (@last_written is some(written) and written > time)
       == wrote_after(old self, news.messages, now, time)

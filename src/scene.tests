@@ -29,7 +29,7 @@ pub shared data Services {
   messages: List<(Text, Message)> = [],  // Each is hidden until the time that it's received.
   message_text: Text = "",               // what every message says
   ignores_written_after: Bool = false,
-  tries: List<Text> = [],                // every request to send an alert, as in "ridge-Ann 0"
+  tries: List<Text> = [],  // every request to send an alert, as in "ridge-Ann 0"
   delivered: List<Delivered> = [],
   acknowledgments: Map<Text, Acknowledgment> = Map(),
 

@@ -340,7 +340,7 @@ fn Watcher.check_messages(self, trip: Trip, progress: Progress) -> Inbox? {
   inbox = semaphore.with_permit(
     MessageCalls,
     max_queue_time,
-    () => @messages.fetch(trip.device, progress.last_written),
+    () => @messages.fetch(trip.device, progress.last_heard(trip) else trip.starts),
   ) catch e {
     log_failure(trip, "can't fetch messages: {e}")
     return none
@@ -353,7 +353,9 @@ fn Watcher.check_messages(self, trip: Trip, progress: Progress) -> Inbox? {
   inbox
 }
 
-spec fn is_after(time: Moment, bound: Moment?) -> Bool { if bound is some(limit) { time > limit } else { true } }
+spec fn is_after(time: Moment, bound: Moment?) -> Bool {
+  if bound is some(limit) { time > limit } else { true }
+}
 
 // Returns none if there's no acknowledgment, or the service didn't answer.
 fn Watcher.check_alarm(self, trip: Trip, progress: Progress) -> Acknowledgment? {
