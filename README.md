@@ -141,6 +141,6 @@ files in the data folder; and keeping trips, or an unread log, from holding othe
   and stops together, and compares every alert with a plain model's, minute by minute.
 - src/failing_alerts.tests draws failing alerts and restarts, and compares every try, round by round.
 - A script runs the built program on 1,200 trips at once. By hand it has run 10,000, in about 240 MB.
-  Another runs it with a log that nobody reads.
+  Others run it with a log that nobody reads, and with 1,000 contacts and 17 MB of old messages.
 
 **Checked at run time:** trip files and saved progress, against their types, as they're read.
