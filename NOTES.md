@@ -1,14 +1,6 @@
 # Notes
 
 ## Open questions
-- **Does an early check-in count?** SPEC.md says that a message has to be written after the
-  checkpoint. So one written at 11:59, or at 12:00 exactly, doesn't meet a 12:00 checkpoint, and
-  hikers have to be told so.
-- **When has a checkpoint "come due"?** At its own time, and not when its grace period ends. So at
-  14:10, a message written at 13:00 can't call off an alarm if there was a 14:00 checkpoint. If the
-  network was down from 12:00 until then, contacts hear of a hiker who has missed nothing. And one
-  who acknowledges at 14:15 is alerted again at 14:30. Counting from the end of the grace period
-  would prevent both, but would call off more alarms.
 - **Should contacts hear that an alarm was called off?** SPEC.md only cancels pending alerts, so
   those who were already alerted get no all-clear.
 - **Is it all right that an alert with a lost reply counts as failed?** The service can't be asked
@@ -17,12 +9,6 @@
   round starts with the contact whose turn it was, who may be alerted in the stand-in's time.
   Resuming at the stand-in would prevent that, but a restart that ends an outage could then cost the
   first contact their turn. Either way, nobody gets the same alert twice.
-- **Must alerts go out while the disk hangs,** as a dead network mount does? They all wait for it,
-  and nothing is logged. Going on would mean abandoning saves that might land later, out of order.
-- **Who should hear that a trip isn't watched?** A plan that can't be read is only logged. Nothing
-  warns anyone if the worker itself is down.
-- **Should a full line of calls count as silence?** It does, so with very few file descriptors, other
-  trips' hanging calls can raise a false alarm. Waiting instead would delay true ones.
 
 ## Rules that must always hold
 1. If I miss a check-in and my grace period passes, my contacts are alerted.
@@ -47,6 +33,9 @@
   checkpoint whose grace period had ended by then. The next one that's missed raises a new alarm,
   from the first contact.
 - A trip has one alarm at a time. Missing another checkpoint during it doesn't start the list over.
+- A checkpoint comes due at its own time, and not when its grace period ends. So at 14:10, a message
+  written at 13:00 can't call off an alarm if there was a 14:00 checkpoint. And a contact who
+  acknowledges at 14:15 is alerted again at 14:30, if the hiker is still silent.
 - An alert names the earliest checkpoint that's neither met nor answered for. If a late message has
   met the one that raised the alarm, that's a later one, whose grace period may still be running.
 - Any message counts as a check-in, even if its text isn't valid UTF-8. One whose times are garbled
@@ -62,13 +51,10 @@
   before a save works goes back to the last one that did. If a late message has met the alarm's
   checkpoint by then, the list may start over.
 - Progress that can't be read is renamed to ID.json.damaged, and the trip starts over from what the
-  services remember. A plan that can't be read is logged as NOT WATCHED at every poll. So is a trip
-  whose progress can't be read for lack of file descriptors, and that progress is left as it is.
+  services remember. If it's for lack of file descriptors, the progress is left as it is, and the
+  trip is logged as NOT WATCHED until it can be read.
 - If nobody is reading the log, alerts still go out. Some 100,000 lines can wait in memory, and later
   ones are dropped. Those that are waiting are lost at a kill, or 2 s after a stop.
-- Each service's calls may take a third of the process's file descriptors. Only if that many are
-  hanging at once do other trips wait. Their alerts then go out late, and after 30 s without their
-  messages they count as silent.
 - A trip can't be changed, and its id can't be reused. To change plans, add a new trip and end the
   old one. An ended trip's files are kept, and a round that's under way may still send its alert.
 - A trip whose checkpoints are already past is accepted, and raises its alarm at once.

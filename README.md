@@ -31,10 +31,18 @@ out/escalator end ridge       # only if plans change: a finished trip ends by it
 ```
 
 Everything is kept in ./data, or in the folder that `--data` names. The worker can be stopped or
-killed at any time, so run it under a service manager that restarts it. Keep the folder on a local
-disk, since one that hangs stops every alert.
+killed at any time, so run it under a service manager that restarts it.
+- **The data folder has to be on a disk that doesn't hang,** as a dead network mount does. Every alert
+  would wait for it, and nothing would be logged.
+- **Watching the worker is your job.** Nothing warns anyone if it's down. A trip whose plan can't be
+  read is only logged, as NOT WATCHED, at every poll.
+- **Allow it more than three file descriptors for each trip.** Each service's calls may take a third
+  of them, and if that many are hanging, other trips wait in line. Their alerts go out late, and
+  after 30 s without their messages they count as silent, which can raise a false alarm.
 
-**Hikers have to write after each checkpoint's time,** and within its grace period.
+**Hikers have to write after each checkpoint's time,** and within its grace period. A message written
+at 11:59, or at 12:00 exactly, doesn't meet a 12:00 checkpoint. Once a checkpoint's time has come, only
+a message from after it calls off an alarm, even one that was raised for an earlier checkpoint.
 
 **Give a trip `starts` if its device has been used before.** Only messages written after it are asked
 for or quoted. It has to be earlier than the first checkpoint. Without it, an alert may quote the last
