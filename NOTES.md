@@ -44,6 +44,7 @@
   can't be fetched, the escalation goes on.
 - If the alert service recovers in the middle of a round that's trying stand-ins, the turn goes to
   whoever is tried next. News isn't fetched again during a round.
+- Trying a contact once means one call, which makes up to 3 attempts, as after a 429 or a 503.
 - A 422 for a stand-in only sends the round on to the next contact. After a 422 for the contact whose
   turn it is, the next one is tried in the next round. A try that a stop cuts off isn't a failure.
 - If the disk won't take saves, the worker still starts and alerts still go out, and the save is
