@@ -1,22 +1,21 @@
 # Notes
 
 ## Open questions
-- **Should contacts hear that an alarm was called off?** SPEC.md only cancels pending alerts, so
-  those who were already alerted get no all-clear.
-- **Is it all right that an alert with a lost reply counts as failed?** The service can't be asked
-  whether one went out. So if every reply is lost for ten rounds, the eleventh alerts the whole list
-  at once. Likewise, if the worker stops before it has saved that a stand-in was alerted, the next
-  round starts with the contact whose turn it was, who may be alerted in the stand-in's time.
-  Resuming at the stand-in would prevent that, but a restart that ends an outage could then cost the
-  first contact their turn. Either way, nobody gets the same alert twice.
+- **May messages be fetched after the 72 hours, for a checkpoint that's still open?** That happens if
+  the worker was down all that time, or the grace period is longer. They are, since otherwise a hiker
+  who had checked in would raise an alarm. An all-clear that's owed is kept until that's decided.
+- **Is a text with one garbled character unreadable?** It's taken to be, so "broken leg" followed by
+  half an emoji isn't quoted. Quoting it with a mark for the damage would tell contacts more.
+- **Is a second all-clear all right when the first is in doubt?** If its reply is lost, or a stop
+  keeps that from being saved, it's tried again. That's under the latest alarm's name, so if a new
+  alarm came in between, the service can't tell that it's a repeat.
 
 ## Rules that must always hold
 1. If I miss a check-in and my grace period passes, my contacts are alerted.
 2. No alarm is raised before my grace period is over, and no alert is about a check-in that's known
    to be made.
 3. A message that I wrote before my latest checkpoint never calls off the alarm.
-4. My contacts are alerted in order, each with time to answer once their alert is known to be
-   accepted, until one of them acknowledges.
+4. My contacts are alerted in order, each with time to answer, until one of them acknowledges.
 5. Stopping and restarting never loses an escalation's place: nobody is skipped or alerted twice.
 6. Trouble with somebody else's trip never holds up mine.
 7. If I'm overdue and the service will take an alert for any of my contacts, one is alerted,
@@ -25,6 +24,11 @@
    contact's is then accepted.
 9. A message that the service had received by my checkpoint's time never meets that checkpoint,
    whatever its date.
+10. Unless the operator says that I'm safe, no all-clear is tried while I owe a check-in.
+11. If I check in while I'm watched, everyone who was alerted is told, once, however often the worker
+    restarts.
+12. However many notices fail or hang, no alert of any trip is put off by more than a minute.
+13. Nobody gets a notice unless an alert may have reached them.
 
 ## Other rules
 - Each contact's wait starts when the alert service accepts their alert, and follows the wall clock.
@@ -44,16 +48,36 @@
   can't be fetched, the escalation goes on.
 - If the alert service recovers in the middle of a round that's trying stand-ins, the turn goes to
   whoever is tried next. News isn't fetched again during a round.
+- An alert whose reply is lost counts as failed. So if every reply is lost for ten rounds, the
+  eleventh alerts the whole list at once.
+- After a stop, a round resumes at the stand-in who was being tried, even if that gives them the turn.
+  If that try fails, it goes on down the list from there.
 - Trying a contact once means one call, which makes up to 3 attempts, as after a 429 or a 503.
 - A 422 for a stand-in only sends the round on to the next contact. After a 422 for the contact whose
   turn it is, the next one is tried in the next round. A try that a stop cuts off isn't a failure.
+- A contact is reached once an alert to them is tried and not refused, or a stop leaves that in doubt.
+  A later refusal doesn't undo that.
+- When an alarm is acknowledged, those whom it reached are owed a `taken` notice. It's dropped if an
+  all-clear can be tried first, a new alarm is raised, or the operator says that the hiker is safe.
+- Everyone who has been reached since their last all-clear is owed one. Messages are fetched in every
+  round until it's sent, so one that's tried again gives the newest message by then.
+- An all-clear quotes the first 500 Unicode code points of a text. It's unreadable if it isn't a
+  string, or if those have invalid UTF-8, half a surrogate pair or U+FFFD.
+- A notice gets one attempt in a round. Only a 200 accepts it, and not a 201 or a 204.
+- A trip doesn't end by itself while a notice is owed. From 72 hours after the last checkpoint, an
+  all-clear that's waiting for a message is dropped, but notices that are only failing are kept.
+- `end --safe` turns every all-clear that's owed into one that says so. Plain `end` drops all notices,
+  even after that, and a further `end --safe` doesn't bring them back.
+- An alarm that was saved before there were notices has reached everyone up to its turn, or the whole
+  list if that turn's alert had failed in ten rounds. One that had ended by then gets no notices.
 - If the disk won't take saves, the worker still starts and alerts still go out, and the save is
   tried again each round. A finished trip stays in the worker until its end is saved. A restart
   before a save works goes back to the last one that did. If a late message has met the alarm's
-  checkpoint by then, the list may start over.
+  checkpoint by then, the list may start over. Those who were alerted since may get no notices.
 - Progress that can't be read is renamed to ID.json.damaged, and the trip starts over from what the
-  services remember. If it's for lack of file descriptors, the progress is left as it is, and the
-  trip is logged as NOT WATCHED until it can be read.
+  services remember, which doesn't include the notices that were owed. If it's for lack of file
+  descriptors, the progress is left as it is, and the trip is logged as NOT WATCHED until it can be
+  read.
 - If nobody is reading the log, alerts still go out. Some 100,000 lines can wait in memory, and later
   ones are dropped. Those that are waiting are lost at a kill, or 2 s after a stop.
 - A trip can't be changed, and its id can't be reused. To change plans, add a new trip and end the
