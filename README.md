@@ -65,7 +65,7 @@ If nobody answers, it starts again from the first contact, and never gives up.
 other contacts as *stand-ins*: once each, down the list and round to the top. It stops at the first
 alert that's accepted. It's then that contact's turn, and those tried before them are passed over. If
 none is accepted, nobody loses their turn. A contact whose address is refused in their turn is passed
-over at once.
+over at once. After a stop, the round resumes at the stand-in who was being tried.
 
 NOTES.md has the smaller rules.
 
@@ -113,7 +113,8 @@ who's passed over leaves a gap.
   rules once to the answers. A call that fails, or waits too long in line, counts as no news.
 - It asks for just the messages that were written after both `starts` and the newest that it knows.
 - It tries contacts if the rules leave an alert owed, and otherwise none. It starts with the contact
-  whose turn it is, and the turn's save is tried first. No other part of the worker sends.
+  whose turn it is, or the stand-in at whom it was stopped. Before each try, it tries to save whom
+  that's for. No other part of the worker sends alerts.
 - It goes on down the list exactly when that alert has failed in ten rounds and fails again, whatever
   the other calls did. Unless the worker is stopping, it then tries each other contact once, until an
   alert is accepted.
@@ -133,7 +134,8 @@ real rules, in any order and any number of times, with restarts anywhere:
   same name, so this relies on the alert service to drop repeats.
 - Each contact whose alert the service confirmed has all their time to answer, as long as the disk
   works and the clock isn't set back. That's time by the clock, so setting it forward cuts it short.
-  It needn't hold if a stop comes before the confirmation is saved, and stand-ins are being tried.
+  If a stop comes before the confirmation is saved, that alert is the next to be tried. Should it
+  then fail, it counts as any other failure does.
 - No alert is tried for an alarm that has ended, unless its end was lost: by a stop that came before
   it was saved, or by damage to the disk.
 

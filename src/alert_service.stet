@@ -28,9 +28,9 @@ fn readable(moment: Moment) -> Text {
   "{clock.hour.zero_pad(2)}:{clock.minute.zero_pad(2)} UTC on {time.date(moment)}"
 }
 
-// Returns the alert for the contact whose turn it is.
+// Returns the alert for the contact whose turn it is, or for the stand-in who is being tried.
 pub fn compose(trip: Trip, progress: Progress, alarm: Alarm, has_checked_messages: Bool) -> Alert {
-  claim result.to == trip.contacts[alarm.turn.number % trip.contacts.size]
+  claim result.to == trip.contacts[(alarm.turn.number + alarm.turn.ahead) % trip.contacts.size]
   claim result.text.starts_with(
     "{trip.hiker} is overdue on the trip {trip.id}, and was due to check in at "
       + "{readable(progress.overdue_since(trip, alarm))}."
@@ -57,13 +57,17 @@ pub proof fn quotes_no_stranger(trip: Trip, progress: Progress, alarm: Alarm, ha
   require trip.starts is some(start) and progress.last_written is some(written) and written <= start
   claim compose(trip, progress, alarm, has_checked)
     == compose(trip, Progress { ..progress, last_written: none }, alarm, has_checked)
+
+  unheard = Progress { ..progress, last_written: none }
+  prove progress.last_heard(trip) == unheard.last_heard(trip)
+  prove progress.overdue_since(trip, alarm) == unheard.overdue_since(trip, alarm)
 }
 
 // It's safe to call this again for the same turn, since the service sends each alert just once.
 pub fn AlertService.send(self, trip: Trip, alarm: Alarm, alert: Alert) -> Receipt {
   call = web.Request { method: "PUT", body: :json(json.encode(alert)) }
   response = @api.request(
-    "/alarms/{alarm_id(trip, alarm)}/alerts/{alarm.turn.number}",
+    "/alarms/{alarm_id(trip, alarm)}/alerts/{alarm.turn.alert_number()}",
     call,
   ) catch error.Error { code: "422", .. } {
     return :refused

@@ -14,13 +14,6 @@ pub data News { messages: List<Message> = [], acknowledgment: Acknowledgment? = 
 // `missed` is the checkpoint that raised it.
 pub data Alarm { missed: Moment, turn: Turn = Turn {} }
 
-// Returns the alarm as it would be this many places down the list, to name a stand-in's alert by.
-pub fn Alarm.ahead_by(self, places: Size) -> Alarm {
-  claim result.missed == @missed and result.turn.number == @turn.number + places
-
-  Alarm { ..self, turn: Turn { ..@turn, number: @turn.number + places } }
-}
-
 // All that has to survive a restart.
 pub data Progress {
   last_written: Moment? = none,          // when the device's newest message was written
@@ -231,7 +224,7 @@ pub fn Progress.advance(edit self, trip: Trip, news: News, now: Moment, wait: Du
   if has_moved_on { :unanswered } else { none }
 }
 
-// Returns the alarm if the contact whose turn it is has yet to be alerted.
+// Returns the alarm if the contact whose turn it is, or a stand-in, has yet to be alerted.
 pub fn Progress.owed_alert(self) -> Alarm? {
   claim result
     == if @alarm is some(alarm) and alarm.turn.stage is :sending(_) { @alarm } else { none }
@@ -240,8 +233,8 @@ pub fn Progress.owed_alert(self) -> Alarm? {
   if alarm.turn.stage is :waiting(_) { none } else { alarm }
 }
 
-// Records a try at sending the alert that's owed, or a stand-in's, as `Turn.record` does.
-pub fn Progress.record(edit self, ahead: Size, delivery: Delivery) -> Bool {
+// Records a try at sending the alert that's owed, as `Turn.record` does.
+pub fn Progress.record(edit self, trip: Trip, delivery: Delivery) -> Bool {
   require @owed_alert() is not none
 
   // Only the turn changes, so no delivery ever ends an alarm.
@@ -249,7 +242,7 @@ pub fn Progress.record(edit self, ahead: Size, delivery: Delivery) -> Bool {
   claim self == Progress { ..old self, alarm: @alarm }
 
   edit alarm = @alarm else panic("no alert is owed")
-  alarm.turn.record(ahead, delivery)
+  alarm.turn.record(delivery, trip.contacts.size)
 }
 
 // A claim can't call a method that edits, so these two return what it would leave. The
@@ -260,11 +253,11 @@ pub fn Progress.advanced(self, trip: Trip, news: News, now: Moment, wait: Durati
   after
 }
 
-pub fn Progress.recorded(self, ahead: Size, delivery: Delivery) -> Progress {
+pub fn Progress.recorded(self, trip: Trip, delivery: Delivery) -> Progress {
   require @owed_alert() is not none
 
   var after = copy self
-  _ = after.record(ahead, delivery)
+  _ = after.record(trip, delivery)
   after
 }
 

@@ -64,6 +64,33 @@ test "a stand-in whose reply was cut off by a stop isn't alerted twice, and keep
   })
 }
 
+test "a stand-in keeps their time, though the first contact's alerts work after the restart" {
+  with_overdue_hiker(["ridge-Ann"], 500, () => {
+    Peers.receipt_delay_ms = 8_000
+    worker = start_command("watch")
+    wait(5m + 4s)
+    stop_worker(worker, each(Stop.all))
+    Peers.broken.clear()
+    _ = start_command("watch")
+    wait_until("12:52")
+    expect Peers.tries[10..] == ["ridge-Ann 0", "ridge-Bo 1", "ridge-Bo 1", "ridge-Cy 2"]
+    expect Peers.timeline() == ["12:35 ridge-Bo", "12:50 ridge-Cy"]
+    expect Peers.delivered[1].at - Peers.delivered[0].at >= 15m
+  })
+}
+
+test "a resumed round goes on to the end of the list, and the next starts from the turn" {
+  with_overdue_hiker(["ridge-Ann", "ridge-Cy"], 500, () => {
+    Peers.broken["ridge-Bo"] = FakeResponse { status: 500, delay_ms: 8_000 }
+    worker = start_command("watch")
+    wait(5m + 4s)
+    stop_worker(worker, each(Stop.all))
+    _ = start_command("watch")
+    wait(40s)
+    expect Peers.tries[12..] == ["ridge-Bo 1", "ridge-Cy 2", "ridge-Ann 0", "ridge-Bo 1"]
+  })
+}
+
 // Waits until the worker is between two rounds.
 fn wait_for_pause() {
   loop {

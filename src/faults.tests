@@ -58,7 +58,7 @@ test "if it recovers in the middle of a round, the turn goes to whoever is tried
   })
 }
 
-test "stopping while a stand-in is being tried costs nobody their turn" {
+test "after a stop, the round resumes at the stand-in, even if that gives them the turn" {
   with_trips([due_at_once("ridge")], () => {
     set_peer("alerts", :stall)
     worker = start_command(watch)
@@ -68,7 +68,7 @@ test "stopping while a stand-in is being tried costs nobody their turn" {
     set_peer("alerts", :ok)
     _ = start_command(watch)
     wait(1m)
-    expect Peers.recipients() == ["ridge-Ann"]
+    expect Peers.recipients() == ["ridge-Bo"]
   })
 }
 

@@ -9,16 +9,7 @@ import ./turns { Delivery }
 
 // A try at sending an alert. The service knows the alert by `missed` and `number`, and drops a
 // repeat. `turn` is the number whose turn it was, so `number` is above it for a stand-in.
-data Try {
-  missed: Moment,
-  turn: Size,
-  number: Size,
-  delivery: Delivery,
-  made_at: Moment,
-  follows_forgotten: Bool,  // A stop came before the last try's outcome was saved.
-}
-
-type Outcome = unsaved | saved | forgotten
+data Try { missed: Moment, turn: Size, number: Size, delivery: Delivery, made_at: Moment }
 
 // `ended` has the checkpoints whose alarms were acknowledged or called off.
 data State { progress: Progress = Progress {}, ended: List<Moment> = [] }
@@ -29,8 +20,6 @@ pub type History {
   memory: State = State {},
   disk: State = State {},
   tries: List<Try> = [],
-  ahead: Size = 0,  // how far down the list this round has gone
-  last_outcome: Outcome = :saved,
   latest: Moment,  // the latest time that the clock has shown
   was_clock_set_back: Bool = false,
   has_disk_failed: Bool = false,
@@ -61,18 +50,9 @@ pub type History {
     or every i in 1..@tries.size { had_time(@tries[i - 1], @tries[i], @wait) }
 
   // These carry the four above from each step to the next.
-  claim @ahead == 0 or (@tries.last() is some(last) and last.delivery is not :accepted(_))
-  claim @ahead == 0
-    or (@memory.progress.alarm is some(alarm)
-      and alarm.turn.stage is :sending(count)
-      and count >= 10
-      and may_try(@tries, @trip, alarm.missed, alarm.turn.number, alarm.turn.number + @ahead))
   claim is_faithful(self, @memory) and is_faithful(self, @disk)
   claim every missed in @disk.ended { @memory.ended.has(missed) }
   claim @has_disk_failed or (is_current(self, @memory) and is_current(self, @disk))
-  claim @has_disk_failed
-    or ((@last_outcome is :forgotten or keeps_stand_in(self, @memory.progress))
-      and (@last_outcome is not :saved or keeps_stand_in(self, @disk.progress)))
 
 pub fn History.new(trip: Trip, wait: Duration, now: Moment) -> History {
   History { trip, wait, latest: now }
@@ -82,7 +62,6 @@ pub fn History.new(trip: Trip, wait: Duration, now: Moment) -> History {
 
 pub fn History.decide(edit self, news: News, now: Moment) {
   @read_clock(now)
-  @ahead = 0
   after = @memory.progress.advanced(@trip, news, now, @wait)
   var ended = copy @memory.ended
   if @memory.progress.alarm is some(alarm) and after.alarm is none { ended.push(alarm.missed) }
@@ -90,22 +69,12 @@ pub fn History.decide(edit self, news: News, now: Moment) {
 }
 
 pub fn History.save(edit self, does_work: Bool) {
-  if not does_work {
-    @has_disk_failed = true
-    return
-  }
-
-  @disk = @memory
-  if @last_outcome is :unsaved { @last_outcome = :saved }
+  if does_work { @disk = @memory } else { @has_disk_failed = true }
 }
 
 // This is any stop, even a power cut. One that comes during a call is an alert that ends with
 // `:interrupted`, which changes nothing, and then this.
-pub fn History.restart(edit self) {
-  @memory = @disk
-  @ahead = 0
-  if @last_outcome is :unsaved { @last_outcome = :forgotten }
-}
+pub fn History.restart(edit self) { @memory = @disk }
 
 // After this, the next start is from nothing.
 pub fn History.damage_disk(edit self) {
@@ -124,20 +93,16 @@ pub fn History.alert(edit self, does_save_work: Bool, delivery: Delivery) {
   made_at = @latest
   if delivery is :accepted(at) { @latest = max(@latest, at) }
   alarm = @memory.progress.alarm else panic("no alert is owed")
-  var after = copy @memory.progress
-  goes_on = after.record(@ahead, delivery)
+  after = @memory.progress.recorded(@trip, delivery)
   @tries.push(Try {
     missed: alarm.missed,
     turn: alarm.turn.number,
-    number: alarm.turn.number + @ahead,
+    number: alarm.turn.alert_number(),
     delivery,
     made_at,
-    follows_forgotten: @last_outcome is :forgotten,
   })
 
   @memory.progress = after
-  @last_outcome = :unsaved
-  @ahead = if goes_on and @ahead + 1 < @trip.contacts.size { @ahead + 1 } else { 0 }
 }
 
 fn History.read_clock(edit self, now: Moment) {
@@ -178,11 +143,7 @@ spec fn has_had_turn(tries: [Try], missed: Moment, number: Int) -> Bool {
   }
 }
 
-// If a stop came before a stand-in's alert was saved, the next round can't know of it, and starts
-// with the contact whose turn it was.
 spec fn had_time(last: Try, next: Try, wait: Duration) -> Bool {
-  if last.number > last.turn and next.follows_forgotten { return true }
-
   if last.missed == next.missed and last.number != next.number and last.delivery is :accepted(at) {
     next.made_at >= at + wait
   } else {
@@ -200,7 +161,9 @@ spec fn is_faithful(history: History, state: State) -> Bool {
     and (every earlier in 0..turn.number { has_had_turn(history.tries, missed, earlier) })
     and match turn.stage {
       :sending(count) => count <= failures(history.tries, missed, turn.number)
-      :waiting(_) => has_had_turn(history.tries, missed, turn.number)
+        and (turn.ahead == 0 or count >= 10)
+        and may_try(history.tries, history.trip, missed, turn.number, turn.number + turn.ahead)
+      :waiting(_) => turn.ahead == 0 and has_had_turn(history.tries, missed, turn.number)
     }
 }
 
@@ -214,7 +177,8 @@ spec fn is_current(history: History, state: State) -> Bool {
   }
 }
 
-// If the last try was accepted, its wait is counted from then, or is already over.
+// If the last try was accepted, its wait is counted from then, or is already over, or that same
+// alert is the next to be tried.
 spec fn keeps_time(history: History, progress: Progress) -> Bool {
   Alarm { missed, turn } = progress.alarm else return true
   last = history.tries.last() else return true
@@ -223,16 +187,7 @@ spec fn keeps_time(history: History, progress: Progress) -> Bool {
 
   at <= history.latest and match turn.stage {
     _ if last.number < turn.number => history.latest >= at + history.wait
-    :waiting(since) => since == at
-    :sending(_) => true
+    :waiting(since) => last.number == turn.number and since == at
+    :sending(_) => last.number == turn.number + turn.ahead
   }
-}
-
-// If the last try was a stand-in's and was accepted, the turn has passed to them, or beyond.
-spec fn keeps_stand_in(history: History, progress: Progress) -> Bool {
-  Alarm { missed, turn } = progress.alarm else return true
-  last = history.tries.last() else return true
-  if last.missed != missed or last.delivery is not :accepted(_) { return true }
-
-  last.number < turn.number or (last.number == turn.number and turn.stage is :waiting(_))
 }

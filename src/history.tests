@@ -28,3 +28,14 @@ test "a history goes round the list after ten failed rounds, and stops at a stan
   history.alert(does_save_work: true, delivery: :failed)
   expect history.tries[9..].map(sent => sent.number) == [0, 0, 1, 2, 0, 1, 2]
 }
+
+test "a history resumes at a stand-in whose alert a stop kept from being saved" {
+  var history = History(sample_trip("ridge", ["12:00"]), 15m, at("12:00"))
+  history.decide(News {}, at("12:30"))
+  for _ in 0..11 { history.alert(does_save_work: true, delivery: :failed) }
+  history.alert(does_save_work: true, delivery: :accepted(at("12:35")))
+  history.restart()
+  history.decide(News {}, at("12:36"))
+  history.alert(does_save_work: true, delivery: :accepted(at("12:35")))
+  expect history.tries[10..].map(sent => sent.number) == [0, 1, 1]
+}

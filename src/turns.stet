@@ -8,7 +8,9 @@ pub const max_failures = 10
 pub type Stage = sending(failures: Size) | waiting(since: Moment)
 
 // `number` counts from 0. It goes on rising when nobody has answered and the list starts over.
-pub data Turn is Json { number: Size = 0, stage: Stage = :sending(0) }
+// `ahead` is how far down the list the round has gone. It's saved, so that a restart asks about the
+// stand-in who may have been alerted before it alerts anyone else.
+pub data Turn is Json { number: Size = 0, stage: Stage = :sending(0), ahead: Size = 0 }
 
 // How a try at sending an alert ended.
 pub type Delivery =
@@ -17,10 +19,14 @@ pub type Delivery =
   | failed       // The trouble may be with this contact, or with the whole service.
   | interrupted  // The worker is stopping.
 
+// Returns the number of the alert to try, which is this turn's own or a stand-in's.
+pub fn Turn.alert_number(self) -> Int { @number + @ahead }
+
+// Returns the place in the list of the contact whom that alert is for.
 pub fn Turn.contact_index(self, contact_count: Size) -> Size {
   require contact_count > 0
 
-  @number % contact_count
+  @alert_number() % contact_count
 }
 
 fn Turn.next(self) -> Turn { Turn { number: @number + 1 } }
@@ -42,35 +48,41 @@ pub fn Turn.expire(edit self, now: Moment, wait: Duration) -> Bool {
   false
 }
 
-// Records a try at alerting the contact who is `ahead` places down the list from this turn's, and
-// returns whether the round should go on to the one after them.
-pub fn Turn.record(edit self, ahead: Size, delivery: Delivery) -> Bool {
+// Records a try at the alert, and returns whether the round should go on to the next contact.
+pub fn Turn.record(edit self, delivery: Delivery, contact_count: Size) -> Bool {
   require @stage is :sending(_)
 
   // Whoever's alert is accepted has the turn, and their wait starts then.
   claim if delivery is :accepted(at) {
-    self == Turn { number: old @number + ahead, stage: :waiting(at) }
+    self == Turn { number: old @number + old @ahead, stage: :waiting(at) }
   }
 
-  // Otherwise a contact only loses their turn if their own address is refused.
-  claim if delivery is :refused and ahead == 0 {
+  // Otherwise a contact only loses their turn if their own address is refused. A try that a stop
+  // cuts off is made again, and after the last stand-in, the next round starts from the turn.
+  claim if delivery is :refused and old @ahead == 0 {
     self == Turn { number: old @number + 1, stage: :sending(0) }
   } else if delivery is :failed and old @stage is :sending(n) and n < 10 {
-    self == Turn { number: old @number, stage: :sending(n + 1) }
+    self == Turn { ..old self, stage: :sending(n + 1) }
+  } else if delivery is :failed | :refused {
+    self == Turn { ..old self, ahead: if result { old @ahead + 1 } else { 0 } }
   } else {
     delivery is :accepted(_) or self == old self
   }
 
   claim result
-    == ((delivery is :failed and old @stage is :sending(n) and n >= 10)
-      or (delivery is :refused and ahead > 0))
+    == (old @ahead + 1 < contact_count
+      and ((delivery is :failed and old @stage is :sending(n) and n >= 10)
+        or (delivery is :refused and old @ahead > 0)))
 
   :sending(failures) = @stage else panic("the alert hasn't been sent")
   match delivery {
-    :accepted(at) => self = Turn { number: @number + ahead, stage: :waiting(at) }
-    :refused if ahead == 0 => self = @next()
+    :accepted(at) => self = Turn { number: @alert_number(), stage: :waiting(at) }
+    :refused if @ahead == 0 => self = @next()
     :failed if failures < max_failures => @stage = :sending(failures + 1)
-    :failed | :refused => return true
+    :failed | :refused => {
+      @ahead = if @ahead + 1 < contact_count { @ahead + 1 } else { 0 }
+      return @ahead > 0
+    }
     :interrupted => {}
   }
 

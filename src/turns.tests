@@ -4,7 +4,7 @@ test "each contact has the whole wait, and after the last the list starts over" 
   var turn = Turn {}, now = at("12:30"), order = List<Int>()
   for _ in 0..5 {
     order.push(turn.contact_index(3))
-    expect not turn.record(0, :accepted(now))
+    expect not turn.record(:accepted(now), 3)
     expect not turn.expire(now + 15m - 1ms, 15m)
     now += 15m
     expect turn.expire(now, 15m)
@@ -16,8 +16,10 @@ test "each contact has the whole wait, and after the last the list starts over" 
 test "however long the service is down, the first contact stays first" {
   var turn = Turn {}
   for round in 1..=100 {
-    expect not turn.record(0, :interrupted)
-    expect turn.record(0, :failed) == (round > 10)
+    expect not turn.record(:interrupted, 3)
+    var tries = 1
+    while turn.record(:failed, 3) { tries += 1 }
+    expect tries == if round > 10 { 3 } else { 1 }
   }
 
   expect not turn.expire(at("23:00"), 15m)
@@ -26,14 +28,14 @@ test "however long the service is down, the first contact stays first" {
 
 test "a contact is passed over when refused, or when a stand-in's alert is accepted" {
   var turn = Turn { stage: :sending(each(0, 10)) }
-  expect not turn.record(0, :refused)
+  expect not turn.record(:refused, 3)
   expect turn == Turn { number: 1 }
 
-  for _ in 0..10 { expect not turn.record(0, :failed) }
-  expect turn.record(0, :failed)
-  expect turn.record(1, each(:failed, :refused))
+  for _ in 0..10 { expect not turn.record(:failed, 3) }
+  expect turn.record(:failed, 3)
+  expect turn.record(each(:failed, :refused), 3)
   expect turn.number == 1
-  expect not turn.record(2, :accepted(at("12:35")))
+  expect not turn.record(:accepted(at("12:35")), 3)
   expect turn == Turn { number: 3, stage: :waiting(at("12:35")) }
 }
 

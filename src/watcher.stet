@@ -53,7 +53,8 @@ fn calls_per_service() -> Size {
 pub fn Watcher.run(self) {
   // Every alert comes from a round, so the claims on a round cover them all.
   claim never uses AlertService.send except [Watcher.deliver]
-  claim never uses Watcher.deliver except [Watcher.alert]
+  claim never uses Watcher.deliver except [Watcher.try_contact]
+  claim never uses Watcher.try_contact except [Watcher.alert]
   claim never uses Watcher.alert except [Watcher.run_round]
 
   // Likewise, the claims on `watch` cover every end of a trip.
@@ -266,60 +267,72 @@ fn Watcher.decide(self, edit tracked: Tracked, news: News) {
 fn Watcher.alert(self, edit tracked: Tracked, has_checked_messages: Bool) {
   require tracked.progress.owed_alert() is not none
 
-  // It starts with this turn's alert, once the turn's save has been tried, and goes down the list
-  // one contact at a time, trying none twice.
+  // It starts with the alert that's owed, and goes down the list one contact at a time, trying none
+  // twice. Each try starts from where the last one left the progress.
+  claim before Watcher.try_contact(_, given, has_checked) {
+    has_checked == has_checked_messages
+      and if Watcher.try_contact called {
+        last Watcher.try_contact(_, left) returned true and given == left
+      } else {
+        given == old tracked
+      }
+  }
+
+  claim Watcher.try_contact.calls.size <= old tracked.trip.contacts.size
+
+  // It doesn't give up while a stand-in is called for, and nothing else changes the progress.
+  claim last Watcher.try_contact(_, left) returned false and tracked == left
+
+  owed = tracked.progress.alarm else panic("no alert is owed")
+  loop {
+    invariant tracked.trip == old tracked.trip
+    invariant tracked.progress.alarm is some(alarm)
+      and Watcher.try_contact.calls.size <= min(alarm.turn.ahead, tracked.trip.contacts.size - 1)
+
+    if not @try_contact(edit tracked, has_checked_messages) { break }
+  }
+
+  alarm = tracked.progress.alarm else panic("no try ends an alarm")
+  log_passed_over(tracked.trip, owed.turn, alarm.turn)
+}
+
+// Tries the alert that's owed, and returns whether to go on to a stand-in.
+fn Watcher.try_contact(self, edit tracked: Tracked, has_checked_messages: Bool) -> Bool {
+  require tracked.progress.owed_alert() is not none
+
+  // It makes one try, at that alert, once the save of whom it's for has been tried.
+  claim Watcher.deliver.calls.size == 1
   claim before Watcher.deliver(_, trip, alarm, alert) {
     trip == old tracked.trip
-      and Watcher.deliver.calls.size < trip.contacts.size
-      and old tracked.progress.alarm is some(owed)
-      and alarm.missed == owed.missed
-      and alarm.turn.number == owed.turn.number + Watcher.deliver.calls.size
+      and alarm == old tracked.progress.alarm
       and alert == alert_service.compose(trip, old tracked.progress, alarm, has_checked_messages)
       and any Watcher.save(_, kept) returned _ { kept.progress == old tracked.progress }
   }
 
-  // It only goes on to a stand-in when that's called for, and doesn't give up while it is.
-  claim before Watcher.deliver {
-    Watcher.deliver.calls.size == 0 or needs_stand_in(old tracked.progress)
-  }
-
-  claim Watcher.deliver.calls.size == tracked.trip.contacts.size
-    or not needs_stand_in(old tracked.progress)
-
-  // The progress changes by how the last try ended, and by nothing else.
+  // The progress changes by how the try ended, and by nothing else.
   claim tracked.trip == old tracked.trip
   claim last Watcher.deliver returned delivery
-    and tracked.progress
-      == (old tracked.progress).recorded(Watcher.deliver.calls.size - 1, delivery)
+    and tracked.progress == (old tracked.progress).recorded(tracked.trip, delivery)
+    and result == needs_stand_in(old tracked.progress, tracked.trip, delivery)
 
   // Save before anyone is alerted. If a crash forgot the alarm, a message that's too old to call it
-  // off could still keep it from being raised again.
+  // off could still keep it from being raised again. If it forgot a stand-in, someone else could be
+  // alerted in their time.
   @save(edit tracked)
 
-  spec saved = tracked
   trip = tracked.trip
-  owed = tracked.progress.alarm else panic("no alert is owed")
-  for ahead in 0..trip.contacts.size {
-    invariant Watcher.deliver.calls.size == ahead and tracked == saved
-    invariant ahead == 0 or needs_stand_in(saved.progress)
-
-    alarm = owed.ahead_by(ahead)
-    alert = alert_service.compose(trip, tracked.progress, alarm, has_checked_messages)
-    if not tracked.progress.record(ahead, @deliver(trip, alarm, alert)) { break }
-  }
-
-  alarm = tracked.progress.alarm else panic("no try ends an alarm")
-  log_passed_over(trip, owed.turn, alarm.turn)
+  alarm = tracked.progress.alarm else panic("no alert is owed")
+  alert = alert_service.compose(trip, tracked.progress, alarm, has_checked_messages)
+  tracked.progress.record(trip, @deliver(trip, alarm, alert))
 }
 
-// The turn's alert had already failed in ten rounds, and the latest try failed too, or was at a
-// stand-in whose address was refused.
-spec fn needs_stand_in(was: Progress) -> Bool {
+// There's a contact left to try. The turn's alert had already failed in ten rounds and this try
+// failed too, or it was at a stand-in whose address was refused.
+spec fn needs_stand_in(was: Progress, trip: Trip, delivery: Delivery) -> Bool {
   was.alarm is some(owed)
+    and owed.turn.ahead + 1 < trip.contacts.size
     and owed.turn.stage is :sending(failures)
-    and failures >= 10
-    and last Watcher.deliver returned delivery
-    and (delivery is :failed or (delivery is :refused and Watcher.deliver.calls.size > 1))
+    and ((delivery is :failed and failures >= 10) or (delivery is :refused and owed.turn.ahead > 0))
 }
 
 // Returns none if the service didn't answer.
