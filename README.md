@@ -75,8 +75,8 @@ Both take `Authorization: Bearer TOKEN`, and use JSON with RFC 3339 times. src/s
 **Messages**
 - `GET /messages?device=D&written_after=T` lists all of that device's messages that were written
   after T, or all of them if there's no T, in any order:
-  `{"messages": [{"written_at": "…", "received_at": "…"}]}`. The first time is by the device's clock,
-  and the second by the service's.
+  `{"messages": [{"written_at": "…", "received_at": "…", "text": "…"}]}`. The first time is by the
+  device's clock, and the second by the service's. The text is optional.
 
 **Alerts.** An alarm is named by its trip and the missed checkpoint in Unix milliseconds, as in
 `ridge_1815213600000`. Its alerts are numbered from 0, down the list and round again, so a contact

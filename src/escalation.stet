@@ -3,8 +3,9 @@ import json { Json }
 import ./trips { Trip }
 import ./turns { Delivery, Turn }
 
-// `written_at` is by the hiker's device, and `received_at` by the message service.
-pub data Message is Json { written_at: Moment, received_at: Moment }
+// `written_at` is by the hiker's device, and `received_at` by the message service. `text` is
+// as much as an all-clear would quote.
+pub data Message is Json { written_at: Moment, received_at: Moment, text: Text = "" }
 
 pub data Acknowledgment is Json { by: Text, at: Moment }
 
@@ -17,6 +18,7 @@ pub data Alarm { missed: Moment, turn: Turn = Turn {} }
 // All that has to survive a restart.
 pub data Progress {
   last_written: Moment? = none,          // when the device's newest message was written
+  last_text: Text = "",                  // and what it said
   acknowledged_through: Moment? = none,  // contacts have answered for the checkpoints up to this
   alarm: Alarm? = none,
 }
@@ -38,14 +40,16 @@ pub fn Message.counts_from(self) -> Moment? {
 }
 
 fn Progress.hear(edit self, messages: [Message], now: Moment) {
-  claim self == Progress { ..old self, last_written: @last_written }
+  claim self == Progress { ..old self, last_written: @last_written, last_text: @last_text }
   claim every time: Moment { @has_met(time) == wrote_after(old self, messages, now, time) }
+  claim has_own_text(self, old self, messages)
 
   for message in messages {
     written = message.counts_from() else continue
     if written > now { continue }
     if @last_written is some(newest) and newest >= written { continue }
     @last_written = written
+    @last_text = message.text
   }
 }
 
@@ -194,6 +198,9 @@ pub fn Progress.advance(edit self, trip: Trip, news: News, now: Moment, wait: Du
       == wrote_after(old self, news.messages, now, time)
   }
 
+  // The text that's kept is the newest message's own.
+  claim has_own_text(self, old self, news.messages)
+
   // What the service had received by a checkpoint's time never meets it, whatever its date.
   claim every due in trip.checkpoints {
     if @has_met(due) and not (old self).has_met(due) {
@@ -270,6 +277,14 @@ spec fn wrote_after(was: Progress, messages: [Message], now: Moment, time: Momen
       and time < message.received_at
       and (message.written_at <= now or message.received_at <= now)
   }
+}
+
+spec fn has_own_text(progress: Progress, was: Progress, messages: [Message]) -> Bool {
+  (progress.last_written == was.last_written and progress.last_text == was.last_text)
+    or any message in messages {
+      progress.last_written == min(message.written_at, message.received_at)
+        and progress.last_text == message.text
+    }
 }
 
 spec fn is_answered_for(progress: Progress, due: Moment) -> Bool {

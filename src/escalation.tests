@@ -58,6 +58,16 @@ test "a late message calls off the alarm, in whatever order it arrives" {
   expect progress.last_written == at("12:05")
 }
 
+test "the newest message's text is kept, even if it has none" {
+  newest = each("broken leg", "")
+  older = Message { written_at: at("12:05"), received_at: at("12:40"), text: "all fine" }
+  newer = Message { written_at: at("12:10"), received_at: at("12:35"), text: newest }
+  var progress = alarmed()
+  messages: List<Message> = each([older, newer], [newer, older])
+  _ = progress.advance(ridge(), News { messages }, at("12:40"), 15m)
+  expect progress.last_text == newest
+}
+
 test "once the next checkpoint is due, only a message from after that calls off the alarm" {
   var progress = alarmed()
   expect progress.tick("14:00", ["13:00"]) is none

@@ -12,6 +12,22 @@ pub data Inbox { messages: List<Message> = [], unusable: Size = 0 }
 // Each message is read by itself, so that a garbled one can't hide a check-in.
 data Listing is Json { messages: List<json.RawJson> }
 
+data Times is Json { written_at: Moment, received_at: Moment }
+
+const max_quoted_chars = 500
+
+// A message counts whatever its text is. One that's unreadable is left empty.
+fn read_message(listed: Str) -> Message? {
+  message = json.try_decode<Message>(listed) else {
+    times = try json.try_decode<Times>(listed)
+    return Message { written_at: times.written_at, received_at: times.received_at }
+  }
+
+  // Invalid UTF-8 and half a surrogate pair have both become U+FFFD by now.
+  quoted = message.text.first_chars(max_quoted_chars)
+  Message { ..message, text: if quoted.contains("\u{FFFD}") { "" } else { quoted } }
+}
+
 pub fn MessageService.new(take api: web.Client) -> MessageService { MessageService { api } }
 
 // Asks by when messages were written, so it doesn't matter in what order they reached the service.
@@ -24,7 +40,7 @@ pub fn MessageService.fetch(self, device: Str, written_after: Moment?) -> Inbox 
 
   listed = replies.get<Listing>(@api, path).messages
   messages = listed
-    .filter_map(raw => json.try_decode<Message>(raw.text()))
+    .filter_map(raw => read_message(raw.text()))
     .filter(message => message.counts_from() is not none)
   Inbox { unusable: listed.size - messages.size, messages }
 }

@@ -27,7 +27,7 @@ test "a garbled or misdated message doesn't hide a good one" {
     `{"written_at": "2027-03-01T12:05:00Z", "received_at": "2027-03-01T12:20:00Z", "text": "ok"}`
   with Http = web.FakeHttp { replies: [web.reply(200, "\{\"messages\": [{bad}, {good}]\}")] } {
     expect service().fetch("sat-1", none) == Inbox {
-      messages: [Message { written_at: at("12:05"), received_at: at("12:20") }],
+      messages: [Message { written_at: at("12:05"), received_at: at("12:20"), text: "ok" }],
       unusable: 1,
     }
   }
@@ -63,11 +63,11 @@ fn fetch_with_text(text: [u8]) -> Inbox {
   with Http = web.FakeHttp { replies: [reply] } { service().fetch("sat-1", none) }
 }
 
-fn both_messages() -> Inbox {
+fn both_messages(text: Str = "") -> Inbox {
   Inbox {
     messages: [
-      Message { written_at: at("08:00"), received_at: at("08:10") },
-      Message { written_at: at("12:05"), received_at: at("12:20") },
+      Message { written_at: at("08:00"), received_at: at("08:10"), text },
+      Message { written_at: at("12:05"), received_at: at("12:20"), text },
     ],
   }
 }
@@ -77,5 +77,22 @@ test "a text that was cut off inside an emoji hides no message" {
 }
 
 test "whatever bytes a text has, every message counts" (text: List<u8>) {
-  expect fetch_with_text(quotable(text)) == both_messages()
+  listed = quotable(text)
+  quoted = listed.utf8_lossy().char_list().first_items(500).map(char => "{char}").join("")
+  expect fetch_with_text(listed)
+    == both_messages(if quoted.contains("\u{FFFD}") { "" } else { quoted })
+}
+
+test "a text is cut after 500 characters, however many bytes they take" {
+  char = each("x", "é", "👍")
+  expect fetch_with_text(char.repeat(each(500, 501, 9000))) == both_messages(char.repeat(500))
+}
+
+test "a text that's missing or unreadable is left empty, and its message still counts" {
+  text = each(`"txt": "ok"`, `"text": null`, `"text": 7`, `"text": ["ok"]`, `"text": "ok \ud83d"`)
+  listed = `{"written_at": "2027-03-01T12:05:00Z", "received_at": "2027-03-01T12:20:00Z", ` + text
+  with Http = web.FakeHttp { replies: [reply_of([`{"messages": [`, listed, `}]}`])] } {
+    expect service().fetch("sat-1", none)
+      == Inbox { messages: [Message { written_at: at("12:05"), received_at: at("12:20") }] }
+  }
 }

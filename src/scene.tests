@@ -23,8 +23,6 @@ pub data Delivered {
   steady_at: MonotonicTime,
 }
 
-data Listed is Json { written_at: Moment, received_at: Moment, text: Text }
-
 pub shared data Services {
   messages: List<(Text, Message)> = [],  // Each is hidden until the time that it's received.
   message_text: Text = "",               // what every message says
@@ -67,10 +65,7 @@ fn Services.list_messages(self, request: PeerRequest) -> FakeResponse {
       and (@ignores_written_after or message.written_at > (after else Moment.epoch()))
   })
 
-  listed = found.map(((_, message)) => {
-    Listed { written_at: message.written_at, received_at: message.received_at, text: @message_text }
-  })
-
+  listed = found.map(((_, message)) => Message { ..message, text: @message_text })
   FakeResponse { body: json.object().put("messages", listed).finish() }
 }
 
