@@ -1,7 +1,8 @@
 // The rules for one trip. Nothing here reads a clock, a file or the network.
 import json { Json }
+import ./notices { Notices }
 import ./trips { Trip }
-import ./turns { Delivery, Turn }
+import ./turns { Delivery, Turn, max_failures }
 
 // `written_at` is by the hiker's device, and `received_at` by the message service. `text` is
 // as much as an all-clear would quote.
@@ -21,12 +22,37 @@ pub data Progress {
   last_text: Text = "",                  // and what it said
   acknowledged_through: Moment? = none,  // contacts have answered for the checkpoints up to this
   alarm: Alarm? = none,
+  notices: Notices = Notices {},
 }
 
 pub Progress is Json { is_saved = true }
 
 // What's saved is what a restart reads back.
 claim every progress: Progress { json.try_decode<Progress>(json.encode(progress)) == progress }
+
+// Works out whom an alarm has reached, if it was saved by a release that had no notices.
+pub fn Progress.upgraded(self, trip: Trip) -> Progress {
+  claim result == Progress { ..self, notices: result.notices }
+  claim if @alarm is some(alarm) and @notices.latest_alarm is none {
+    result.notices.latest_alarm == alarm.missed
+      and result.notices.reached == result.notices.uncleared
+      and every contact: Size {
+        result.notices.reached.has(contact)
+          == (contact < trip.contacts.size
+            and (contact <= alarm.turn.number or (alarm.turn.stage is :sending(n) and n >= 10)))
+      }
+  } else {
+    result == self
+  }
+
+  Alarm { missed, turn } = @alarm else return self
+  if @notices.latest_alarm is not none { return self }
+
+  has_stand_ins = turn.stage is :sending(failures) and failures >= max_failures
+  count = if has_stand_ins { trip.contacts.size } else { min(turn.number + 1, trip.contacts.size) }
+  reached = List.filled_by(count, contact => Size(contact))
+  Progress { ..self, notices: Notices { latest_alarm: missed, reached, uncleared: reached } }
+}
 
 pub type Change = raised(missed: Moment) | called_off | acknowledged(by: Text) | unanswered
 
@@ -198,6 +224,14 @@ pub fn Progress.advance(edit self, trip: Trip, news: News, now: Moment, wait: Du
       == wrote_after(old self, news.messages, now, time)
   }
 
+  // A new alarm names the notices from then on, and has reached nobody. No all-clear is forgotten.
+  claim @notices
+    == if old @alarm is none and @alarm is some(alarm) {
+      Notices { latest_alarm: alarm.missed, uncleared: old @notices.uncleared }
+    } else {
+      old @notices
+    }
+
   // The text that's kept is the newest message's own.
   claim has_own_text(self, old self, news.messages)
 
@@ -212,6 +246,7 @@ pub fn Progress.advance(edit self, trip: Trip, news: News, now: Moment, wait: Du
   var alarm = @alarm else {
     missed = try @first_missed(trip, now)
     @alarm = Alarm { missed }
+    @notices.start_alarm(missed)
     return :raised(missed)
   }
 
@@ -244,11 +279,22 @@ pub fn Progress.owed_alert(self) -> Alarm? {
 pub fn Progress.record(edit self, trip: Trip, delivery: Delivery) -> Bool {
   require @owed_alert() is not none
 
-  // Only the turn changes, so no delivery ever ends an alarm.
+  // No delivery ever ends an alarm.
   claim old @alarm is some(was) and @alarm is some(alarm) and alarm.missed == was.missed
-  claim self == Progress { ..old self, alarm: @alarm }
+  claim self == Progress { ..old self, alarm: @alarm, notices: @notices }
+
+  // The contact is reached unless their address is refused, and nobody else is.
+  claim @notices
+    == Notices { ..old @notices, reached: @notices.reached, uncleared: @notices.uncleared }
+  claim old @alarm is some(was) and every contact: Size {
+    is_new = contact == (was.turn.number + was.turn.ahead) % trip.contacts.size
+      and delivery is not :refused
+    @notices.reached.has(contact) == (is_new or (old @notices.reached).has(contact))
+      and @notices.uncleared.has(contact) == (is_new or (old @notices.uncleared).has(contact))
+  }
 
   edit alarm = @alarm else panic("no alert is owed")
+  if delivery is not :refused { @notices.reach(alarm.turn.contact_index(trip.contacts.size)) }
   alarm.turn.record(delivery, trip.contacts.size)
 }
 

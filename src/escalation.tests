@@ -157,3 +157,47 @@ test "an acknowledgment or a message that comes as the wait ends spares the next
   expect answered.hear_ann("12:45", now: "12:45") == :acknowledged("Ann")
   expect checked_in.tick("12:45", ["12:01"]) == :called_off
 }
+
+// ## Who has been reached
+
+test "a contact is reached by any try that isn't refused, and a later refusal doesn't undo it" {
+  var progress = alarmed()
+  _ = progress.record(ridge(), :refused)
+  expect progress.notices == Notices { latest_alarm: at("12:00") }
+
+  _ = progress.record(ridge(), each(:failed, :interrupted))
+  _ = progress.record(ridge(), :refused)
+  _ = progress.record(ridge(), :accepted(at("12:31")))
+  expect progress.notices.reached == [1, 2] and progress.notices.uncleared == [1, 2]
+}
+
+test "a new alarm has reached nobody, but the last one's all-clears are still owed" {
+  var progress = alarmed()
+  _ = progress.record(ridge(), :accepted(at("12:30")))
+  _ = progress.hear_ann("12:40", now: "12:40")
+  _ = progress.tick("14:30")
+  expect progress.notices == Notices { latest_alarm: at("14:00"), uncleared: [0] }
+}
+
+// Returns whom an alarm has reached that the last release saved at this turn.
+fn reached_by_old_alarm(number: Int, stage: Str) -> List<Size> {
+  turn = "\{\"number\":{number},\"stage\":{stage}\}"
+  saved = `{"alarm":{"missed":"2027-03-01T12:00:00.000Z","turn":` + turn + "\}\}"
+  json.decode_saved<Progress>(saved).upgraded(ridge()).notices.uncleared
+}
+
+test "an old alarm has reached everyone up to its turn, or all if stand-ins were being tried" {
+  expect reached_by_old_alarm(0, `{"sending":0}`) == [0]
+  expect reached_by_old_alarm(1, `{"sending":9}`) == [0, 1]
+  expect reached_by_old_alarm(1, `{"waiting":"2027-03-01T12:45:00.000Z"}`) == [0, 1]
+  expect reached_by_old_alarm(0, `{"sending":10}`) == [0, 1, 2]
+  expect reached_by_old_alarm(3, `{"sending":0}`) == [0, 1, 2]
+}
+
+test "an old alarm that had ended has reached nobody, and nor has a new one that was refused" {
+  ended = json.decode_saved<Progress>(`{"acknowledged_through":"2027-03-01T12:20:00.000Z"}`)
+  expect ended.upgraded(ridge()).notices == Notices {}
+
+  refused = alarmed().recorded(ridge(), :refused)
+  expect refused.upgraded(ridge()) == refused
+}

@@ -73,7 +73,7 @@ pub fn History.save(edit self, does_work: Bool) {
 }
 
 // This is any stop, even a power cut. One that comes during a call is an alert that ends with
-// `:interrupted`, which changes nothing, and then this.
+// `:interrupted`, and then this.
 pub fn History.restart(edit self) { @memory = @disk }
 
 // After this, the next start is from nothing.
@@ -89,7 +89,12 @@ pub fn History.alert(edit self, does_save_work: Bool, delivery: Delivery) {
   // Nobody is alerted about an alarm that has ended, unless a stop came before its end was saved.
   claim @tries.last() is some(sent) and not (old @memory.ended).has(sent.missed)
 
-  @save(does_save_work)
+  if does_save_work {
+    @disk = State { ..@memory, progress: @memory.progress.recorded(@trip, :interrupted) }
+  } else {
+    @has_disk_failed = true
+  }
+
   made_at = @latest
   if delivery is :accepted(at) { @latest = max(@latest, at) }
   alarm = @memory.progress.alarm else panic("no alert is owed")

@@ -108,7 +108,7 @@ fn Watcher.watch(self, id: Str) {
         last Watcher.run_round(_, left) returned _ and given.progress == left.progress
       } else {
         any Watcher.load_progress(_, loaded_id) returned loaded {
-          loaded_id == id and loaded == given.progress
+          loaded_id == id and loaded?.upgraded(given.trip) == given.progress
         }
       }
   }
@@ -125,7 +125,7 @@ fn Watcher.watch(self, id: Str) {
 
   if @was_ended(id) { return }  // It may have ended since the scan listed it.
   trip = @store.trip(id)
-  progress = @load_progress(id) else return
+  progress = @load_progress(id)?.upgraded(trip) else return
   var tracked = Tracked { trip, progress, saved: progress }
   log(id, "watching")
   while not @was_ended(id) {
@@ -300,13 +300,15 @@ fn Watcher.alert(self, edit tracked: Tracked, has_checked_messages: Bool) {
 fn Watcher.try_contact(self, edit tracked: Tracked, has_checked_messages: Bool) -> Bool {
   require tracked.progress.owed_alert() is not none
 
-  // It makes one try, at that alert, once the save of whom it's for has been tried.
+  // It makes one try, at that alert, once it has tried to save what a stop during it would leave.
   claim Watcher.deliver.calls.size == 1
   claim before Watcher.deliver(_, trip, alarm, alert) {
     trip == old tracked.trip
       and alarm == old tracked.progress.alarm
       and alert == alert_service.compose(trip, old tracked.progress, alarm, has_checked_messages)
-      and any Watcher.save(_, kept) returned _ { kept.progress == old tracked.progress }
+      and any Watcher.save(_, kept) returned _ {
+        kept.progress == (old tracked.progress).recorded(trip, :interrupted)
+      }
   }
 
   // The progress changes by how the try ended, and by nothing else.
@@ -317,10 +319,13 @@ fn Watcher.try_contact(self, edit tracked: Tracked, has_checked_messages: Bool) 
 
   // Save before anyone is alerted. If a crash forgot the alarm, a message that's too old to call it
   // off could still keep it from being raised again. If it forgot a stand-in, someone else could be
-  // alerted in their time.
-  @save(edit tracked)
-
+  // alerted in their time. And if it forgot that this contact may be reached, they'd get no notice.
   trip = tracked.trip
+  untried = tracked.progress
+  tracked.progress = untried.recorded(trip, :interrupted)
+  @save(edit tracked)
+  tracked.progress = untried
+
   alarm = tracked.progress.alarm else panic("no alert is owed")
   alert = alert_service.compose(trip, tracked.progress, alarm, has_checked_messages)
   tracked.progress.record(trip, @deliver(trip, alarm, alert))

@@ -1,0 +1,16 @@
+// Who has to be told how an alarm ended. A contact is known by their place in the trip's list.
+
+pub data Notices {
+  latest_alarm: Moment? = none,  // the checkpoint that raised it, which names every notice
+  reached: List<Size> = [],      // whom that alarm has reached
+  uncleared: List<Size> = [],    // whom any alarm has reached since their last all-clear
+}
+
+pub fn Notices.start_alarm(edit self, missed: Moment) {
+  self = Notices { latest_alarm: missed, uncleared: @uncleared }
+}
+
+pub fn Notices.reach(edit self, contact: Size) {
+  @reached.push_unique(contact)
+  @uncleared.push_unique(contact)
+}
