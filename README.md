@@ -85,6 +85,9 @@ who's passed over leaves a gap.
   alert, unless that one has been sent already. It answers `{"age_seconds": 0}`, or for a repeat how
   long ago it was first accepted, which may have a fraction. A 422 means that the address can't be
   reached.
+- `PUT /alarms/ALARM/notices/KIND-N`, with the same body, sends a notice, unless that one has been
+  sent already. ALARM is the trip's latest alarm, and N the contact's place in the list, from 0. A 200
+  accepts it, whatever its body, and a 422 drops it.
 - `GET /alarms/ALARM` gives the first acknowledgment of any of its alerts, as
   `{"acknowledgment": {"by": "…", "at": "…"}}`. If there's none, or the alarm is unknown, it answers
   `{"acknowledgment": null}`.

@@ -1,9 +1,10 @@
-// The service that sends alerts and collects acknowledgments. README.md describes its API.
+// The service that sends alerts and notices, and collects acknowledgments. README.md has its API.
 import error
 import json { Json }
 import time
 import web
 import ./escalation { Acknowledgment, Alarm, Progress }
+import ./notices { Notice, Topic }
 import ./replies
 import ./trips { Contact, Trip }
 
@@ -21,7 +22,7 @@ pub fn AlertService.new(take api: web.Client) -> AlertService { AlertService { a
 
 // Nothing here is random or taken from the clock, so the service knows a repeat even after a crash
 // that left nothing on the disk.
-fn alarm_id(trip: Trip, alarm: Alarm) -> Text { "{trip.id}_{alarm.missed.ms()}" }
+fn alarm_id(trip: Trip, missed: Moment) -> Text { "{trip.id}_{missed.ms()}" }
 
 fn readable(moment: Moment) -> Text {
   clock = time.time_of_day(moment)
@@ -67,7 +68,7 @@ pub proof fn quotes_no_stranger(trip: Trip, progress: Progress, alarm: Alarm, ha
 pub fn AlertService.send(self, trip: Trip, alarm: Alarm, alert: Alert) -> Receipt {
   call = web.Request { method: "PUT", body: :json(json.encode(alert)) }
   response = @api.request(
-    "/alarms/{alarm_id(trip, alarm)}/alerts/{alarm.turn.alert_number()}",
+    "/alarms/{alarm_id(trip, alarm.missed)}/alerts/{alarm.turn.alert_number()}",
     call,
   ) catch error.Error { code: "422", .. } {
     return :refused
@@ -80,5 +81,40 @@ pub fn AlertService.send(self, trip: Trip, alarm: Alarm, alert: Alert) -> Receip
 
 // This covers every alert of the alarm, so a contact can still answer once their turn is over.
 pub fn AlertService.acknowledgment(self, trip: Trip, alarm: Alarm) -> Acknowledgment? {
-  replies.get<AlarmStatus>(@api, "/alarms/{alarm_id(trip, alarm)}").acknowledgment
+  replies.get<AlarmStatus>(@api, "/alarms/{alarm_id(trip, alarm.missed)}").acknowledgment
+}
+
+// ## Notices
+
+pub type NoticeReceipt = accepted | refused
+
+fn kind(topic: Topic) -> Str {
+  match topic {
+    :checked_in(_, _) => "clear"
+  }
+}
+
+fn notice_text(trip: Trip, topic: Topic) -> Text {
+  match topic {
+    :checked_in(
+      written, text,
+    ) => "{trip.hiker} has checked in on the trip {trip.id}, with a message written at "
+      + "{readable(written)}."
+      + if text.is_empty() { "" } else { " It says: \"{text}\"" }
+  }
+}
+
+// It's safe to call this again, since the service drops repeats. `status_only` makes it a single
+// attempt, since a retry could begin after a checkpoint has come due.
+pub fn AlertService.notify(self, trip: Trip, notice: Notice, contact: Size) -> NoticeReceipt {
+  body = Alert { to: trip.contacts[contact], text: notice_text(trip, notice.topic) }
+  response = @api.request(
+    "/alarms/{alarm_id(trip, notice.alarm)}/notices/{kind(notice.topic)}-{contact}",
+    web.Request { method: "PUT", body: :json(json.encode(body)), status_only: true },
+  ) catch error.Error { code: "422", .. } {
+    return :refused
+  }
+
+  if response.status != 200 { fail error.other("the service answered {response.status}") }
+  :accepted
 }

@@ -78,3 +78,45 @@ test "whatever a receipt's age is, the alert counts as accepted, and never in th
     expect send_second() == :accepted(if ms > 0 { Duration.from_ms(ms) } else { 0s })
   }
 }
+
+// ## Notices
+
+fn july(time_of_day: Str) -> Moment {
+  time.parse("2027-07-10T{time_of_day}:00Z") else panic("not a time of day")
+}
+
+fn notify_bo(topic: Topic) -> NoticeReceipt {
+  service()
+    .notify(Trip { ..ridge(), hiker: "Hana Novak" }, Notice { alarm: july("12:00"), topic }, 1)
+}
+
+// Returns the notice's name and its text.
+fn sent_to_bo(topic: Topic) -> (Text, Text) {
+  var http = web.FakeHttp { replies: [web.reply(200)] }
+  with Http = edit http { expect notify_bo(topic) == :accepted }
+
+  body = json.decode<Alert>(http.sent[0].body)
+  expect http.sent[0].method == "PUT" and body.to == ridge().contacts[1]
+  url = "{http.sent[0].url}"
+  (url.trim_prefix("https://alerts.example/alarms/ridge_1815220800000/notices/"), body.text)
+}
+
+test "an all-clear gives the message's time, and its text if it has one" {
+  opening = "Hana Novak has checked in on the trip ridge, with a message written at "
+  expect sent_to_bo(:checked_in(july("12:10"), "Slow going, all fine"))
+    == ("clear-1", opening + `12:10 UTC on 2027-07-10. It says: "Slow going, all fine"`)
+  expect sent_to_bo(:checked_in(july("20:00"), ""))
+    == ("clear-1", opening + "20:00 UTC on 2027-07-10.")
+}
+
+test "any 200 accepts a notice, a 422 refuses it, and all else is a failure" {
+  topic = Topic.checked_in(july("12:10"), "")
+  with Http = web.FakeHttp { replies: [web.reply(200, each("", "<html>", "null"))] } {
+    expect notify_bo(topic) == :accepted
+  }
+
+  with Http = web.FakeHttp { replies: [web.reply(422)] } { expect notify_bo(topic) == :refused }
+  with Http = web.FakeHttp { replies: [web.reply(each(202, 302, 404, 409, 500))] } {
+    expect notify_bo(topic) fails _
+  }
+}

@@ -1,5 +1,10 @@
 // Who has to be told how an alarm ended. A contact is known by their place in the trip's list.
 
+pub type Topic = checked_in(written: Moment, text: Text)
+
+// `alarm` is the checkpoint that raised the trip's latest alarm.
+pub data Notice { alarm: Moment, topic: Topic }
+
 pub data Notices {
   latest_alarm: Moment? = none,  // the checkpoint that raised it, which names every notice
   reached: List<Size> = [],      // whom that alarm has reached
