@@ -1,6 +1,6 @@
 // The rules for one trip. Nothing here reads a clock, a file or the network.
 import json { Json }
-import ./notices { Notices }
+import ./notices { Notice, Notices }
 import ./trips { Trip }
 import ./turns { Delivery, Turn, max_failures }
 
@@ -119,25 +119,44 @@ pub fn Progress.overdue_since(self, trip: Trip, alarm: Alarm) -> Moment {
       and every due in trip.checkpoints { due >= result or not is_open(self, due) }
   }
 
-  trip.checkpoints.first_where(due => not @is_settled(due)) else alarm.missed
+  @next_checkpoint(trip) else alarm.missed
 }
 
-// Returns whether there's nothing left to watch for.
+fn Progress.may_alert(self, trip: Trip) -> Bool {
+  @alarm is not none or @next_checkpoint(trip) is not none
+}
+
+// Returns whether there's nothing left to watch for, or to tell anyone.
 pub fn Progress.is_finished(self, trip: Trip) -> Bool {
-  // A hiker is never dropped during an alarm, or while there's a checkpoint that they could miss.
-  claim result == (@alarm is none and every due in trip.checkpoints { not is_open(self, due) })
+  // A hiker is never dropped during an alarm, while there's a checkpoint that they could miss, or
+  // while a notice is owed.
+  claim result
+    == (@alarm is none
+      and (every due in trip.checkpoints { not is_open(self, due) })
+      and @notices.uncleared.is_empty())
 
-  @alarm is none and trip.checkpoints.all(due => @is_settled(due))
+  not @may_alert(trip) and not @notices.is_any_owed()
 }
 
-// Returns whether the hiker's messages could make a difference yet.
-pub fn Progress.awaits_check_in(self, trip: Trip, now: Moment) -> Bool {
-  // A round is only skipped if it couldn't have raised an alarm, or moved one on.
-  claim if not result {
-    @alarm is none and every due in trip.checkpoints { due > now or not is_open(self, due) }
-  }
+// This long after the last checkpoint, the device may have been rented to someone else.
+const max_wait_for_message = 72h
 
-  @alarm is not none or trip.checkpoints.any(due => due <= now and not @is_settled(due))
+fn is_long_over(trip: Trip, now: Moment) -> Bool {
+  trip.checkpoints.all(due => now - due >= max_wait_for_message)
+}
+
+// Returns whether the hiker's messages could make a difference now.
+pub fn Progress.awaits_check_in(self, trip: Trip, now: Moment) -> Bool {
+  // A round is only skipped if it couldn't have raised an alarm, or moved one on. Otherwise there's
+  // one just while an all-clear is owed, until 72 hours after the last checkpoint.
+  claim result
+    == (@alarm is not none
+      or (any due in trip.checkpoints { due <= now and is_open(self, due) })
+      or (@notices.uncleared.size > 0 and any due in trip.checkpoints { now - due < 72h }))
+
+  @alarm is not none
+    or trip.checkpoints.any(due => due <= now and not @is_settled(due))
+    or (not @notices.uncleared.is_empty() and not is_long_over(trip, now))
 }
 
 // Takes in the news, and makes the one change that's called for, if there is one. `wait` is how
@@ -298,8 +317,65 @@ pub fn Progress.record(edit self, trip: Trip, delivery: Delivery) -> Bool {
   alarm.turn.record(delivery, trip.contacts.size)
 }
 
-// A claim can't call a method that edits, so these two return what it would leave. The
-// worker's claims use them.
+// ## Notices
+
+// A checkpoint that raised an alarm, or was answered for, stays due even if the clock is set back.
+fn Progress.is_all_clear(self, trip: Trip, now: Moment) -> Bool {
+  missed = @notices.latest_alarm else return false
+  @alarm is none
+    and @has_met(missed)
+    and trip.checkpoints.all(due => @has_met(due) or (due > now and not @is_settled(due)))
+}
+
+// Returns the notice that may be tried now, for whoever is owed it.
+pub fn Progress.notice(self, trip: Trip, now: Moment) -> Notice? {
+  // No all-clear is tried while the hiker owes a check-in, and it gives their newest message.
+  claim if result?.topic is some(:checked_in(written, text)) {
+    written == @last_written
+      and text == @last_text
+      and every due in trip.checkpoints { due > now or due < written }
+  }
+
+  // Nor is it held back once they've written.
+  claim (result?.topic is some(:checked_in(_, _))) == has_written_since(self, trip, now)
+
+  // A notice is named by the latest alarm, and none is tried while that's under way.
+  claim if result is some(notice) { notice.alarm == @notices.latest_alarm and @alarm is none }
+
+  if not @is_all_clear(trip, now) { return none }
+  Notice { alarm: try @notices.latest_alarm, topic: :checked_in(try @last_written, @last_text) }
+}
+
+// Drops the notices whose time has passed.
+pub fn Progress.drop_stale_notices(edit self, trip: Trip, now: Moment) {
+  claim self == Progress { ..old self, notices: @notices }
+  claim @notices == Notices { ..old @notices, uncleared: @notices.uncleared }
+
+  // An all-clear is only dropped if it's waiting for a message that will never be fetched.
+  claim if has_lapsed(old self, trip, now) {
+    @notices.uncleared.is_empty()
+  } else {
+    @notices.uncleared == old @notices.uncleared
+  }
+
+  if not @is_all_clear(trip, now) and not @may_alert(trip) and is_long_over(trip, now) {
+    @notices.uncleared.clear()
+  }
+}
+
+// Returns the earliest checkpoint that could raise an alarm.
+pub fn Progress.next_checkpoint(self, trip: Trip) -> Moment? {
+  claim every due in trip.checkpoints {
+    if is_open(self, due) { result is some(next) and next <= due }
+  }
+
+  trip.checkpoints.first_where(due => not @is_settled(due))
+}
+
+// ## For claims
+
+// A claim can't call a method that edits, so these return what it would leave. The worker's claims
+// use them.
 pub fn Progress.advanced(self, trip: Trip, news: News, now: Moment, wait: Duration) -> Progress {
   var after = copy self
   _ = after.advance(trip, news, now, wait)
@@ -311,6 +387,12 @@ pub fn Progress.recorded(self, trip: Trip, delivery: Delivery) -> Progress {
 
   var after = copy self
   _ = after.record(trip, delivery)
+  after
+}
+
+pub fn Progress.without_stale_notices(self, trip: Trip, now: Moment) -> Progress {
+  var after = copy self
+  after.drop_stale_notices(trip, now)
   after
 }
 
@@ -361,4 +443,21 @@ spec fn is_checked_in(was: Progress, trip: Trip, news: News, now: Moment, alarm:
   wrote_after(was, news.messages, now, alarm.missed) and every due in trip.checkpoints {
     if due <= now { wrote_after(was, news.messages, now, due) }
   }
+}
+
+// The latest alarm is over, and the hiker has written after every checkpoint that has come due.
+spec fn has_written_since(progress: Progress, trip: Trip, now: Moment) -> Bool {
+  progress.alarm is none
+    and progress.notices.latest_alarm is some(missed)
+    and progress.last_written is some(written)
+    and missed < written
+    and every due in trip.checkpoints {
+      if due <= now or is_answered_for(progress, due) { due < written }
+    }
+}
+
+pub spec fn has_lapsed(progress: Progress, trip: Trip, now: Moment) -> Bool {
+  progress.alarm is none
+    and not has_written_since(progress, trip, now)
+    and every due in trip.checkpoints { now - due >= 72h and not is_open(progress, due) }
 }

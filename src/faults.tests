@@ -1,7 +1,7 @@
 // These tests run the real worker against services that fail. Each begins at 09:00.
 import server/scenarios {
-  Behavior, FakeResponse, HostProcess, Peers, becomes_true, checkpoint, read_file, set_peer,
-  set_peer_behavior, start_command, wait,
+  Behavior, FakeResponse, HostProcess, Peers, becomes_true, checkpoint, move_clock, read_file,
+  set_peer, set_peer_behavior, start_command, wait,
 }
 import ./samples { sample_trip }
 import ./scene { Services, Stop, stop_worker, wait_until, with_trips }
@@ -173,7 +173,7 @@ test "whatever fails, each contact is alerted once, in order, with their time to
   })
 }
 
-test "whatever fails, an acknowledgment ends the trip and isn't forgotten" {
+test "whatever fails, an acknowledgment isn't forgotten, and the trip ends 72 hours on" {
   with_trips([sample_trip("ridge", ["08:00"])], () => {
     _ = start_command("watch --poll 10s")
     wait(5s)
@@ -181,6 +181,8 @@ test "whatever fails, an acknowledgment ends the trip and isn't forgotten" {
     simulate(() => wait(10s))
 
     _ = start_command("watch --poll 10s")
+    wait(2m)
+    move_clock(72h)
     expect becomes_true(2m, () => read_file("data/ended/ridge") is not none)
     expect Peers.recipients() == ["ridge-Ann"]
   })

@@ -19,3 +19,19 @@ pub fn Notices.reach(edit self, contact: Size) {
   @reached.push_unique(contact)
   @uncleared.push_unique(contact)
 }
+
+// Returns the contacts who are owed a notice on this topic.
+pub fn Notices.recipients(self, topic: Topic) -> [Size] {
+  match topic {
+    :checked_in(_, _) => @uncleared
+  }
+}
+
+// Records that the service has accepted or refused these contacts' notices.
+pub fn Notices.settle(edit self, topic: Topic, contacts: [Size]) {
+  match topic {
+    :checked_in(_, _) => @uncleared.retain(contact => not contacts.has(contact))
+  }
+}
+
+pub fn Notices.is_any_owed(self) -> Bool { not @uncleared.is_empty() }

@@ -3,7 +3,7 @@ import json { Json }
 import time
 import server/scenarios {
   FakeResponse, HostProcess, PeerRequest, Peers, checkpoint, kill, peer_address, power_loss,
-  run_command, start_command, wait, write_file,
+  read_file, run_command, start_command, wait, write_file,
 }
 import ./escalation { Acknowledgment, Message }
 import ./main
@@ -12,8 +12,8 @@ import ./trips { Trip }
 
 // ## The fake services
 
-// An alert that has reached a contact. `to` is its address without "sms:", such as "ridge-Ann".
-// `at` is by the date, which a simulation may set back, and `steady_at` isn't.
+// An alert or a notice that has reached a contact. `to` is its address without "sms:", such as
+// "ridge-Ann". `at` is by the date, which a simulation may set back, and `steady_at` isn't.
 pub data Delivered {
   alarm: Text,
   number: Text,
@@ -25,16 +25,19 @@ pub data Delivered {
 
 pub shared data Services {
   messages: List<(Text, Message)> = [],  // Each is hidden until the time that it's received.
-  message_text: Text = "",               // what every message says
+  message_text: Text = "",               // what the messages that are added from now on say
   ignores_written_after: Bool = false,
   tries: List<Text> = [],  // every request to send an alert, as in "ridge-Ann 0"
   delivered: List<Delivered> = [],
+  notice_tries: List<Delivered> = [],
+  notices: List<Delivered> = [],  // Their `number` is a name, such as "clear-0".
   acknowledgments: Map<Text, Acknowledgment> = Map(),
 
   // Calls about these devices and addresses get these responses. Under a trip's id, it's the calls
   // for that trip's acknowledgments.
   broken: Map<Text, FakeResponse> = Map(),
-  receipt_delay_ms: Int = 0,  // how long after a new alert has gone out its reply comes
+  broken_notices: Map<Text, FakeResponse> = Map(),  // the same, for notices to these addresses
+  receipt_delay_ms: Int = 0,  // how long after a new alert or notice has gone out its reply comes
 }
 
 pub Services is Peers {
@@ -44,6 +47,7 @@ pub Services is Peers {
       ("messages", ["GET", "messages"]) => @list_messages(request)
       ("alerts", ["PUT", "alarms", alarm, "alerts", number]) =>
         @accept_alert(alarm, number, request)
+      ("alerts", ["PUT", "alarms", alarm, "notices", name]) => @accept_notice(alarm, name, request)
       ("alerts", ["GET", "alarms", alarm]) => {
         if @broken.get(alarm.cut('_').0) is some(response) { return response }
         answer = @acknowledgments.get(alarm).map(found => json.encode(found)) else "null"
@@ -65,7 +69,7 @@ fn Services.list_messages(self, request: PeerRequest) -> FakeResponse {
       and (@ignores_written_after or message.written_at > (after else Moment.epoch()))
   })
 
-  listed = found.map(((_, message)) => Message { ..message, text: @message_text })
+  listed = found.map(((_, message)) => message)
   FakeResponse { body: json.object().put("messages", listed).finish() }
 }
 
@@ -92,12 +96,32 @@ fn Services.accept_alert(edit self, alarm: Str, number: Str, request: PeerReques
   FakeResponse { status: 201, body: `{"age_seconds": 0}`, delay_ms: @receipt_delay_ms }
 }
 
+fn Services.accept_notice(edit self, alarm: Str, name: Str, request: PeerRequest) -> FakeResponse {
+  notice = Delivered {
+    alarm,
+    number: name,
+    to: request.text_at("to.address").trim_prefix("sms:"),
+    text: request.text_at("text"),
+    at: request.at,
+    steady_at: Clock.monotonic(),
+  }
+
+  @notice_tries.push(notice)
+  if @broken_notices.get(notice.to) is some(response) { return response }
+  if @notices.any(sent => sent.alarm == alarm and sent.number == name) { return FakeResponse {} }
+
+  @notices.push(notice)
+  FakeResponse { delay_ms: @receipt_delay_ms }
+}
+
 pub fn Services.hiker_writes(edit self, trip: Str, written: Str, arrives: Str) {
   @device_sends(trip, dated: at(written), arrives: at(arrives))
 }
 
 pub fn Services.device_sends(edit self, trip: Str, dated: Moment, arrives: Moment) {
-  @messages.push(("{trip}-device", Message { written_at: dated, received_at: arrives }))
+  @messages.push(
+    ("{trip}-device", Message { written_at: dated, received_at: arrives, text: @message_text })
+  )
 }
 
 // The contact answers the last alert that they got. The service keeps an alarm's first answer.
@@ -116,8 +140,15 @@ pub fn Services.text_for(self, to: Str) -> Text {
 
 // Returns who was alerted and in which minute, as in "09:35 ridge-Ann".
 pub fn Services.timeline(self) -> List<Text> {
-  @delivered.map(alert => "{"{time.time_of_day(alert.at)}".first_bytes(5)} {alert.to}")
+  @delivered.map(alert => "{minute_of(alert.at)} {alert.to}")
 }
+
+// The same for notices, as in "09:35 ridge-Ann clear-0".
+pub fn Services.notice_timeline(self) -> List<Text> {
+  @notices.map(notice => "{minute_of(notice.at)} {notice.to} {notice.number}").sorted()
+}
+
+pub fn minute_of(moment: Moment) -> Text { "{time.time_of_day(moment)}".first_bytes(5) }
 
 // ## Steps
 
@@ -138,6 +169,8 @@ pub fn add_trip(trip: Trip) {
   write_file("new.json", json.encode(trip))
   expect run_command("add new.json").exit_code == 0
 }
+
+pub fn has_ended(id: Str) -> Bool { read_file("data/ended/{id}") is not none }
 
 pub type Stop = signal | kill | power_loss
 

@@ -1,6 +1,7 @@
 // This test draws a whole morning at random: starts, checkpoints, late messages, fast clocks,
-// acknowledgments, outages and stops. The real worker has to send just the alerts that a plain
-// model does, each in the same minute. `stet test src/timelines.tests --for 5m` draws more.
+// acknowledgments, outages and stops. The real worker has to send just the alerts and notices
+// that a plain model does, each in the same minute. `stet test src/timelines.tests --for 5m` draws
+// more.
 //
 // Things happen as a minute begins, and the worker's rounds come 10 s and 40 s into it. So no
 // timing is close, and the model can count in whole minutes, from 09:00.
@@ -8,7 +9,7 @@ import random { Rng }
 import time
 import server/scenarios { HostProcess, Peers, read_file, set_peer, start_command }
 import ./samples { at, sample_trip }
-import ./scene { Services, Stop, stop_worker, wait_until_moment, with_trips }
+import ./scene { Services, Stop, has_ended, minute_of, stop_worker, wait_until_moment, with_trips }
 import ./trips { Trip }
 
 with scenarios
@@ -25,7 +26,7 @@ fn clock(minute: Int) -> Text { "09:{minute.zero_pad(2)}" }
 
 // ## The model, which is written from SPEC.md and NOTES.md
 
-data Alarm { missed: Int, alerts_sent: Int = 0, next_alert_at: Int }
+data Alarm { missed: Int, alerts_sent: Int = 0, failed_minutes: Int = 0, next_alert_at: Int }
 data Alert { alarm: Int, to: Text, summary: Text }
 
 data Hike {
@@ -39,6 +40,9 @@ data Hike {
   heard_answers: List<Int> = [],   // the times of those that ended an alarm
   alarm: Alarm? = none,
   alerts: List<Alert> = [],
+  latest_alarm: Int = 0,
+  owed_all_clear: Set<Int> = Set(),
+  notices: List<Text> = [],
 }
 
 data Reach { messages: Bool, alerts: Bool }
@@ -53,7 +57,9 @@ fn Hike.first_open(self) -> Int? {
 
 // Does what a running worker owes the hiker in this minute.
 fn Hike.pass(edit self, minute: Int, reach: Reach) {
-  is_awaited = @alarm is not none or (@first_open() is some(open) and open <= minute)
+  is_awaited = @alarm is not none
+    or (@first_open() is some(open) and open <= minute)
+    or not @owed_all_clear.is_empty()
   if is_awaited and reach.messages { @known = @arrived }
   if @alarm is some(alarm) {
     if @checkpoints.all(due => due > minute or @has_met(due)) {
@@ -64,24 +70,57 @@ fn Hike.pass(edit self, minute: Int, reach: Reach) {
     }
   }
 
+  if @alarm is none and reach.alerts { @notify(minute) }
+
   due = @first_open() else return
   if @alarm is none and due + @grace <= minute {
     @alarm = Alarm { missed: due, next_alert_at: minute }
+    @latest_alarm = due
   }
 
   alarm = @alarm else return
-  if minute < alarm.next_alert_at or not reach.alerts { return }
+  if minute < alarm.next_alert_at { return }
+  @mark_reached(alarm.alerts_sent % names.size)
+  if not reach.alerts {
+    // The eleventh round that fails, which tries everyone, comes in the sixth minute.
+    @alarm = Alarm { ..alarm, failed_minutes: alarm.failed_minutes + 1 }
+    if alarm.failed_minutes >= 5 {
+      for contact in 0..names.size { @mark_reached(contact) }
+    }
+
+    return
+  }
+
   to = "{@id}-{names[alarm.alerts_sent % names.size]}"
   own = @known.filter(written => written > (@starts else -1))
   quoted = own.max().map(written => clock(written)) else "never"
   summary = summarize(clock(minute), to, clock(due), quoted, is_unsure: not reach.messages)
   @alerts.push(Alert { alarm: alarm.missed, to, summary })
   @alarm = Alarm {
-    ..alarm,
+    missed: alarm.missed,
     alerts_sent: alarm.alerts_sent + 1,
     next_alert_at: minute + wait_minutes,
   }
 }
+
+fn Hike.mark_reached(edit self, contact: Int) { @owed_all_clear.add(contact) }
+
+fn Hike.notify(edit self, minute: Int) {
+  if @checkpoints.any(due => due <= minute and not @has_met(due)) { return }
+  newest = @known.max() else return
+  for contact in copy @owed_all_clear {
+    @send_notice(minute, contact, "clear", "with a message written at {clock(newest)}")
+  }
+
+  @owed_all_clear.clear()
+}
+
+fn Hike.send_notice(edit self, minute: Int, contact: Int, kind: Str, gist: Str) {
+  alarm = "{@id}_{at(clock(@latest_alarm)).ms()}"
+  @notices.push("{clock(minute)} {@id}-{names[contact]} {alarm} {kind}-{contact} {gist}")
+}
+
+fn Hike.is_over(self) -> Bool { @first_open() is none and @owed_all_clear.is_empty() }
 
 fn summarize(sent: Str, to: Str, due: Str, quoted: Str, is_unsure: Bool) -> Text {
   "{sent} {to} about {due}, last heard {quoted}{if is_unsure { ", unsure" } else { "" }}"
@@ -165,13 +204,20 @@ fn delivered_summaries(id: Str) -> List<Text> {
   })
 }
 
+fn delivered_notices(id: Str) -> List<Text> {
+  Peers.notices.filter(notice => notice.to.starts_with("{id}-")).map(notice => {
+    gist = notice.text.cut_text(" UTC").0.cut_text(", ").1 else panic("it names no message")
+    "{minute_of(notice.at)} {notice.to} {notice.alarm} {notice.number} {gist}"
+  })
+}
+
 fn Hike.trip(self) -> Trip {
   times = @checkpoints.map(due => clock(due))
   trip = sample_trip(@id, times.map(time => time[..]), @grace)
   Trip { ..trip, starts: @starts.map(minute => at(clock(minute))) }
 }
 
-test "whatever happens in a morning, the worker sends just the alerts that are owed" (seed: u32) {
+test "whatever happens in a morning, the worker sends just what's owed" (seed: u32) {
   set_time_limit(120s)
   var rng = random.new(seed)
   var hikes = List<Hike>()
@@ -196,7 +242,8 @@ test "whatever happens in a morning, the worker sends just the alerts that are o
       for edit hike in hikes {
         hike.pass(minute, reach)
         expect delivered_summaries(hike.id) == hike.alerts.map(alert => alert.summary)
-        expect (read_file("data/ended/{hike.id}") is not none) == (hike.first_open() is none)
+        expect delivered_notices(hike.id).sorted() == hike.notices.sorted()
+        expect has_ended(hike.id) == hike.is_over()
       }
     }
   })

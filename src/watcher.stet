@@ -9,6 +9,7 @@ import unix
 import ./alert_service { AlertService }
 import ./escalation { Acknowledgment, Alarm, Change, News, Progress }
 import ./message_service { Inbox, MessageService }
+import ./notices { Notice }
 import ./store { Store }
 import ./trips { Trip }
 import ./turns { Delivery, Turn }
@@ -34,19 +35,27 @@ fn Watched.leave(edit self, id: Str) { @ids.swap_remove(id) }
 
 // Calls that hang mustn't use up the process's file descriptors, or no alert could be sent and
 // nothing saved. So each service gets a third of them, which is usually more than it ever needs.
+// Notices have a line of their own, so that no alert ever waits behind one.
 shared port MessageCalls = semaphore.Semaphore
 shared port AlertCalls = semaphore.Semaphore
+shared port NoticeCalls = semaphore.Semaphore
 shared port Saves = semaphore.Semaphore
 
 const max_saves = 16
 
+// Notices get an eighth of the descriptors, but not so many that they could use up the local ports.
+const max_notice_calls = 1000
+
 // A round goes on without the news that it can't ask for in this time. An alert keeps its place.
 const max_queue_time = 30s
 
-fn calls_per_service() -> Size {
+// A notice keeps its place until a checkpoint is due, but may always wait this long.
+const min_notice_queue_time = 10s
+
+fn max_open_files() -> Size {
   :ok(max_files, _) =
     Process.resource_limit(:files) else fail error.other("can't read the limit on open files")
-  max(max_files / 3, 1)
+  max_files
 }
 
 // Watches every trip, including those that are added later, until it's canceled.
@@ -57,14 +66,20 @@ pub fn Watcher.run(self) {
   claim never uses Watcher.try_contact except [Watcher.alert]
   claim never uses Watcher.alert except [Watcher.run_round]
 
+  // So does every notice.
+  claim never uses AlertService.notify except [Watcher.tell]
+  claim never uses Watcher.tell except [Watcher.notify]
+
   // Likewise, the claims on `watch` cover every end of a trip.
   claim never uses Store.end except [Watcher.mark_ended]
   claim never uses Watcher.mark_ended except [Watcher.watch]
 
-  permits = calls_per_service()
+  max_files = max_open_files()
+  permits = max(max_files / 3, 1)
   with Roster = Watched {},
       MessageCalls = semaphore.Semaphore.new(permits),
       AlertCalls = semaphore.Semaphore.new(permits),
+      NoticeCalls = semaphore.Semaphore.new((max_files / 8).clamp(1, max_notice_calls)),
       Saves = semaphore.Semaphore.new(max_saves) {
     queue.Queue<Text>.new(64).feed_workers(
       max_tasks: tasks.unlimited,
@@ -102,10 +117,10 @@ type Tracked { trip: Trip, progress: Progress, saved: Progress }
 
 fn Watcher.watch(self, id: Str) {
   // The first round begins from the progress that was loaded, and each other where the last ended.
-  claim before Watcher.run_round(_, given) {
+  claim before Watcher.tend(_, given) {
     Store.trip(id: id) returned given.trip
-      and if Watcher.run_round called {
-        last Watcher.run_round(_, left) returned _ and given.progress == left.progress
+      and if Watcher.tend called {
+        last Watcher.tend(_, left) returned _ and given.progress == left.progress
       } else {
         any Watcher.load_progress(_, loaded_id) returned loaded {
           loaded_id == id and loaded?.upgraded(given.trip) == given.progress
@@ -113,14 +128,12 @@ fn Watcher.watch(self, id: Str) {
       }
   }
 
-  // What a round changed is saved, or at least tried, before the next one.
-  claim before Watcher.run_round {
-    after Watcher.run_round returned _ { Watcher.save called }
-  }
+  claim never uses Watcher.run_round except [Watcher.tend]
+  claim never uses Watcher.notify except [Watcher.tend]
 
   // The worker only ends a trip that's finished.
   claim before Watcher.mark_ended(_, ended) {
-    ended == id and last Watcher.save(_, kept) returned _ and kept.progress.is_finished(kept.trip)
+    ended == id and last Watcher.tend(_, left) returned _ and left.progress.is_finished(left.trip)
   }
 
   if @was_ended(id) { return }  // It may have ended since the scan listed it.
@@ -129,13 +142,41 @@ fn Watcher.watch(self, id: Str) {
   var tracked = Tracked { trip, progress, saved: progress }
   log(id, "watching")
   while not @was_ended(id) {
-    if tracked.progress.awaits_check_in(trip, Clock.now()) { @run_round(edit tracked) }
-    @save(edit tracked)
+    @tend(edit tracked)
     if tracked.progress.is_finished(trip) and @mark_ended(id) { break }
     if tasks.sleep(@poll) is not :woke { return }
   }
 
   log(id, "ended")
+}
+
+// Does all that's due in one round: first the news and alerts, and then the notices.
+fn Watcher.tend(self, edit tracked: Tracked) {
+  // Each part starts from what the one before it left, and nothing else changes the progress.
+  claim Watcher.run_round.calls.size <= 1 and Watcher.notify.calls.size == 1
+  claim before Watcher.run_round(_, given) { given == old tracked }
+  claim before Watcher.review_notices(_, given) {
+    if Watcher.run_round called {
+      last Watcher.run_round(_, left) returned _ and given == left
+    } else {
+      given == old tracked
+    }
+  }
+
+  claim before Watcher.notify(_, given) {
+    last Watcher.review_notices(_, left) returned _ and given.progress == left.progress
+  }
+
+  claim last Watcher.notify(_, left) returned _ and tracked == left
+  claim tracked.trip == old tracked.trip
+
+  // What changed is saved, or at least tried, before anyone is told and before the next round.
+  claim before Watcher.notify(_, given) { last Watcher.save(_, kept) returned _ and kept == given }
+
+  if tracked.progress.awaits_check_in(tracked.trip, Clock.now()) { @run_round(edit tracked) }
+  @review_notices(edit tracked)
+  @save(edit tracked)
+  @notify(edit tracked)
 }
 
 // If there's no telling, it's safer to go on watching.
@@ -428,6 +469,95 @@ fn Watcher.deliver(self, trip: Trip, alarm: Alarm, alert: alert_service.Alert) -
   :accepted(age) = receipt else return :refused
   log(trip.id, "alerted {alert.to.name}")
   :accepted(Clock.now() - age)
+}
+
+// ## Notices
+
+fn Watcher.review_notices(self, edit tracked: Tracked) {
+  claim any Clock.now returned now {
+    tracked == Tracked {
+      ..old tracked,
+      progress: (old tracked.progress).without_stale_notices(tracked.trip, now),
+    }
+  }
+
+  owed = tracked.progress.notices.uncleared.size
+  tracked.progress.drop_stale_notices(tracked.trip, Clock.now())
+  if tracked.progress.notices.uncleared.size < owed {
+    log(tracked.trip.id, "dropping the all-clear, since no message has come in 72 hours")
+  }
+}
+
+// Tries the notice that's due on everyone who is owed it, all at once, so that one that hangs holds
+// up no other. That can't hold up an alert for long either: there's no notice during an alarm, and
+// this returns within 20 s once a checkpoint is due.
+fn Watcher.notify(self, edit tracked: Tracked) {
+  claim tracked.trip == old tracked.trip
+  claim tracked.progress == Progress { ..old tracked.progress, notices: tracked.progress.notices }
+
+  // Only those who are owed a notice are tried.
+  claim before Watcher.tell(_, given, notice, contact) {
+    given == old tracked and given.progress.notices.recipients(notice.topic).has(contact)
+  }
+
+  now = Clock.now()
+  notice = tracked.progress.notice(tracked.trip, now) else return
+  queue_time = tracked.progress.next_checkpoint(tracked.trip)
+      .map(due => max(due - now, min_notice_queue_time))
+    else forever
+  outcomes = tasks.map(tracked.progress.notices.recipients(notice.topic), contact => {
+    (contact, @tell(tracked, notice, contact, queue_time))
+  })
+
+  settled = outcomes.filter(((_, is_settled)) => is_settled).map(((contact, _)) => contact)
+  if settled.is_empty() { return }
+  tracked.progress.notices.settle(notice.topic, settled)
+  @save(edit tracked)
+}
+
+// Tries one contact's notice, and returns whether it's no longer owed.
+fn Watcher.tell(
+  self,
+  tracked: Tracked,
+  notice: Notice,
+  contact: Size,
+  queue_time: Duration,
+) -> Bool {
+  // The rules still allow the notice as its call begins, however long it has waited in line.
+  claim before AlertService.notify(_, trip, sent, to) {
+    (trip, sent, to) == (tracked.trip, notice, contact)
+      and last Watcher.is_due(_, checked, due) returned true
+      and (checked, due) == (tracked, notice)
+  }
+
+  // It stays owed unless the service accepts or refuses it.
+  claim result == (AlertService.notify returned _)
+
+  trip = tracked.trip
+  name = trip.contacts[contact].name
+  receipt = semaphore.with_permit(NoticeCalls, queue_time, () => {
+    if @is_due(tracked, notice) { @alerts.notify(trip, notice, contact) } else { none }
+  }) catch e {
+    log_failure(trip, "can't notify {name}: {e}")
+    return false
+  }
+
+  match receipt {
+    none => return false
+    some(:accepted) => log(trip.id, "notified {name}")
+    some(:refused) => log(trip.id, "not notifying {name}, who can't be reached")
+  }
+
+  true
+}
+
+// Returns whether the notice may be tried at this moment.
+fn Watcher.is_due(self, tracked: Tracked, notice: Notice) -> Bool {
+  claim result
+    == (Watcher.was_ended(_, tracked.trip.id) returned false
+      and any Clock.now returned now { tracked.progress.notice(tracked.trip, now) == notice })
+
+  not @was_ended(tracked.trip.id) and tracked.progress.notice(tracked.trip, Clock.now()) == notice
 }
 
 // ## The log

@@ -1,5 +1,7 @@
 // These tests run the real worker against fake services. Each begins at 09:00.
-import server/scenarios { Peers, checkpoint, read_file, run_command, start_command }
+import server/scenarios {
+  Peers, checkpoint, move_clock, read_file, run_command, start_command, wait,
+}
 import ./samples { at, sample_trip }
 import ./scene { Services, add_trip, wait_until, with_trips }
 
@@ -61,7 +63,7 @@ test "a trip that's added later is watched too" {
   })
 }
 
-test "a trip ends by itself once its last checkpoint is met or answered for" {
+test "a trip ends by itself once its last checkpoint is met, or 72 hours on if it's answered for" {
   with_trips([ridge(), sample_trip("gorge", ["09:05"], grace_minutes: 5)], () => {
     Peers.hiker_writes("gorge", "09:06", arrives: "09:07")
     _ = start_command("watch")
@@ -71,10 +73,15 @@ test "a trip ends by itself once its last checkpoint is met or answered for" {
 
     Peers.acknowledge("ridge-Ann", "09:11")
     wait_until("09:12")
+    move_clock(72h - 8m)
+    wait(45s)
+    expect read_file("data/ended/ridge") is none
+
+    wait(1m)
     expect read_file("data/ended/ridge") is not none
 
     since = checkpoint()
-    wait_until("09:15")
+    wait(3m)
     expect since.outgoing_calls("GET").is_empty()
   })
 }

@@ -23,6 +23,8 @@ overdue = [id for id in ids if id.startswith(("silent", "stale"))]
 accepted = {}  # the time that each alert was first sent
 alerted = collections.defaultdict(list)
 acknowledged = set()
+found = set()  # These hikers write, once the worker has heard that their alarm is acknowledged.
+notices = collections.defaultdict(set)
 
 
 def ago(minutes):
@@ -32,7 +34,8 @@ def ago(minutes):
 async def respond(method, target, body):
     url = urllib.parse.urlparse(target)
     if url.path == "/messages":
-        kind = urllib.parse.parse_qs(url.query)["device"][0].split("-")[0]
+        id = urllib.parse.parse_qs(url.query)["device"][0]
+        kind = "safe" if id in found else id.split("-")[0]
         if kind == "hanging":
             await asyncio.sleep(3600)
         written = {"silent": [], "stale": [ago(61)], "safe": [ago(59), ago(61)]}[kind]
@@ -40,7 +43,13 @@ async def respond(method, target, body):
 
     id = url.path.split("/")[2].split("_")[0]
     if method == "GET":
+        if id in acknowledged:
+            found.add(id)
         return {"acknowledgment": {"by": "Cy", "at": ago(0)} if id in acknowledged else None}
+
+    if "/notices/" in url.path:
+        notices[id].add(url.path.split("/")[-1])
+        return {}
 
     if url.path not in accepted:
         accepted[url.path] = time.monotonic()
@@ -105,12 +114,13 @@ async def test_a_kill_loses_no_place():
 
     for id in answered:
         assert alerted[id] == (CONTACTS if id in overdue else []), (id, alerted[id])
+        assert notices[id] == ({"clear-0", "clear-1", "clear-2"} if id in overdue else set()), id
 
 
 async def test_hanging_calls_leave_room_for_alerts():
     shutil.rmtree("data/progress")
     shutil.rmtree("data/ended")
-    for record in (accepted, alerted, acknowledged):
+    for record in (accepted, alerted, acknowledged, found):
         record.clear()
 
     worker = start_worker(max_files=256)

@@ -1,0 +1,135 @@
+// These tests run the real worker, to see what contacts are told of how an alarm ended.
+import server/scenarios {
+  FakeResponse, HostProcess, Peers, checkpoint, move_clock, start_command, wait,
+}
+import ./samples { at, sample_trip }
+import ./scene { Services, Stop, has_ended, stop_worker, wait_until, with_trips }
+
+with scenarios
+with Peers = Services {}
+
+const slow_going = "Hana has checked in on the trip ridge, with a message written at 12:10 UTC on "
+  + `2027-03-01. It says: "Slow going, all fine"`
+
+// Runs the scene from 12:49, when Ann and Bo have been alerted about the 12:00 checkpoint.
+fn with_two_alerted(checkpoints: [Str], scene: fn(HostProcess)) {
+  with_trips([sample_trip("ridge", checkpoints)], () => {
+    wait_until("12:30")
+    worker = start_command("watch")
+    wait_until("12:49")
+    expect Peers.timeline() == ["12:30 ridge-Ann", "12:45 ridge-Bo"]
+    scene(worker)
+  })
+}
+
+fn hana_says(text: Str, written: Str, arrives: Str) {
+  Peers.message_text = text
+  Peers.hiker_writes("ridge", written, arrives)
+}
+
+fn alarm_at(checkpoint: Str) -> Text { "ridge_{at(checkpoint).ms()}" }
+
+// ## The all-clear
+
+test "those who were alerted get an all-clear, and then the trip ends" {
+  with_two_alerted(["12:00"], _ => {
+    hana_says("Slow going, all fine", "12:10", arrives: "12:50")
+    wait_until("12:52")
+    expect Peers.notice_timeline() == ["12:50 ridge-Ann clear-0", "12:50 ridge-Bo clear-1"]
+    expect Peers.notices.all(sent => sent.text == slow_going and sent.alarm == alarm_at("12:00"))
+    expect Peers.notice_tries.size == 2 and has_ended("ridge")
+  })
+}
+
+test "all-clears that fail are tried in every round, and sent after a restart with the same text" {
+  with_two_alerted(["12:00"], worker => {
+    for to in ["ridge-Ann", "ridge-Bo"] { Peers.broken_notices[to] = FakeResponse { status: 500 } }
+    hana_says("Slow going, all fine", "12:10", arrives: "12:50")
+    wait_until("12:55")
+    expect Peers.notice_tries.size == 20 and not has_ended("ridge")
+
+    stop_worker(worker, each(Stop.all))
+    Peers.broken_notices.clear()
+    _ = start_command("watch")
+    wait(1m)
+    expect Peers.notices.map(sent => sent.text) == [slow_going, slow_going] and has_ended("ridge")
+  })
+}
+
+test "a refused all-clear is dropped, and one that's tried again gives the newest message" {
+  with_two_alerted(["12:00"], _ => {
+    Peers.broken_notices["ridge-Ann"] = FakeResponse { status: 422 }
+    Peers.broken_notices["ridge-Bo"] = FakeResponse { status: 503 }
+    hana_says("Slow going, all fine", "12:10", arrives: "12:50")
+    hana_says("broken leg", "12:52", arrives: "12:53")
+    wait_until("12:55")
+    Peers.broken_notices.clear()
+    wait_until("12:57")
+    expect Peers.notice_timeline() == ["12:55 ridge-Bo clear-1"] and has_ended("ridge")
+    expect Peers.notices[0].text.ends_with(`12:52 UTC on 2027-03-01. It says: "broken leg"`)
+  })
+}
+
+test "an all-clear that hangs holds up nobody, and isn't tried while a check-in is owed" {
+  with_two_alerted(["12:00", "14:00"], _ => {
+    Peers.broken_notices["ridge-Ann"] = FakeResponse { delay_ms: 3_600_000 }
+    hana_says("Slow going, all fine", "12:10", arrives: "12:50")
+    hana_says("", "14:40", arrives: "14:40")
+    wait_until("14:05")
+    Peers.broken_notices.clear()
+    wait_until("14:42")
+    expect Peers.notice_timeline() == ["12:50 ridge-Bo clear-1", "14:40 ridge-Ann clear-0"]
+    expect Peers.notice_tries.all(sent => not (at("14:00") <= sent.at < at("14:40")))
+    expect Peers.timeline()[2..] == ["14:30 ridge-Ann"]
+  })
+}
+
+// ## The 72 hours
+
+test "from 72 hours on, nothing is fetched, and an all-clear that's waiting is dropped" {
+  with_two_alerted(["12:00"], worker => {
+    Peers.acknowledge("ridge-Bo", "12:49")
+    wait_until("12:58")
+    move_clock(71h + 1m)
+    wait(59s)
+    expect not has_ended("ridge")
+
+    wait(2s)
+    since = checkpoint()
+    Peers.device_sends("ridge", dated: at("12:00") + 72h, arrives: at("12:00") + 72h)
+    wait(1m)
+    expect has_ended("ridge") and since.outgoing_calls("GET").is_empty()
+    expect since.outgoing_calls("PUT").is_empty()
+    expect worker.stderr().count("dropping the all-clear") == 1
+  })
+}
+
+test "an all-clear that's only failing outlasts the 72 hours, but quotes nothing from after them" {
+  with_two_alerted(["12:00"], _ => {
+    Peers.broken_notices["ridge-Ann"] = FakeResponse { status: 500 }
+    hana_says("Slow going, all fine", "12:10", arrives: "12:50")
+    wait_until("12:52")
+    move_clock(72h)
+    Peers.device_sends("ridge", dated: at("12:30") + 72h, arrives: at("12:30") + 72h)
+    wait(2m)
+    expect not has_ended("ridge")
+
+    Peers.broken_notices.clear()
+    wait(1m)
+    expect Peers.notices.map(sent => sent.text) == [slow_going, slow_going] and has_ended("ridge")
+  })
+}
+
+test "a worker that was down for the 72 hours still judges an open checkpoint by its messages" {
+  with_trips([sample_trip("ridge", ["12:00"]), sample_trip("gorge", ["12:00"])], () => {
+    Peers.hiker_writes("gorge", "12:10", arrives: "12:10")
+    move_clock(100h)
+    _ = start_command("watch")
+    wait(1m)
+    expect Peers.recipients() == ["ridge-Ann"]
+
+    Peers.hiker_writes("ridge", "12:10", arrives: "12:10")
+    wait(1m)
+    expect Peers.notices.map(sent => sent.to) == ["ridge-Ann"]
+  })
+}
