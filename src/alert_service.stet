@@ -90,17 +90,20 @@ pub type NoticeReceipt = accepted | refused
 
 fn kind(topic: Topic) -> Str {
   match topic {
+    :taken(_) => "taken"
     :checked_in(_, _) => "clear"
   }
 }
 
 fn notice_text(trip: Trip, topic: Topic) -> Text {
   match topic {
-    :checked_in(
-      written, text,
-    ) => "{trip.hiker} has checked in on the trip {trip.id}, with a message written at "
-      + "{readable(written)}."
-      + if text.is_empty() { "" } else { " It says: \"{text}\"" }
+    :taken(by) => "{by} has acknowledged the alert about {trip.hiker} on the trip {trip.id}. "
+      + "This is not an all-clear."
+    :checked_in(written, text) => {
+      quote = if text.is_empty() { "" } else { " It says: \"{text}\"" }
+      "{trip.hiker} has checked in on the trip {trip.id}, with a message written at "
+        + "{readable(written)}.{quote}"
+    }
   }
 }
 

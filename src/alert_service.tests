@@ -109,6 +109,11 @@ test "an all-clear gives the message's time, and its text if it has one" {
     == ("clear-1", opening + "20:00 UTC on 2027-07-10.")
 }
 
+test "a `taken` notice says who acknowledged, and that it's no all-clear" {
+  text = "Bo has acknowledged the alert about Hana Novak on the trip ridge. "
+  expect sent_to_bo(:taken("Bo")) == ("taken-1", text + "This is not an all-clear.")
+}
+
 test "any 200 accepts a notice, a 422 refuses it, and all else is a failure" {
   topic = Topic.checked_in(july("12:10"), "")
   with Http = web.FakeHttp { replies: [web.reply(200, each("", "<html>", "null"))] } {

@@ -84,7 +84,79 @@ test "an all-clear that hangs holds up nobody, and isn't tried while a check-in 
   })
 }
 
+// ## An acknowledgment
+
+const both_taken: List<Text> = ["12:50 ridge-Ann taken-0", "12:50 ridge-Bo taken-1"]
+
+fn bo_acknowledges() {
+  wait_until("12:50")
+  Peers.acknowledge("ridge-Bo", "12:50")
+}
+
+test "all who were reached hear of an acknowledgment, and of a check-in that comes hours later" {
+  with_two_alerted(["12:00"], _ => {
+    bo_acknowledges()
+    hana_says("Setting off", "11:55", arrives: "13:00")
+    hana_says("", "20:00", arrives: "20:00")
+    wait_until("13:05")
+    move_clock(6h + 54m)
+    wait_until("20:02")
+    expect Peers.notice_timeline()
+      == both_taken + ["20:00 ridge-Ann clear-0", "20:00 ridge-Bo clear-1"]
+    expect Peers.notices[..2].all(sent => sent.text.starts_with("ridge-Bo has acknowledged"))
+    expect Peers.notices[2..].all(
+      sent => sent.text.ends_with("written at 20:00 UTC on 2027-03-01.")
+    )
+    expect has_ended("ridge")
+  })
+}
+
+test "one all-clear covers both alarms, and is named by the second" {
+  with_two_alerted(["12:00", "14:00"], _ => {
+    bo_acknowledges()
+    hana_says("", "13:00", arrives: "14:10")
+    hana_says("", "14:40", arrives: "14:40")
+    wait_until("14:42")
+    expect Peers.timeline()[2..] == ["14:30 ridge-Ann"]
+    expect Peers.notice_timeline()
+      == both_taken + ["14:40 ridge-Ann clear-0", "14:40 ridge-Bo clear-1"]
+    expect Peers.delivered[2].alarm == alarm_at("14:00")
+    expect Peers.notices[2..].all(sent => sent.alarm == alarm_at("14:00"))
+  })
+}
+
+test "a `taken` that's failing is dropped for good by an all-clear, or by a new alarm" {
+  with_two_alerted(["12:00", "13:00"], _ => {
+    Peers.broken_notices["ridge-Bo"] = FakeResponse { status: 500 }
+    bo_acknowledges()
+    has_written = each(false, true)
+    if has_written { hana_says("", "12:55", arrives: "12:55") }
+    wait_until(if has_written { "13:05" } else { "13:31" })
+    Peers.broken_notices.clear()
+    if not has_written { Peers.acknowledge("ridge-Ann", "13:31") }
+    wait(5m)
+    expect Peers.notices.all(sent => sent.to == "ridge-Ann")
+    expect Peers.notices.map(sent => sent.number)
+      == ["taken-0", if has_written { "clear-0" } else { "taken-0" }]
+  })
+}
+
 // ## The 72 hours
+
+test "a `taken` that's failing keeps its trip from ending, even after the 72 hours" {
+  with_two_alerted(["12:00"], _ => {
+    Peers.broken_notices["ridge-Ann"] = FakeResponse { status: 500 }
+    bo_acknowledges()
+    wait(1m)
+    move_clock(72h)
+    wait(2m)
+    expect not has_ended("ridge")
+
+    Peers.broken_notices.clear()
+    wait(1m)
+    expect Peers.notices.map(sent => sent.number) == ["taken-1", "taken-0"] and has_ended("ridge")
+  })
+}
 
 test "from 72 hours on, nothing is fetched, and an all-clear that's waiting is dropped" {
   with_two_alerted(["12:00"], worker => {

@@ -1,6 +1,6 @@
 // The rules for one trip. Nothing here reads a clock, a file or the network.
 import json { Json }
-import ./notices { Notice, Notices }
+import ./notices { Notice, Notices, Topic }
 import ./trips { Trip }
 import ./turns { Delivery, Turn, max_failures }
 
@@ -133,7 +133,8 @@ pub fn Progress.is_finished(self, trip: Trip) -> Bool {
   claim result
     == (@alarm is none
       and (every due in trip.checkpoints { not is_open(self, due) })
-      and @notices.uncleared.is_empty())
+      and @notices.uncleared.is_empty()
+      and (@notices.taken_by is none or @notices.reached.is_empty()))
 
   not @may_alert(trip) and not @notices.is_any_owed()
 }
@@ -243,13 +244,18 @@ pub fn Progress.advance(edit self, trip: Trip, news: News, now: Moment, wait: Du
       == wrote_after(old self, news.messages, now, time)
   }
 
-  // A new alarm names the notices from then on, and has reached nobody. No all-clear is forgotten.
+  // A new alarm names the notices from then on, and has reached nobody. It drops any `taken`, but
+  // no all-clear. An acknowledgment is to be told, unless the hiker has checked in as well.
   claim @notices
     == if old @alarm is none and @alarm is some(alarm) {
       Notices { latest_alarm: alarm.missed, uncleared: old @notices.uncleared }
-    } else {
-      old @notices
-    }
+    } else if old @alarm is some(alarm)
+        and news.acknowledgment is some(answer)
+        and not is_checked_in(old self, trip, news, now, alarm) {
+          Notices { ..old @notices, taken_by: answer.by }
+        } else {
+          old @notices
+        }
 
   // The text that's kept is the newest message's own.
   claim has_own_text(self, old self, news.messages)
@@ -277,6 +283,7 @@ pub fn Progress.advance(edit self, trip: Trip, news: News, now: Moment, wait: Du
   if news.acknowledgment is some(answer) {
     @acknowledged_through = answered_through(trip, alarm, answer, now)
     @alarm = none
+    @notices.taken_by = answer.by
     return :acknowledged(answer.by)
   }
 
@@ -339,17 +346,35 @@ pub fn Progress.notice(self, trip: Trip, now: Moment) -> Notice? {
   // Nor is it held back once they've written.
   claim (result?.topic is some(:checked_in(_, _))) == has_written_since(self, trip, now)
 
+  // Until then, contacts are told who has acknowledged the alarm, if anyone has.
+  claim if @alarm is none
+      and @notices.latest_alarm is not none
+      and not has_written_since(self, trip, now) {
+    result?.topic == @notices.taken_by.map(by => Topic.taken(by))
+  }
+
   // A notice is named by the latest alarm, and none is tried while that's under way.
   claim if result is some(notice) { notice.alarm == @notices.latest_alarm and @alarm is none }
 
-  if not @is_all_clear(trip, now) { return none }
-  Notice { alarm: try @notices.latest_alarm, topic: :checked_in(try @last_written, @last_text) }
+  if @alarm is not none { return none }
+  topic: Topic = if @is_all_clear(trip, now) {
+    :checked_in(try @last_written, @last_text)
+  } else {
+    :taken(try @notices.taken_by)
+  }
+
+  Notice { alarm: try @notices.latest_alarm, topic }
 }
 
 // Drops the notices whose time has passed.
 pub fn Progress.drop_stale_notices(edit self, trip: Trip, now: Moment) {
   claim self == Progress { ..old self, notices: @notices }
-  claim @notices == Notices { ..old @notices, uncleared: @notices.uncleared }
+  claim @notices.latest_alarm == old @notices.latest_alarm
+    and @notices.reached == old @notices.reached
+
+  // "This is not an all-clear" never follows one.
+  claim @notices.taken_by
+    == if has_written_since(old self, trip, now) { none } else { old @notices.taken_by }
 
   // An all-clear is only dropped if it's waiting for a message that will never be fetched.
   claim if has_lapsed(old self, trip, now) {
@@ -358,7 +383,9 @@ pub fn Progress.drop_stale_notices(edit self, trip: Trip, now: Moment) {
     @notices.uncleared == old @notices.uncleared
   }
 
-  if not @is_all_clear(trip, now) and not @may_alert(trip) and is_long_over(trip, now) {
+  if @is_all_clear(trip, now) {
+    @notices.taken_by = none
+  } else if not @may_alert(trip) and is_long_over(trip, now) {
     @notices.uncleared.clear()
   }
 }

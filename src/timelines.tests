@@ -27,6 +27,7 @@ fn clock(minute: Int) -> Text { "09:{minute.zero_pad(2)}" }
 // ## The model, which is written from SPEC.md and NOTES.md
 
 data Alarm { missed: Int, alerts_sent: Int = 0, failed_minutes: Int = 0, next_alert_at: Int }
+data Answer { by: Text, at: Int }
 data Alert { alarm: Int, to: Text, summary: Text }
 
 data Hike {
@@ -34,13 +35,15 @@ data Hike {
   starts: Int?,
   checkpoints: List<Int>,
   grace: Int,
-  arrived: List<Int> = [],         // when each message that the service has counts as written
-  known: List<Int> = [],           // those that the worker could have fetched
-  answers: Map<Int, Int> = Map(),  // when each alarm was first acknowledged
-  heard_answers: List<Int> = [],   // the times of those that ended an alarm
+  arrived: List<Int> = [],            // when each message that the service has counts as written
+  known: List<Int> = [],              // those that the worker could have fetched
+  answers: Map<Int, Answer> = Map(),  // each alarm's first acknowledgment
+  heard_answers: List<Int> = [],      // the times of those that ended an alarm
   alarm: Alarm? = none,
   alerts: List<Alert> = [],
   latest_alarm: Int = 0,
+  reached_by_latest: Set<Int> = Set(),
+  taken_by: Text? = none,
   owed_all_clear: Set<Int> = Set(),
   notices: List<Text> = [],
 }
@@ -64,18 +67,21 @@ fn Hike.pass(edit self, minute: Int, reach: Reach) {
   if @alarm is some(alarm) {
     if @checkpoints.all(due => due > minute or @has_met(due)) {
       @alarm = none
-    } else if reach.alerts and @answers.get(alarm.missed) is some(answered) {
-      @heard_answers.push(answered)
+    } else if reach.alerts and @answers.get(alarm.missed) is some(answer) {
+      @heard_answers.push(answer.at)
+      @taken_by = answer.by
       @alarm = none
     }
   }
 
-  if @alarm is none and reach.alerts { @notify(minute) }
+  if @alarm is none { @notify(minute, reach) }
 
   due = @first_open() else return
   if @alarm is none and due + @grace <= minute {
     @alarm = Alarm { missed: due, next_alert_at: minute }
     @latest_alarm = due
+    @reached_by_latest.clear()
+    @taken_by = none
   }
 
   alarm = @alarm else return
@@ -103,10 +109,21 @@ fn Hike.pass(edit self, minute: Int, reach: Reach) {
   }
 }
 
-fn Hike.mark_reached(edit self, contact: Int) { @owed_all_clear.add(contact) }
+fn Hike.mark_reached(edit self, contact: Int) {
+  @reached_by_latest.add(contact)
+  @owed_all_clear.add(contact)
+}
 
-fn Hike.notify(edit self, minute: Int) {
-  if @checkpoints.any(due => due <= minute and not @has_met(due)) { return }
+fn Hike.notify(edit self, minute: Int, reach: Reach) {
+  owes_check_in = @checkpoints.any(due => due <= minute and not @has_met(due))
+  if not owes_check_in { @taken_by = none }
+  if not reach.alerts { return }
+
+  if @taken_by.take() is some(by) {
+    for contact in copy @reached_by_latest { @send_notice(minute, contact, "taken", by) }
+  }
+
+  if owes_check_in { return }
   newest = @known.max() else return
   for contact in copy @owed_all_clear {
     @send_notice(minute, contact, "clear", "with a message written at {clock(newest)}")
@@ -153,7 +170,7 @@ fn draw_news(edit rng: Rng, edit hike: Hike, minute: Int) {
 
   to = "{hike.id}-{names[rng.below(names.size)]}"
   if one_in(edit rng, 4) and hike.alerts.last_where(alert => alert.to == to) is some(alert) {
-    _ = hike.answers.get_or_insert(alert.alarm, minute)
+    _ = hike.answers.get_or_insert(alert.alarm, Answer { by: to, at: minute })
     Peers.acknowledge(to, clock(minute))
   }
 }
@@ -206,7 +223,7 @@ fn delivered_summaries(id: Str) -> List<Text> {
 
 fn delivered_notices(id: Str) -> List<Text> {
   Peers.notices.filter(notice => notice.to.starts_with("{id}-")).map(notice => {
-    gist = notice.text.cut_text(" UTC").0.cut_text(", ").1 else panic("it names no message")
+    gist = notice.text.cut_text(" UTC").0.cut_text(", ").1 else notice.text.cut(' ').0
     "{minute_of(notice.at)} {notice.to} {notice.alarm} {notice.number} {gist}"
   })
 }

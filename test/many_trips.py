@@ -23,7 +23,7 @@ overdue = [id for id in ids if id.startswith(("silent", "stale"))]
 accepted = {}  # the time that each alert was first sent
 alerted = collections.defaultdict(list)
 acknowledged = set()
-found = set()  # These hikers write, once the worker has heard that their alarm is acknowledged.
+found = set()  # These hikers write, once their contacts have all heard who acknowledged.
 notices = collections.defaultdict(set)
 
 
@@ -43,12 +43,12 @@ async def respond(method, target, body):
 
     id = url.path.split("/")[2].split("_")[0]
     if method == "GET":
-        if id in acknowledged:
-            found.add(id)
         return {"acknowledgment": {"by": "Cy", "at": ago(0)} if id in acknowledged else None}
 
     if "/notices/" in url.path:
         notices[id].add(url.path.split("/")[-1])
+        if len(notices[id]) == len(CONTACTS):
+            found.add(id)
         return {}
 
     if url.path not in accepted:
@@ -114,7 +114,8 @@ async def test_a_kill_loses_no_place():
 
     for id in answered:
         assert alerted[id] == (CONTACTS if id in overdue else []), (id, alerted[id])
-        assert notices[id] == ({"clear-0", "clear-1", "clear-2"} if id in overdue else set()), id
+        told = {f"{kind}-{place}" for kind in ["taken", "clear"] for place in range(len(alerted[id]))}
+        assert notices[id] == told, (id, notices[id])
 
 
 async def test_hanging_calls_leave_room_for_alerts():
