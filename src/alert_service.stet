@@ -91,7 +91,7 @@ pub type NoticeReceipt = accepted | refused
 fn kind(topic: Topic) -> Str {
   match topic {
     :taken(_) => "taken"
-    :checked_in(_, _) => "clear"
+    :checked_in(_, _) | :safe => "clear"
   }
 }
 
@@ -104,6 +104,7 @@ fn notice_text(trip: Trip, topic: Topic) -> Text {
       "{trip.hiker} has checked in on the trip {trip.id}, with a message written at "
         + "{readable(written)}.{quote}"
     }
+    :safe => "{trip.hiker} is confirmed safe, and the trip {trip.id} has ended."
   }
 }
 

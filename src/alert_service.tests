@@ -114,6 +114,11 @@ test "a `taken` notice says who acknowledged, and that it's no all-clear" {
   expect sent_to_bo(:taken("Bo")) == ("taken-1", text + "This is not an all-clear.")
 }
 
+test "the operator's all-clear has the same name as the hiker's" {
+  expect sent_to_bo(:safe)
+    == ("clear-1", "Hana Novak is confirmed safe, and the trip ridge has ended.")
+}
+
 test "any 200 accepts a notice, a 422 refuses it, and all else is a failure" {
   topic = Topic.checked_in(july("12:10"), "")
   with Http = web.FakeHttp { replies: [web.reply(200, each("", "<html>", "null"))] } {

@@ -1,6 +1,7 @@
 // These tests run the real worker, to see what contacts are told of how an alarm ended.
 import server/scenarios {
-  FakeResponse, HostProcess, Peers, checkpoint, move_clock, start_command, wait,
+  FakeResponse, HostProcess, Peers, checkpoint, move_clock, run_command, start_command, wait,
+  write_file,
 }
 import ./samples { at, sample_trip }
 import ./scene { Services, Stop, has_ended, stop_worker, wait_until, with_trips }
@@ -203,5 +204,95 @@ test "a worker that was down for the 72 hours still judges an open checkpoint by
     Peers.hiker_writes("ridge", "12:10", arrives: "12:10")
     wait(1m)
     expect Peers.notices.map(sent => sent.to) == ["ridge-Ann"]
+  })
+}
+
+// ## The operator ends the trip
+
+const confirmed_safe = "Hana is confirmed safe, and the trip ridge has ended."
+
+fn end_as_safe() { expect run_command("end ridge --safe").exit_code == 0 }
+
+test "a contact whose alert a stop left in doubt hears that the hiker is safe, and a refused one doesn't" {
+  with_trips([sample_trip("ridge", ["08:00"])], () => {
+    Peers.broken["ridge-Ann"] = FakeResponse { status: 422 }
+    Peers.receipt_delay_ms = 8_000
+    worker = start_command("watch")
+    wait(34s)
+    stop_worker(worker, each(Stop.all))
+    end_as_safe()
+    _ = start_command("watch")
+    wait(1m)
+    expect has_ended("ridge")
+
+    end_as_safe()
+    wait(20m)
+    expect Peers.tries == ["ridge-Ann 0", "ridge-Bo 1"] and Peers.notice_tries.size == 1
+    expect Peers.notice_timeline() == ["09:00 ridge-Bo clear-1"]
+    expect Peers.notices[0].text == confirmed_safe
+  })
+}
+
+test "a running worker stops alerting a safe hiker's contacts, and tells them however long it takes" {
+  with_two_alerted(["12:00"], _ => {
+    Peers.broken_notices["ridge-Ann"] = FakeResponse { status: 500 }
+    if each(false, true) { bo_acknowledges() }
+    wait_until("12:51")
+    end_as_safe()
+    since = checkpoint()
+    wait(1m)
+    move_clock(100h)
+    wait(1m)
+    Peers.broken_notices.clear()
+    wait(1m)
+    told = Peers.notices.filter(sent => sent.at > at("12:51"))
+    expect told.map(sent => sent.number) == ["clear-1", "clear-0"]
+    expect told.all(sent => sent.text == confirmed_safe) and has_ended("ridge")
+    expect Peers.tries.size == 2 and since.outgoing_calls("GET").is_empty()
+  })
+}
+
+test "an all-clear that was waiting when the worker stopped is sent if the hiker is safe days later" {
+  with_two_alerted(["12:00"], worker => {
+    bo_acknowledges()
+    wait(1m)
+    stop_worker(worker, :signal)
+    move_clock(100h)
+    end_as_safe()
+    _ = start_command("watch")
+    wait(1m)
+    expect Peers.notices[2..].map(sent => sent.text) == [confirmed_safe, confirmed_safe]
+  })
+}
+
+test "a plain end drops the notices that are owed, even once the hiker is safe" {
+  with_two_alerted(["12:00"], _ => {
+    Peers.broken_notices["ridge-Ann"] = FakeResponse { status: 500 }
+    match each(0..3) {
+      0 => bo_acknowledges()
+      1 => hana_says("", "12:10", arrives: "12:50")
+      else => end_as_safe()
+    }
+
+    wait_until("12:52")
+    expect run_command("end ridge").exit_code == 0
+    count = Peers.notice_tries.size
+    wait(2m)
+    expect count > 2 and Peers.notice_tries.size == count
+  })
+}
+
+test "an alarm that the last release saved gets its all-clears, whichever way it ends" {
+  with_trips([sample_trip("ridge", ["08:00"])], () => {
+    write_file(
+      "data/progress/ridge.json",
+      `{"alarm":{"missed":"2027-03-01T08:00:00.000Z",`
+        + `"turn":{"number":1,"stage":{"waiting":"2027-03-01T08:55:00.000Z"}}}}`,
+    )
+    if each(false, true) { end_as_safe() } else { hana_says("", "08:10", arrives: "08:59") }
+    _ = start_command("watch")
+    wait(1m)
+    expect Peers.notice_timeline() == ["09:00 ridge-Ann clear-0", "09:00 ridge-Bo clear-1"]
+    expect Peers.tries.is_empty() and Peers.notices.all(sent => sent.alarm == alarm_at("08:00"))
   })
 }

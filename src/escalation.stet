@@ -23,6 +23,7 @@ pub data Progress {
   acknowledged_through: Moment? = none,  // contacts have answered for the checkpoints up to this
   alarm: Alarm? = none,
   notices: Notices = Notices {},
+  is_safe: Bool = false,  // The operator has said so, which leaves only all-clears to send.
 }
 
 pub Progress is Json { is_saved = true }
@@ -129,13 +130,15 @@ fn Progress.may_alert(self, trip: Trip) -> Bool {
 // Returns whether there's nothing left to watch for, or to tell anyone.
 pub fn Progress.is_finished(self, trip: Trip) -> Bool {
   // A hiker is never dropped during an alarm, while there's a checkpoint that they could miss, or
-  // while a notice is owed.
+  // while a notice is owed. Once they're confirmed safe, only the all-clears matter.
   claim result
-    == (@alarm is none
-      and (every due in trip.checkpoints { not is_open(self, due) })
-      and @notices.uncleared.is_empty()
-      and (@notices.taken_by is none or @notices.reached.is_empty()))
+    == (@notices.uncleared.is_empty()
+      and (@is_safe
+        or (@alarm is none
+          and (every due in trip.checkpoints { not is_open(self, due) })
+          and (@notices.taken_by is none or @notices.reached.is_empty()))))
 
+  if @is_safe { return @notices.uncleared.is_empty() }
   not @may_alert(trip) and not @notices.is_any_owed()
 }
 
@@ -148,13 +151,15 @@ fn is_long_over(trip: Trip, now: Moment) -> Bool {
 
 // Returns whether the hiker's messages could make a difference now.
 pub fn Progress.awaits_check_in(self, trip: Trip, now: Moment) -> Bool {
-  // A round is only skipped if it couldn't have raised an alarm, or moved one on. Otherwise there's
-  // one just while an all-clear is owed, until 72 hours after the last checkpoint.
+  // Unless the hiker is confirmed safe, there's a round whenever one could raise an alarm or move
+  // it on, and while an all-clear is owed, until 72 hours after the last checkpoint.
   claim result
-    == (@alarm is not none
-      or (any due in trip.checkpoints { due <= now and is_open(self, due) })
-      or (@notices.uncleared.size > 0 and any due in trip.checkpoints { now - due < 72h }))
+    == (not @is_safe
+      and (@alarm is not none
+        or (any due in trip.checkpoints { due <= now and is_open(self, due) })
+        or (@notices.uncleared.size > 0 and any due in trip.checkpoints { now - due < 72h })))
 
+  if @is_safe { return false }
   @alarm is not none
     or trip.checkpoints.any(due => due <= now and not @is_settled(due))
     or (not @notices.uncleared.is_empty() and not is_long_over(trip, now))
@@ -257,6 +262,8 @@ pub fn Progress.advance(edit self, trip: Trip, news: News, now: Moment, wait: Du
           old @notices
         }
 
+  claim @is_safe == old @is_safe
+
   // The text that's kept is the newest message's own.
   claim has_own_text(self, old self, news.messages)
 
@@ -344,20 +351,30 @@ pub fn Progress.notice(self, trip: Trip, now: Moment) -> Notice? {
   }
 
   // Nor is it held back once they've written.
-  claim (result?.topic is some(:checked_in(_, _))) == has_written_since(self, trip, now)
+  claim (result?.topic is some(:checked_in(_, _)))
+    == (not @is_safe and has_written_since(self, trip, now))
+
+  // The other kind of all-clear is only on the operator's word.
+  claim (result?.topic == :safe) == (@is_safe and @notices.latest_alarm is not none)
 
   // Until then, contacts are told who has acknowledged the alarm, if anyone has.
-  claim if @alarm is none
+  claim if not @is_safe
+      and @alarm is none
       and @notices.latest_alarm is not none
       and not has_written_since(self, trip, now) {
     result?.topic == @notices.taken_by.map(by => Topic.taken(by))
   }
 
   // A notice is named by the latest alarm, and none is tried while that's under way.
-  claim if result is some(notice) { notice.alarm == @notices.latest_alarm and @alarm is none }
+  claim if result is some(notice) {
+    notice.alarm == @notices.latest_alarm and (@is_safe or @alarm is none)
+  }
 
-  if @alarm is not none { return none }
-  topic: Topic = if @is_all_clear(trip, now) {
+  topic: Topic = if @is_safe {
+    :safe
+  } else if @alarm is not none {
+    return none
+  } else if @is_all_clear(trip, now) {
     :checked_in(try @last_written, @last_text)
   } else {
     :taken(try @notices.taken_by)
@@ -385,7 +402,7 @@ pub fn Progress.drop_stale_notices(edit self, trip: Trip, now: Moment) {
 
   if @is_all_clear(trip, now) {
     @notices.taken_by = none
-  } else if not @may_alert(trip) and is_long_over(trip, now) {
+  } else if not @is_safe and not @may_alert(trip) and is_long_over(trip, now) {
     @notices.uncleared.clear()
   }
 }
@@ -484,7 +501,8 @@ spec fn has_written_since(progress: Progress, trip: Trip, now: Moment) -> Bool {
 }
 
 pub spec fn has_lapsed(progress: Progress, trip: Trip, now: Moment) -> Bool {
-  progress.alarm is none
+  not progress.is_safe
+    and progress.alarm is none
     and not has_written_since(progress, trip, now)
     and every due in trip.checkpoints { now - due >= 72h and not is_open(progress, due) }
 }

@@ -1,4 +1,4 @@
-// escalator add FILE | end ID | watch
+// escalator add FILE | end ID [--safe] | watch
 //
 // Keeps hikers' trips in a data folder, and watches them. MESSAGES_URL and ALERTS_URL say where the
 // two services are, and MESSAGES_TOKEN and ALERTS_TOKEN are their tokens.
@@ -24,9 +24,13 @@ data Options {
 }
 
 type Command =
-  | add(file: cli.File)    // add the trip that a JSON file describes
-  | end(id: trips.TripId)  // stop watching a trip, even during an alarm
-  | watch(Timing)          // watch every trip until stopped
+  | add(file: cli.File)            // add the trip that a JSON file describes
+  | end(id: trips.TripId, Ending)  // stop watching a trip, even during an alarm
+  | watch(Timing)                  // watch every trip until stopped
+
+data Ending {
+  safe: Bool,  // tell anyone who was alerted that the hiker is safe
+}
 
 data Timing {
   poll: Pause = 30s,  // how often to ask the services for news, and to retry what failed
@@ -35,6 +39,7 @@ data Timing {
 
 type Pause = Duration where it > 0s, "must be more than 0s"
 
+Ending is cli.Cli
 Timing is cli.Cli { poll as "--poll DURATION", wait as "--wait DURATION" }
 Options is cli.Cli { data as "--data FOLDER", command as "COMMAND" }
 
@@ -47,9 +52,14 @@ fn add(folder: Path, file: Path) {
   Console.print("Added {trip.id}. Its first check-in is due at {trip.checkpoints[0]}.")
 }
 
-fn end(folder: Path, id: Str) {
-  store.open(folder).end(id)
-  Console.print("Ended {id}.")
+fn end(folder: Path, id: Str, ending: Ending) {
+  if ending.safe {
+    store.open(folder).end_as_safe(id)
+    Console.print("Ended {id}. Anyone who was alerted will be told that the hiker is safe.")
+  } else {
+    store.open(folder).end(id)
+    Console.print("Ended {id}.")
+  }
 }
 
 // Every call is safe to repeat. One that still fails is made again in the trip's next round.
@@ -87,7 +97,7 @@ fn run(options: Options) {
   folder = options.data?.path() else "data"
   match options.command {
     :add(file) => add(folder, file.path())
-    :end(id) => end(folder, id)
+    :end(id, ending) => end(folder, id, ending)
     :watch(timing) => watch(folder, timing)
   }
 }

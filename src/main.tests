@@ -94,10 +94,45 @@ test "a trip can be ended again, and its id can't be reused" {
   })
 }
 
+test "a trip can be ended as safe again, and its id can't be reused" {
+  with_files(() => {
+    expect run_command("add ridge.json").exit_code == 0
+    ended = "Ended ridge. Anyone who was alerted will be told that the hiker is safe.\n"
+    for _ in 0..2 {
+      expect run_command("end ridge --safe") == CommandResult { stdout: ended }
+    }
+
+    run = run_command("add ridge.json")
+    expect run.exit_code == 1 and run.stdout == "" and run.stderr.contains("ended")
+  })
+}
+
+test "a trip that's unknown, or has ended in another way, can't be ended as safe" {
+  with_files(() => {
+    expect run_command("end valley --safe")
+      == CommandResult { exit_code: 1, stderr: "escalator: there's no trip called valley\n" }
+
+    write_file("valley.json", trip_file("valley", "Hana Novak"))
+    expect run_command("add valley.json").exit_code == 0
+    expect run_command("end valley") == CommandResult { stdout: "Ended valley.\n" }
+    for _ in 0..2 {
+      expect run_command("end valley --safe")
+        == CommandResult { exit_code: 1, stderr: "escalator: the trip valley has already ended\n" }
+    }
+  })
+}
+
+test "a trip that's ended in both ways at once ends as if one came first" {
+  with_files(() => {
+    expect run_command("add ridge.json").exit_code == 0
+    check_concurrent("end ridge", "end ridge --safe")
+  })
+}
+
 test "whatever fails, a trip is ended or still watched" {
   with_files(() => {
     expect run_command("add ridge.json").exit_code == 0
-    check_all_or_nothing("end ridge")
+    check_all_or_nothing(each("end ridge", "end ridge --safe"))
   })
 }
 

@@ -1,6 +1,6 @@
 // Who has to be told how an alarm ended. A contact is known by their place in the trip's list.
 
-pub type Topic = taken(by: Text) | checked_in(written: Moment, text: Text)
+pub type Topic = taken(by: Text) | checked_in(written: Moment, text: Text) | safe
 
 // `alarm` is the checkpoint that raised the trip's latest alarm.
 pub data Notice { alarm: Moment, topic: Topic }
@@ -25,7 +25,7 @@ pub fn Notices.reach(edit self, contact: Size) {
 pub fn Notices.recipients(self, topic: Topic) -> [Size] {
   match topic {
     :taken(_) => @reached
-    :checked_in(_, _) => @uncleared
+    :checked_in(_, _) | :safe => @uncleared
   }
 }
 
@@ -42,7 +42,7 @@ pub fn Notices.settle(edit self, topic: Topic, contacts: [Size]) {
 
   match topic {
     :taken(_) => @reached.retain(contact => not contacts.has(contact))
-    :checked_in(_, _) => @uncleared.retain(contact => not contacts.has(contact))
+    :checked_in(_, _) | :safe => @uncleared.retain(contact => not contacts.has(contact))
   }
 }
 

@@ -1,5 +1,7 @@
 // The data folder. Each trip has its own files, so damage to one can't affect another: its plan in
 // trips/, and how far it has got in progress/. When it ends, it gets an empty file in ended/.
+// `end --safe` leaves ID.safe there, and the worker adds the other once the all-clears have gone
+// out.
 import error
 import io
 import json
@@ -30,12 +32,13 @@ pub fn Store.lock_for_watching(self) -> io.Lock {
 
 fn Store.trip_file(self, id: Str) -> Path { "{@root}/trips/{id}.json" }
 fn Store.ended_file(self, id: Str) -> Path { "{@root}/ended/{id}" }
+fn Store.safe_file(self, id: Str) -> Path { "{@root}/ended/{id}.safe" }
 fn Store.progress_file(self, id: Str) -> Path { "{@root}/progress/{id}.json" }
 
 // An id is never reused, or a new trip would inherit an old one's progress and acknowledgments.
 // Adding the very same trip again succeeds, so it's safe to repeat a command that was interrupted.
 pub fn Store.add(self, trip: Trip) {
-  if @has_ended(trip.id) {
+  if @has_ended(trip.id) or @is_safe(trip.id) {
     fail error.other("the trip {trip.id} has ended, and an id can't be used again")
   }
 
@@ -53,13 +56,26 @@ pub fn Store.add(self, trip: Trip) {
 // This leaves a mark, and doesn't move the plan, since a power loss can tear a move between
 // folders.
 pub fn Store.end(self, id: Str) {
-  if not io.exists(@trip_file(id)) { fail error.other("there's no trip called {id}") }
+  @check_exists(id)
   io.save(@ended_file(id), "")
 }
 
+pub fn Store.end_as_safe(self, id: Str) {
+  @check_exists(id)
+  if @has_ended(id) and not @is_safe(id) { fail error.other("the trip {id} has already ended") }
+  io.save(@safe_file(id), "")
+}
+
+fn Store.check_exists(self, id: Str) {
+  if not io.exists(@trip_file(id)) { fail error.other("there's no trip called {id}") }
+}
+
+pub fn Store.is_safe(self, id: Str) -> Bool { io.exists(@safe_file(id)) }
+
 pub fn Store.has_ended(self, id: Str) -> Bool { io.exists(@ended_file(id)) }
 
-// Returns the ids of the trips that haven't ended. The temporary file of a save is hidden.
+// Returns the ids of the trips that the worker isn't done with. The temporary file of a save is
+// hidden.
 pub fn Store.active_ids(self) -> List<Text> {
   ended = Set.of(io.list_names("{@root}/ended"))
   var ids = List<Text>()

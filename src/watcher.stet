@@ -71,6 +71,7 @@ pub fn Watcher.run(self) {
   claim never uses Watcher.tell except [Watcher.notify]
 
   // Likewise, the claims on `watch` cover every end of a trip.
+  claim never uses Store.end_as_safe
   claim never uses Store.end except [Watcher.mark_ended]
   claim never uses Watcher.mark_ended except [Watcher.watch]
 
@@ -170,10 +171,19 @@ fn Watcher.tend(self, edit tracked: Tracked) {
   claim last Watcher.notify(_, left) returned _ and tracked == left
   claim tracked.trip == old tracked.trip
 
+  // No round begins once the operator has said that the hiker is safe.
+  claim before Watcher.run_round {
+    Watcher.was_confirmed_safe(_, old tracked.trip.id) returned false
+  }
+
   // What changed is saved, or at least tried, before anyone is told and before the next round.
   claim before Watcher.notify(_, given) { last Watcher.save(_, kept) returned _ and kept == given }
 
-  if tracked.progress.awaits_check_in(tracked.trip, Clock.now()) { @run_round(edit tracked) }
+  if tracked.progress.awaits_check_in(tracked.trip, Clock.now())
+      and not @was_confirmed_safe(tracked.trip.id) {
+    @run_round(edit tracked)
+  }
+
   @review_notices(edit tracked)
   @save(edit tracked)
   @notify(edit tracked)
@@ -183,6 +193,15 @@ fn Watcher.tend(self, edit tracked: Tracked) {
 fn Watcher.was_ended(self, id: Str) -> Bool {
   @store.has_ended(id) catch e {
     log(id, "can't tell whether it was ended: {e}")
+    false
+  }
+}
+
+fn Watcher.was_confirmed_safe(self, id: Str) -> Bool {
+  claim result == (Store.is_safe(_, id) returned true)
+
+  @store.is_safe(id) catch e {
+    log(id, "can't tell whether the hiker was confirmed safe: {e}")
     false
   }
 }
@@ -473,12 +492,22 @@ fn Watcher.deliver(self, trip: Trip, alarm: Alarm, alert: alert_service.Alert) -
 
 // ## Notices
 
+// Takes in the operator's word, and then drops the notices whose time has passed.
 fn Watcher.review_notices(self, edit tracked: Tracked) {
   claim any Clock.now returned now {
+    is_safe =
+      old tracked.progress.is_safe or Watcher.was_confirmed_safe(_, tracked.trip.id) returned true
     tracked == Tracked {
       ..old tracked,
-      progress: (old tracked.progress).without_stale_notices(tracked.trip, now),
+      progress: Progress { ..old tracked.progress, is_safe }.without_stale_notices(
+        tracked.trip, now,
+      ),
     }
+  }
+
+  if not tracked.progress.is_safe and @was_confirmed_safe(tracked.trip.id) {
+    log(tracked.trip.id, "the hiker is confirmed safe")
+    tracked.progress.is_safe = true
   }
 
   owed = tracked.progress.notices.uncleared.size
@@ -551,13 +580,18 @@ fn Watcher.tell(
   true
 }
 
-// Returns whether the notice may be tried at this moment.
+// Returns whether the notice may be tried at this moment. The operator may have ended the trip, in
+// either way, since it was chosen.
 fn Watcher.is_due(self, tracked: Tracked, notice: Notice) -> Bool {
   claim result
     == (Watcher.was_ended(_, tracked.trip.id) returned false
+      and Watcher.was_confirmed_safe never returned true
       and any Clock.now returned now { tracked.progress.notice(tracked.trip, now) == notice })
 
-  not @was_ended(tracked.trip.id) and tracked.progress.notice(tracked.trip, Clock.now()) == notice
+  Tracked { trip, progress, .. } = tracked
+  not @was_ended(trip.id)
+    and (progress.is_safe or not @was_confirmed_safe(trip.id))
+    and progress.notice(trip, Clock.now()) == notice
 }
 
 // ## The log
