@@ -3,7 +3,8 @@
 // A History takes the worker's steps, with the real rules, in any order and any number of times.
 // The claims in watcher.stet say that the worker's rounds are made of these steps. The services may
 // say anything, and the clock may show any time.
-import ./escalation { Alarm, News, Progress, is_open, is_sound }
+import ./escalation { Alarm, News, Progress, has_lapsed, is_open, is_sound }
+import ./notices { Notice }
 import ./trips { Trip }
 import ./turns { Delivery }
 
@@ -20,7 +21,9 @@ pub type History {
   memory: State = State {},
   disk: State = State {},
   tries: List<Try> = [],
-  latest: Moment,  // the latest time that the clock has shown
+  untold: List<Size> = [],  // those whom an alert may have reached since their last all-clear
+  tried: List<Size> = [],   // those whose alert was ever tried
+  latest: Moment,           // the latest time that the clock has shown
   was_clock_set_back: Bool = false,
   has_disk_failed: Bool = false,
 }
@@ -49,7 +52,16 @@ pub type History {
     or @was_clock_set_back
     or every i in 1..@tries.size { had_time(@tries[i - 1], @tries[i], @wait) }
 
-  // These carry the four above from each step to the next.
+  // No restart loses an all-clear.
+  claim @has_disk_failed or every contact in @untold {
+    @memory.progress.notices.uncleared.has(contact)
+      and @disk.progress.notices.uncleared.has(contact)
+  }
+
+  // Nobody is owed a notice unless an alert to them was tried, whatever the disk does.
+  claim owes_only(@memory.progress, @tried) and owes_only(@disk.progress, @tried)
+
+  // These carry the first four above from each step to the next.
   claim is_faithful(self, @memory) and is_faithful(self, @disk)
   claim every missed in @disk.ended { @memory.ended.has(missed) }
   claim @has_disk_failed or (is_current(self, @memory) and is_current(self, @disk))
@@ -107,7 +119,27 @@ pub fn History.alert(edit self, does_save_work: Bool, delivery: Delivery) {
     made_at,
   })
 
+  contact = alarm.turn.contact_index(@trip.contacts.size)
+  @tried.push(contact)
+  if delivery is not :refused { @untold.push(contact) }
   @memory.progress = after
+}
+
+pub fn History.review_notices(edit self, is_confirmed_safe: Bool, now: Moment) {
+  // Only the 72 hours excuse an all-clear.
+  claim @untold == old @untold or has_lapsed(old @memory.progress, @trip, now)
+
+  @read_clock(now)
+  owed = @memory.progress.notices.uncleared.size
+  if is_confirmed_safe { @memory.progress.is_safe = true }
+  @memory.progress.drop_stale_notices(@trip, now)
+  if @memory.progress.notices.uncleared.size < owed { @untold.clear() }
+}
+
+// The service accepts or refuses these contacts' notices. A try that fails changes nothing.
+pub fn History.notify(edit self, notice: Notice, contacts: [Size]) {
+  if notice.topic is not :taken(_) { @untold.retain(contact => not contacts.has(contact)) }
+  @memory.progress.notices.settle(notice.topic, contacts)
 }
 
 fn History.read_clock(edit self, now: Moment) {
@@ -154,6 +186,11 @@ spec fn had_time(last: Try, next: Try, wait: Duration) -> Bool {
   } else {
     true
   }
+}
+
+spec fn owes_only(progress: Progress, contacts: [Size]) -> Bool {
+  (every contact in progress.notices.reached { contacts.has(contact) })
+    and every contact in progress.notices.uncleared { contacts.has(contact) }
 }
 
 // The state may be out of date, but all that it records did happen.

@@ -39,3 +39,18 @@ test "a history resumes at a stand-in whose alert a stop kept from being saved" 
   history.alert(does_save_work: true, delivery: :accepted(at("12:35")))
   expect history.tries[10..].map(sent => sent.number) == [0, 1, 1]
 }
+
+test "a history still owes an all-clear after a restart, until the service takes it" {
+  trip = sample_trip("ridge", ["12:00"])
+  var history = History(trip, 15m, at("12:00"))
+  history.decide(News {}, at("12:30"))
+  history.alert(does_save_work: true, delivery: :refused)
+  history.alert(does_save_work: true, delivery: :interrupted)
+  history.restart()
+  history.review_notices(is_confirmed_safe: true, now: at("12:40"))
+  expect history.untold == [1] and history.memory.progress.notices.uncleared == [1]
+
+  notice = history.memory.progress.notice(trip, at("12:40")) else panic("no notice is due")
+  history.notify(notice, [1])
+  expect history.untold.is_empty() and history.memory.progress.is_finished(trip)
+}

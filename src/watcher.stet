@@ -529,16 +529,34 @@ fn Watcher.notify(self, edit tracked: Tracked) {
     given == old tracked and given.progress.notices.recipients(notice.topic).has(contact)
   }
 
+  // An all-clear stays owed until a try has settled it.
+  claim every contact in old tracked.progress.notices.uncleared {
+    tracked.progress.notices.uncleared.has(contact)
+      or any Watcher.tell(_, _, notice, told) returned true {
+        told == contact and notice.topic is not :taken(_)
+      }
+  }
+
+  // What has been settled is saved, or at least tried, and nobody is added.
+  claim tracked == old tracked or (last Watcher.save(_, kept) returned _ and kept == tracked)
+  claim every contact in tracked.progress.notices.uncleared {
+    (old tracked.progress.notices.uncleared).has(contact)
+  }
+
   now = Clock.now()
   notice = tracked.progress.notice(tracked.trip, now) else return
   queue_time = tracked.progress.next_checkpoint(tracked.trip)
       .map(due => max(due - now, min_notice_queue_time))
     else forever
   outcomes = tasks.map(tracked.progress.notices.recipients(notice.topic), contact => {
-    (contact, @tell(tracked, notice, contact, queue_time))
+    if @tell(tracked, notice, contact, queue_time) { some(contact) } else { none }
   })
 
-  settled = outcomes.filter(((_, is_settled)) => is_settled).map(((contact, _)) => contact)
+  prove every outcome in outcomes {
+    if outcome is some(contact) { Watcher.tell(_, _, notice, contact) returned true }
+  }
+
+  settled = outcomes.filter_map(outcome => outcome)
   if settled.is_empty() { return }
   tracked.progress.notices.settle(notice.topic, settled)
   @save(edit tracked)
