@@ -56,14 +56,15 @@
 - A 422 for a stand-in only sends the round on to the next contact. After a 422 for the contact whose
   turn it is, the next one is tried in the next round. A try that a stop cuts off isn't a failure.
 - A contact is reached once an alert to them is tried and not refused, or a stop leaves that in doubt.
-  A later refusal doesn't undo that.
+  That includes a stop just before the call is made. A later refusal doesn't undo it.
 - When an alarm is acknowledged, those whom it reached are owed a `taken` notice. It's dropped if an
   all-clear can be tried first, a new alarm is raised, or the operator says that the hiker is safe.
 - Everyone who has been reached since their last all-clear is owed one. Messages are fetched in every
   round until it's sent, so one that's tried again gives the newest message by then.
 - An all-clear quotes the first 500 Unicode code points of a text. It's unreadable if it isn't a
   string, or if those have invalid UTF-8, half a surrogate pair or U+FFFD.
-- A notice gets one attempt in a round. Only a 200 accepts it, and not a 201 or a 204.
+- A notice gets one attempt in a round. Only a 200 accepts it, and not a 201 or a 204. If more are
+  hanging than there's room for, the rest wait in line, but only for 10 s once a checkpoint is due.
 - A trip doesn't end by itself while a notice is owed. From 72 hours after the last checkpoint, an
   all-clear that's waiting for a message is dropped, but notices that are only failing are kept.
 - `end --safe` turns every all-clear that's owed into one that says so. Plain `end` drops all notices,

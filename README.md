@@ -1,7 +1,7 @@
 # Overdue Hiker Escalator
 A worker that watches hikers' check-in deadlines. When a checkpoint and its grace period pass in
-silence, it alerts the trip's contacts in turn until one acknowledges. Satellite messages are judged
-by when they were written, and not by when they arrive.
+silence, it alerts the trip's contacts in turn until one acknowledges, and then tells them how it
+ended. Satellite messages are judged by when they were written, and not by when they arrive.
 
 ## Running it
 Build it with `stet release -o out/escalator`, and describe a trip in a file such as ridge.json:
@@ -25,9 +25,10 @@ Build it with `stet release -o out/escalator`, and describe a trip in a file suc
 export MESSAGES_URL=https://messages.example MESSAGES_TOKEN=placeholder
 export ALERTS_URL=https://alerts.example ALERTS_TOKEN=placeholder
 
-out/escalator add ridge.json  # works whether or not the worker is running
-out/escalator watch &         # runs until it's stopped, and logs to standard error
-out/escalator end ridge       # only if plans change: a finished trip ends by itself
+out/escalator add ridge.json    # works whether or not the worker is running
+out/escalator watch &           # runs until it's stopped, and logs to standard error
+out/escalator end ridge         # stops its alerts, and drops any notices that are owed
+out/escalator end ridge --safe  # or this, for a hiker who turns up without writing
 ```
 
 Everything is kept in ./data, or in the folder that `--data` names. The worker can be stopped or
@@ -39,6 +40,9 @@ killed at any time, so run it under a service manager that restarts it.
 - **Allow it more than three file descriptors for each trip.** Each service's calls may take a third
   of them, and if that many are hanging, other trips wait in line. Their alerts go out late, and
   after 30 s without their messages they count as silent, which can raise a false alarm.
+  Notices have a line of their own, with an eighth of the descriptors or 1,000, whichever is less.
+- **Don't go back to a release that had no notices.** It takes the progress that this one saves for
+  damaged, and goes on watching a trip that `end --safe` ended, unless its all-clears have gone out.
 
 **Hikers have to write after each checkpoint's time,** and within its grace period. A message written
 at 11:59, or at 12:00 exactly, doesn't meet a 12:00 checkpoint. Once a checkpoint's time has come, only
@@ -57,7 +61,7 @@ that's dated later never counts.
 | The grace period | 30 minutes | `grace_minutes` |
 | Each contact's time to answer | 15 minutes | `watch --wait 15m` |
 | The pause between a trip's rounds of checking and retrying | 30 seconds | `watch --poll 30s` |
-| A call's time limit | 10 seconds, and 3 attempts in a round | |
+| A call's time limit | 10 seconds, and 3 attempts in a round, or 1 for a notice | |
 
 If nobody answers, it starts again from the first contact, and never gives up.
 
@@ -66,6 +70,23 @@ other contacts as *stand-ins*: once each, down the list and round to the top. It
 alert that's accepted. It's then that contact's turn, and those tried before them are passed over. If
 none is accepted, nobody loses their turn. A contact whose address is refused in their turn is passed
 over at once. After a stop, the round resumes at the stand-in who was being tried.
+
+**Contacts are told how it ended.** A contact is *reached* once an alert to them is tried and not
+refused, since one that failed may have gone out. Only they get notices, of which there are two kinds:
+- `taken` goes to everyone whom an alarm reached, when it's acknowledged. It says by whom, and that
+  it's not an all-clear. It's dropped if an all-clear can be tried first, or a new alarm is raised.
+- `clear`, the all-clear, goes to everyone who has been reached since their last one. It waits until
+  the hiker has written after every checkpoint that has come due. It gives the newest message's time
+  and the first 500 characters of its text, which may be bad news. After `end --safe`, it says instead
+  that the hiker is confirmed safe, and the worker sends it now or when it's next started.
+
+A notice that fails is tried again in every round. A trip ends by itself once every checkpoint is met
+or answered for, and no notice is owed.
+
+**End a trip when its device comes back,** with `--safe` if the hiker is. Otherwise the next user's
+message could pass for the hiker's, and be quoted in an all-clear. From 72 hours after the last
+checkpoint, messages aren't fetched, and an all-clear that's still waiting for one is dropped and
+logged. That limit doesn't apply while an alarm is under way, or a checkpoint could still raise one.
 
 NOTES.md has the smaller rules.
 
@@ -93,7 +114,8 @@ who's passed over leaves a gap.
   `{"acknowledgment": null}`.
 
 ## What's proved, and what's tested
-**The rules** (src/escalation.stet, src/turns.stet) are proved for any trip, messages and time:
+**The rules** (src/escalation.stet, src/turns.stet, src/notices.stet) are proved for any trip, messages
+and time:
 - If no alarm is under way, one is raised exactly when a checkpoint's grace period has passed with no
   message written after it, and no contact has answered for it. It's raised for the earliest.
 - An alarm ends exactly when it's acknowledged, or there's a message written after every checkpoint
@@ -108,7 +130,15 @@ who's passed over leaves a gap.
 - A message from at or before `starts` makes no difference to what an alert says.
 - An alarm starts with the first contact. It moves on by one when their time to answer is over or
   their address is refused, and to a stand-in whose alert is accepted. Nothing else moves it.
-- A trip only counts as finished when it has no alarm and every checkpoint is met or answered for.
+- A try at an alert reaches its contact unless it's refused, and reaches nobody else. An alarm that an
+  earlier release saved has reached everyone up to its turn, or all if stand-ins were being tried.
+- Unless the hiker is confirmed safe, an all-clear may be tried exactly when the alarm is over and
+  they've written after every checkpoint that has come due. It has the newest message's time and text.
+  Until then, an acknowledgment is to be told. The notices' wording and URLs are only tested.
+- The rules only drop an all-clear from 72 hours after the last checkpoint, when it's waiting for a
+  message, no alarm can come any more, and the hiker isn't confirmed safe.
+- A trip only counts as finished when no all-clear is owed. Unless the hiker is confirmed safe, it
+  also has no alarm, no `taken` is owed, and every checkpoint is met or answered for.
 - Progress reads back from its JSON exactly as it was.
 
 **A round** of the real worker (src/watcher.stet) is proved, whatever the services and the disk do:
@@ -123,6 +153,10 @@ who's passed over leaves a gap.
   alert is accepted.
 - A contact only counts as alerted, or as refused, if the alert service said so. Their time to answer
   runs from when it says that it accepted the alert.
+- A notice is only tried for a contact who is owed it, and only if the rules still allowed it when its
+  wait in line ended. An all-clear that's tried stays owed until the service accepts or refuses it.
+- It only takes a hiker to be safe if the store, or the saved progress, says so. No round of news and
+  alerts begins once the store has said that.
 - It goes on from where the last round ended, or from the progress that was loaded. The worker only
   ends a trip that's finished.
 
@@ -141,19 +175,26 @@ real rules, in any order and any number of times, with restarts anywhere:
   then fail, it counts as any other failure does.
 - No alert is tried for an alarm that has ended, unless its end was lost: by a stop that came before
   it was saved, or by damage to the disk.
+- Everyone who has been reached is owed an all-clear until the service accepts or refuses it, or the
+  72 hours drop it, as long as the disk works. That it arrives just once relies on the service to drop
+  repeats, and NOTES.md has a case where it can't.
+- Nobody is owed a notice unless an alert to them was tried, whatever the disk does.
 
 The proofs stop there. That the model's steps are the worker's is seen by reading it beside the
 claims on a round, and it assumes that a restart finds what was last saved.
 
-**Only tested:** that every trip gets its rounds, and on time; the requests to both services and the
-reading of their replies, including how long ago an alert was accepted; timeouts and retries; the
-files in the data folder; and keeping trips, or an unread log, from holding others up.
+**Only tested:** that every trip gets its rounds, and on time; that every notice that's owed is tried
+in each round; the requests to both services and the reading of their replies, including messages'
+texts and how long ago an alert was accepted; timeouts and retries; the files in the data folder; and
+keeping trips, notices or an unread log from holding others up.
 - The real worker runs against the fake services with lost replies, hangs, a failing disk, no file
   descriptors left, a panic in one trip, kills and power cuts. It's also restarted on a failing disk.
 - src/timelines.tests draws starts, checkpoints, late messages, fast clocks, acknowledgments, outages
-  and stops together, and compares every alert with a plain model's, minute by minute.
+  and stops together, and compares every alert and notice with a plain model's, minute by minute.
 - src/failing_alerts.tests draws failing alerts and restarts, and compares every try, round by round.
 - A script runs the built program on 1,200 trips at once. By hand it has run 10,000, in about 240 MB.
-  Others run it with a log that nobody reads, and with 1,000 contacts and 17 MB of old messages.
+  Others run it with a log that nobody reads, and with 1,000 contacts and 17 MB of old messages,
+  and with 1,000 notices that hang. By hand it has sent 20,000 all-clears in 5 s. Each stand-in takes
+  a save, so a round tried 14,000 in 2 minutes.
 
 **Checked at run time:** trip files and saved progress, against their types, as they're read.
