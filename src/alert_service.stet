@@ -60,7 +60,6 @@ pub proof fn quotes_no_stranger(trip: Trip, progress: Progress, alarm: Alarm, ha
     == compose(trip, Progress { ..progress, last_written: none }, alarm, has_checked)
 
   unheard = Progress { ..progress, last_written: none }
-  prove progress.last_heard(trip) == unheard.last_heard(trip)
   prove progress.overdue_since(trip, alarm) == unheard.overdue_since(trip, alarm)
 }
 

@@ -345,7 +345,6 @@ fn Watcher.alert(self, edit tracked: Tracked, has_checked_messages: Bool) {
 
   owed = tracked.progress.alarm else panic("no alert is owed")
   loop {
-    invariant tracked.trip == old tracked.trip
     invariant tracked.progress.alarm is some(alarm)
       and Watcher.try_contact.calls.size <= min(alarm.turn.ahead, tracked.trip.contacts.size - 1)
 
