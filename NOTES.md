@@ -1,14 +1,14 @@
 # Notes
 
 ## Open questions
-- **May messages be fetched after the 72 hours, for a checkpoint that's still open?** That happens if
-  the worker was down all that time, or the grace period is longer. They are, since otherwise a hiker
-  who had checked in would raise an alarm. An all-clear that's owed is kept until that's decided.
-- **Is a text with one garbled character unreadable?** It's taken to be, so "broken leg" followed by
-  half an emoji isn't quoted. Quoting it with a mark for the damage would tell contacts more.
-- **Is a second all-clear all right when the first is in doubt?** If its reply is lost, or a stop
-  keeps that from being saved, it's tried again. That's under the latest alarm's name, so if a new
-  alarm came in between, the service can't tell that it's a repeat.
+- **Should a sign-off that's heard late call off an alarm?** Say it's written at 15:00, and heard at
+  18:40, when the 18:00 alarm is under way. It doesn't, because of rule 3. The alarm goes on, and the
+  all-clear waits for a newer message. Only the checkpoints after that alarm's are canceled.
+- **May a trip with no `starts` be signed off before its first checkpoint?** It can't be, because of
+  rule 1. The device's last user may have ended with the same phrase, and then a hiker who never
+  wrote would go unwatched. Such a trip can be signed off by a message from after that checkpoint.
+- **Should a message whose times are garbled or misdated undo a sign-off?** It doesn't, since it never
+  counts, and there's no telling whether it's the newer one.
 
 ## Rules that must always hold
 1. If I miss a check-in and my grace period passes, my contacts are alerted.
@@ -26,9 +26,11 @@
    whatever its date.
 10. Unless the operator says that I'm safe, no all-clear is tried while I owe a check-in.
 11. If I check in while I'm watched, everyone who was alerted is told, once, however often the worker
-    restarts.
+    restarts. They may be told again if that's in doubt, and a new alarm comes before the retry.
 12. However many notices fail or hang, no alert of any trip is put off by more than a minute.
 13. Nobody gets a notice unless an alert may have reached them.
+14. Nothing but the agreed phrase cancels a checkpoint.
+15. A trip without `sign_off`, saved ones included, gets the same alerts as before there were sign-offs.
 
 ## Other rules
 - Each contact's wait starts when the alert service accepts their alert, and follows the wall clock.
@@ -44,6 +46,17 @@
   met the one that raised the alarm, that's a later one, whose grace period may still be running.
 - Any message counts as a check-in, even if its text isn't valid UTF-8. One whose times are garbled
   never counts. One that counts as written in the future waits for that time.
+- A `sign_off` has 1 to 100 Unicode code points, and isn't blank. A message is a sign-off if its whole
+  text is that phrase, ignoring the case of A to Z, and Unicode white space at either end of both.
+  A text with U+FFFD in it never is, since that may stand for anything.
+- A sign-off cancels the checkpoints from the time that it was written, even if it's heard later. One
+  that has already raised an alarm, or that a contact has answered for, still needs a check-in before
+  there's an all-clear.
+- Only the newest message that the worker has seen can sign off, and only if it's from after `starts`.
+  Any other text that counts as written at the same time or later, even in the future, undoes it. The
+  checkpoints then hold again, unless the trip has ended.
+- Messages are fetched after the 72 hours for a checkpoint that's still open, but not for one that's
+  canceled. An all-clear that's owed is kept until that checkpoint is settled.
 - If messages can't be fetched, that counts as silence, and the alert says so. If acknowledgments
   can't be fetched, the escalation goes on.
 - If the alert service recovers in the middle of a round that's trying stand-ins, the turn goes to
@@ -61,10 +74,11 @@
   all-clear can be tried first, a new alarm is raised, or the operator says that the hiker is safe.
 - Everyone who has been reached since their last all-clear is owed one. Messages are fetched in every
   round until it's sent, so one that's tried again gives the newest message by then.
-- An all-clear quotes the first 500 Unicode code points of a text. It's unreadable if it isn't a
-  string, or if those have invalid UTF-8, half a surrogate pair or U+FFFD.
+- An all-clear quotes the first 500 Unicode code points of a text, with U+FFFD for invalid UTF-8 or
+  half a surrogate pair. Only a text that isn't a string is unreadable.
 - A notice gets one attempt in a round. Only a 200 accepts it, and not a 201 or a 204. If more are
-  hanging than there's room for, the rest wait in line, but only for 10 s once a checkpoint is due.
+  hanging than there's room for, the rest wait in line, but only for 10 s once a checkpoint is due,
+  even one that's canceled.
 - A trip doesn't end by itself while a notice is owed. From 72 hours after the last checkpoint, an
   all-clear that's waiting for a message is dropped, but notices that are only failing are kept.
 - `end --safe` turns every all-clear that's owed into one that says so. Plain `end` drops all notices,
