@@ -16,16 +16,15 @@ data Times is Json { written_at: Moment, received_at: Moment }
 
 const max_quoted_chars = 500
 
-// A message counts whatever its text is. One that's unreadable is left empty.
+// A message counts whatever its text is. One that isn't a string is left empty. In one that is,
+// invalid UTF-8 and half a surrogate pair become U+FFFD.
 fn read_message(listed: Str) -> Message? {
   message = json.try_decode<Message>(listed) else {
     times = try json.try_decode<Times>(listed)
     return Message { written_at: times.written_at, received_at: times.received_at }
   }
 
-  // Invalid UTF-8 and half a surrogate pair have both become U+FFFD by now.
-  quoted = message.text.first_chars(max_quoted_chars)
-  Message { ..message, text: if quoted.contains("\u{FFFD}") { "" } else { quoted } }
+  Message { ..message, text: message.text.first_chars(max_quoted_chars) }
 }
 
 pub fn MessageService.new(take api: web.Client) -> MessageService { MessageService { api } }

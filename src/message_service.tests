@@ -63,7 +63,7 @@ fn fetch_with_text(text: [u8]) -> Inbox {
   with Http = web.FakeHttp { replies: [reply] } { service().fetch("sat-1", none) }
 }
 
-fn both_messages(text: Str = "") -> Inbox {
+fn both_messages(text: Str) -> Inbox {
   Inbox {
     messages: [
       Message { written_at: at("08:00"), received_at: at("08:10"), text },
@@ -72,15 +72,15 @@ fn both_messages(text: Str = "") -> Inbox {
   }
 }
 
-test "a text that was cut off inside an emoji hides no message" {
-  expect fetch_with_text(concat(["All well ", "👍".bytes[..2]])) == both_messages()
+test "a text that was cut off inside an emoji is kept, with a mark for the damage" {
+  half: [u8] = each("👍".bytes[..2], `\ud83d`.bytes, `\udc4d`.bytes)
+  expect fetch_with_text(concat(["broken leg ", half])) == both_messages("broken leg \u{FFFD}")
 }
 
 test "whatever bytes a text has, every message counts" (text: List<u8>) {
   listed = quotable(text)
   quoted = listed.utf8_lossy().char_list().first_items(500).map(char => "{char}").join("")
-  expect fetch_with_text(listed)
-    == both_messages(if quoted.contains("\u{FFFD}") { "" } else { quoted })
+  expect fetch_with_text(listed) == both_messages(quoted)
 }
 
 test "a text is cut after 500 characters, however many bytes they take" {
@@ -88,8 +88,8 @@ test "a text is cut after 500 characters, however many bytes they take" {
   expect fetch_with_text(char.repeat(each(500, 501, 9000))) == both_messages(char.repeat(500))
 }
 
-test "a text that's missing or unreadable is left empty, and its message still counts" {
-  text = each(`"txt": "ok"`, `"text": null`, `"text": 7`, `"text": ["ok"]`, `"text": "ok \ud83d"`)
+test "a text that's missing or not a string is left empty, and its message still counts" {
+  text = each(`"txt": "ok"`, `"text": null`, `"text": 7`, `"text": ["ok"]`)
   listed = `{"written_at": "2027-03-01T12:05:00Z", "received_at": "2027-03-01T12:20:00Z", ` + text
   with Http = web.FakeHttp { replies: [reply_of([`{"messages": [`, listed, `}]}`])] } {
     expect service().fetch("sat-1", none)
