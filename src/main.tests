@@ -68,6 +68,38 @@ test "a trip that doesn't start before its first checkpoint is refused, and noth
   })
 }
 
+fn add_with_sign_off(phrase: Str) -> CommandResult {
+  contents = """
+    \{"id": "ridge", "hiker": "Hana Novak", "device": "sat-4471", "starts": "2027-07-10T06:00:00Z",
+     "checkpoints": ["2027-07-10T12:00:00Z", "2027-07-10T18:00:00Z"], "sign_off": "{phrase}",
+     "contacts": [\{"name": "Ann", "address": "sms:+15550100"\}]\}
+    """
+  write_file("ridge.json", contents)
+  run_command("add ridge.json")
+}
+
+const added_for_noon = "Added ridge. Its first check-in is due at 2027-07-10T12:00:00.000Z.\n"
+
+test "a trip may have a sign-off phrase, which can't be changed" {
+  with_files(() => {
+    for _ in 0..2 {
+      expect add_with_sign_off("Trip over") == CommandResult { stdout: added_for_noon }
+    }
+
+    expect add_with_sign_off("Home")
+      == CommandResult { exit_code: 1, stderr: "escalator: there's already a trip called ridge\n" }
+  })
+}
+
+test "a phrase that's blank or over 100 characters is refused, and nothing is stored" {
+  with_files(() => {
+    run = add_with_sign_off(each("  ", "x".repeat(101)))
+    expect run.exit_code == 1 and run.stdout == "" and run.stderr.contains("sign_off")
+    expect read_file("data/trips/ridge.json") is none
+    expect add_with_sign_off("é".repeat(100)) == CommandResult { stdout: added_for_noon }
+  })
+}
+
 test "whatever fails, a trip is added whole or not at all" {
   with_files(() => check_all_or_nothing("add ridge.json"))
 }

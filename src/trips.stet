@@ -1,11 +1,13 @@
 // A hiker's plan. It's checked as it's read, and never changes once it has been added.
 import json { Json }
+import unicode
 
 // An id becomes part of a file's name and of a URL, so it's short and has just one spelling.
 pub type TripId = Text
   where is_trip_id(it), "must be 1 to 100 lower-case letters, digits or hyphens"
 
 type Filled = Text where not it.is_blank(), "can't be blank"
+type Phrase = Filled where it.char_count() <= 100, "can't have over 100 characters"
 type Checkpoints = List<Moment> where is_rising(it), "must have a time or more, earliest first"
 type Contacts = List<Contact> where it.size > 0, "must have a contact or more"
 
@@ -21,6 +23,7 @@ pub data Trip {
   starts: Moment? = none,  // Devices are rented, so messages up to this time are someone else's.
   checkpoints: Checkpoints,
   grace_minutes: GraceMinutes = 30,
+  sign_off: Phrase? = none,  // The hiker writes this to cancel the checkpoints that lie ahead.
   contacts: Contacts,
 } where starts_in_time(starts, checkpoints), "starts must be earlier than the first checkpoint"
 
@@ -44,3 +47,10 @@ fn starts_in_time(starts: Moment?, checkpoints: [Moment]) -> Bool {
 pub fn parse(source: [u8]) -> Trip { json.decode_strict<Trip>(source) }
 
 pub fn Trip.grace(self) -> Duration { 1m * @grace_minutes }
+
+// Returns whether this whole text is the agreed phrase. U+FFFD marks damage, which may have been
+// anything, so it matches nothing.
+pub fn Trip.is_sign_off_phrase(self, text: Str) -> Bool {
+  phrase = @sign_off else return false
+  unicode.trim(text).equals_no_case_ascii(unicode.trim(phrase)) and not text.contains("\u{FFFD}")
+}

@@ -37,7 +37,7 @@ test "a start has the form of a checkpoint" {
 }
 
 // `add` compares these bytes, to tell a repeat from another trip with the same id.
-test "a trip with no start is saved as it was before trips could have one" {
+test "a trip with no start or sign-off is saved as it was before trips could have them" {
   saved = `{"id":"ridge","hiker":"Hana","device":"sat-1",`
     + `"checkpoints":["2027-03-01T12:00:00.000Z","2027-03-01T14:00:00.000Z"],"grace_minutes":30,`
     + `"contacts":[{"name":"Ann","address":"sms:1"}]}`
@@ -56,4 +56,27 @@ test "so can one at the ends of the calendar, or with very close checkpoints" {
   )
   trip = parse(ridge.replace(`"2027-03-01T12:00:00Z", "2027-03-01T16:00:00+02:00"`, times))
   expect json.decode_saved<Trip>(json.encode(trip)) == trip
+}
+
+// ## The sign-off phrase
+
+fn with_phrase(phrase: Str) -> Trip { Trip { ..parse(ridge), sign_off: phrase } }
+
+test "a phrase can't be blank in any script, since an empty message would match it" {
+  blank = each("", "\t\r\n", "\u{A0}", "\u{85}", "\u{3000}", "\u{200B}")
+  expect problem(`"hiker"`, `"sign_off": ` + json.quote(blank) + `, "hiker"`)
+    == `"sign_off": can't be blank`
+}
+
+test "a phrase matches whatever the case of A to Z, and the white space at either end of both" {
+  trip = with_phrase(each("Trip over", " trip OVER\n", "\u{3000}Trip over"))
+  expect trip.is_sign_off_phrase(each("Trip over", " TRIP OVER ", "\ttrip over\r\n\u{A0}"))
+}
+
+test "nothing else matches it" {
+  text = each("", " ", "Trip", "Trip over!", "trip over by 6", "no trip over", "Trip  over")
+  expect not with_phrase("Trip over").is_sign_off_phrase(text)
+  expect not with_phrase("Arrivée").is_sign_off_phrase("ARRIVÉE")
+  expect not with_phrase("Home \u{FFFD}").is_sign_off_phrase("Home \u{FFFD}")
+  expect not parse(ridge).is_sign_off_phrase(each("", "Trip over"))
 }
