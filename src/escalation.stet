@@ -4,8 +4,7 @@ import ./notices { Notice, Notices, Topic }
 import ./trips { Trip }
 import ./turns { Delivery, Turn, max_failures }
 
-// `written_at` is by the hiker's device, and `received_at` by the message service. `text` is
-// as much as an all-clear would quote.
+// `written_at` is by the hiker's device, and `received_at` by the message service.
 pub data Message is Json { written_at: Moment, received_at: Moment, text: Text = "" }
 
 pub data Acknowledgment is Json { by: Text, at: Moment }
@@ -19,7 +18,7 @@ pub data Alarm { missed: Moment, turn: Turn = Turn {} }
 // All that has to survive a restart.
 pub data Progress {
   last_written: Moment? = none,          // when the device's newest message was written
-  last_text: Text = "",                  // and what it said
+  last_text: Text = "",                  // and as much of it as an all-clear would quote
   acknowledged_through: Moment? = none,  // contacts have answered for the checkpoints up to this
   alarm: Alarm? = none,
   notices: Notices = Notices {},
@@ -66,6 +65,8 @@ pub fn Message.counts_from(self) -> Moment? {
   if @written_at > @received_at + max_clock_lead { none } else { min(@written_at, @received_at) }
 }
 
+const max_quoted_chars = 500
+
 fn Progress.hear(edit self, messages: [Message], now: Moment) {
   claim self == Progress { ..old self, last_written: @last_written, last_text: @last_text }
   claim every time: Moment { @has_met(time) == wrote_after(old self, messages, now, time) }
@@ -76,7 +77,7 @@ fn Progress.hear(edit self, messages: [Message], now: Moment) {
     if written > now { continue }
     if @last_written is some(newest) and newest >= written { continue }
     @last_written = written
-    @last_text = message.text
+    @last_text = message.text.first_chars(max_quoted_chars)
   }
 }
 
@@ -455,7 +456,7 @@ spec fn has_own_text(progress: Progress, was: Progress, messages: [Message]) -> 
   (progress.last_written == was.last_written and progress.last_text == was.last_text)
     or any message in messages {
       progress.last_written == min(message.written_at, message.received_at)
-        and progress.last_text == message.text
+        and progress.last_text == message.text.first_chars(500)
     }
 }
 

@@ -68,6 +68,14 @@ test "the newest message's text is kept, even if it has none" {
   expect progress.last_text == newest
 }
 
+test "a text is cut after 500 characters, however many bytes they take" {
+  char = each("x", "é", "👍")
+  text = char.repeat(each(500, 501, 9000))
+  message = Message { written_at: at("12:05"), received_at: at("12:40"), text }
+  after = alarmed().advanced(ridge(), News { messages: [message] }, at("12:40"), 15m)
+  expect after.last_text == char.repeat(500)
+}
+
 test "once the next checkpoint is due, only a message from after that calls off the alarm" {
   var progress = alarmed()
   expect progress.tick("14:00", ["13:00"]) is none

@@ -14,17 +14,13 @@ data Listing is Json { messages: List<json.RawJson> }
 
 data Times is Json { written_at: Moment, received_at: Moment }
 
-const max_quoted_chars = 500
-
 // A message counts whatever its text is. One that isn't a string is left empty. In one that is,
 // invalid UTF-8 and half a surrogate pair become U+FFFD.
 fn read_message(listed: Str) -> Message? {
-  message = json.try_decode<Message>(listed) else {
-    times = try json.try_decode<Times>(listed)
-    return Message { written_at: times.written_at, received_at: times.received_at }
-  }
+  if json.try_decode<Message>(listed) is some(message) { return message }
 
-  Message { ..message, text: message.text.first_chars(max_quoted_chars) }
+  times = try json.try_decode<Times>(listed)
+  Message { written_at: times.written_at, received_at: times.received_at }
 }
 
 pub fn MessageService.new(take api: web.Client) -> MessageService { MessageService { api } }

@@ -79,13 +79,12 @@ test "a text that was cut off inside an emoji is kept, with a mark for the damag
 
 test "whatever bytes a text has, every message counts" (text: List<u8>) {
   listed = quotable(text)
-  quoted = listed.utf8_lossy().char_list().first_items(500).map(char => "{char}").join("")
-  expect fetch_with_text(listed) == both_messages(quoted)
+  expect fetch_with_text(listed) == both_messages(listed.utf8_lossy())
 }
 
-test "a text is cut after 500 characters, however many bytes they take" {
-  char = each("x", "é", "👍")
-  expect fetch_with_text(char.repeat(each(500, 501, 9000))) == both_messages(char.repeat(500))
+test "a text is passed on whole, however long it is" {
+  text = each("x", "é", "👍").repeat(each(500, 501, 9000))
+  expect fetch_with_text(text) == both_messages(text)
 }
 
 test "a text that's missing or not a string is left empty, and its message still counts" {
