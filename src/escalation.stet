@@ -19,6 +19,7 @@ pub data Alarm { missed: Moment, turn: Turn = Turn {} }
 pub data Progress {
   last_written: Moment? = none,          // when the device's newest message was written
   last_text: Text = "",                  // and as much of it as an all-clear would quote
+  signed_off_at: Moment? = none,         // when that message was written, if it signs off
   acknowledged_through: Moment? = none,  // contacts have answered for the checkpoints up to this
   alarm: Alarm? = none,
   notices: Notices = Notices {},
@@ -67,8 +68,30 @@ pub fn Message.counts_from(self) -> Moment? {
 
 const max_quoted_chars = 500
 
-fn Progress.hear(edit self, messages: [Message], now: Moment) {
-  claim self == Progress { ..old self, last_written: @last_written, last_text: @last_text }
+// The device's last user may have had the same phrase. With no start to go by, only a message from
+// after the first checkpoint is sure to be this hiker's.
+fn signs_off(trip: Trip, text: Str, written: Moment) -> Bool {
+  written > (trip.starts else trip.checkpoints[0]) and trip.is_sign_off_phrase(text)
+}
+
+// If there's doubt about which came last, the hiker is still watched. So this includes a message
+// from that very moment, and one that doesn't count yet.
+fn has_other_text_since(trip: Trip, messages: [Message], since: Moment) -> Bool {
+  messages.any(message => {
+    message.counts_from() is some(written)
+      and written >= since
+      and not trip.is_sign_off_phrase(message.text)
+  })
+}
+
+fn Progress.hear(edit self, trip: Trip, messages: [Message], now: Moment) {
+  claim self == Progress {
+    ..old self,
+    last_written: @last_written,
+    last_text: @last_text,
+    signed_off_at: @signed_off_at,
+  }
+
   claim every time: Moment { @has_met(time) == wrote_after(old self, messages, now, time) }
   claim has_own_text(self, old self, messages)
 
@@ -78,6 +101,11 @@ fn Progress.hear(edit self, messages: [Message], now: Moment) {
     if @last_written is some(newest) and newest >= written { continue }
     @last_written = written
     @last_text = message.text.first_chars(max_quoted_chars)
+    @signed_off_at = if signs_off(trip, message.text, written) { written } else { none }
+  }
+
+  if @signed_off_at is some(since) and has_other_text_since(trip, messages, since) {
+    @signed_off_at = none
   }
 }
 
@@ -96,13 +124,22 @@ fn Progress.is_settled(self, checkpoint: Moment) -> Bool {
   @has_met(checkpoint) or (@acknowledged_through is some(through) and checkpoint <= through)
 }
 
-// The alarm's own checkpoint stays due even if the clock is set back.
+fn Progress.is_canceled(self, checkpoint: Moment) -> Bool {
+  @signed_off_at is some(written) and written <= checkpoint
+}
+
+fn Progress.could_raise_alarm(self, checkpoint: Moment) -> Bool {
+  not @is_settled(checkpoint) and not @is_canceled(checkpoint)
+}
+
+// The alarm's own checkpoint stays due even if the clock is set back. Canceled ones count too,
+// since an older message never calls off an alarm, even if it's a sign-off.
 fn Progress.has_checked_in(self, trip: Trip, alarm: Alarm, now: Moment) -> Bool {
   @has_met(alarm.missed) and trip.checkpoints.all(due => due > now or @has_met(due))
 }
 
 fn Progress.first_missed(self, trip: Trip, now: Moment) -> Moment? {
-  trip.checkpoints.first_where(due => due + trip.grace() <= now and not @is_settled(due))
+  trip.checkpoints.first_where(due => due + trip.grace() <= now and @could_raise_alarm(due))
 }
 
 // A contact answers for all that the hiker had missed by then. That goes by when they answered, and
@@ -125,7 +162,7 @@ pub fn Progress.overdue_since(self, trip: Trip, alarm: Alarm) -> Moment {
 }
 
 fn Progress.may_alert(self, trip: Trip) -> Bool {
-  @alarm is not none or @next_checkpoint(trip) is not none
+  @alarm is not none or trip.checkpoints.any(due => @could_raise_alarm(due))
 }
 
 // Returns whether there's nothing left to watch for, or to tell anyone.
@@ -136,7 +173,7 @@ pub fn Progress.is_finished(self, trip: Trip) -> Bool {
     == (@notices.uncleared.is_empty()
       and (@is_safe
         or (@alarm is none
-          and (every due in trip.checkpoints { not is_open(self, due) })
+          and (every due in trip.checkpoints { not is_expected(self, due) })
           and (@notices.taken_by is none or @notices.reached.is_empty()))))
 
   if @is_safe { return @notices.uncleared.is_empty() }
@@ -157,12 +194,12 @@ pub fn Progress.awaits_check_in(self, trip: Trip, now: Moment) -> Bool {
   claim result
     == (not @is_safe
       and (@alarm is not none
-        or (any due in trip.checkpoints { due <= now and is_open(self, due) })
+        or (any due in trip.checkpoints { due <= now and is_expected(self, due) })
         or (@notices.uncleared.size > 0 and any due in trip.checkpoints { now - due < 72h })))
 
   if @is_safe { return false }
   @alarm is not none
-    or trip.checkpoints.any(due => due <= now and not @is_settled(due))
+    or trip.checkpoints.any(due => due <= now and @could_raise_alarm(due))
     or (not @notices.uncleared.is_empty() and not is_long_over(trip, now))
 }
 
@@ -170,10 +207,11 @@ pub fn Progress.awaits_check_in(self, trip: Trip, now: Moment) -> Bool {
 // long each contact has to answer.
 pub fn Progress.advance(edit self, trip: Trip, news: News, now: Moment, wait: Duration) -> Change? {
   // An alarm is raised when a checkpoint and its grace period have passed in silence, and only
-  // then.
+  // then, unless the hiker has signed off.
   claim if old @alarm is none {
-    (@alarm is not none)
-      == any due in trip.checkpoints { is_missed(old self, trip, news, now, due) }
+    (@alarm is not none) == any due in trip.checkpoints {
+      is_missed(old self, trip, news, now, due) and not is_signed_off_by(self, due)
+    }
   }
 
   // It's raised for the earliest such checkpoint.
@@ -275,7 +313,7 @@ pub fn Progress.advance(edit self, trip: Trip, news: News, now: Moment, wait: Du
     }
   }
 
-  @hear(news.messages, now)
+  @hear(trip, news.messages, now)
   var alarm = @alarm else {
     missed = try @first_missed(trip, now)
     @alarm = Alarm { missed }
@@ -334,21 +372,22 @@ pub fn Progress.record(edit self, trip: Trip, delivery: Delivery) -> Bool {
 
 // ## Notices
 
-// A checkpoint that raised an alarm, or was answered for, stays due even if the clock is set back.
+// A checkpoint that raised an alarm, or was answered for, stays due even if the clock is set back,
+// or a sign-off from before it turns up.
 fn Progress.is_all_clear(self, trip: Trip, now: Moment) -> Bool {
   missed = @notices.latest_alarm else return false
-  @alarm is none
-    and @has_met(missed)
-    and trip.checkpoints.all(due => @has_met(due) or (due > now and not @is_settled(due)))
+  @alarm is none and @has_met(missed) and trip.checkpoints.all(due => {
+    @has_met(due) or ((due > now or @is_canceled(due)) and not @is_settled(due))
+  })
 }
 
 // Returns the notice that may be tried now, for whoever is owed it.
 pub fn Progress.notice(self, trip: Trip, now: Moment) -> Notice? {
   // No all-clear is tried while the hiker owes a check-in, and it gives their newest message.
   claim if result?.topic is some(:checked_in(written, text)) {
-    written == @last_written
-      and text == @last_text
-      and every due in trip.checkpoints { due > now or due < written }
+    written == @last_written and text == @last_text and every due in trip.checkpoints {
+      due > now or due < written or is_signed_off_by(self, due)
+    }
   }
 
   // Nor is it held back once they've written.
@@ -408,7 +447,8 @@ pub fn Progress.drop_stale_notices(edit self, trip: Trip, now: Moment) {
   }
 }
 
-// Returns the earliest checkpoint that could raise an alarm.
+// Returns the earliest checkpoint that's neither met nor answered for. It may be canceled, but one
+// more message would undo that.
 pub fn Progress.next_checkpoint(self, trip: Trip) -> Moment? {
   claim every due in trip.checkpoints {
     if is_open(self, due) { result is some(next) and next <= due }
@@ -469,6 +509,14 @@ pub spec fn is_open(progress: Progress, due: Moment) -> Bool {
     and not (progress.last_written is some(written) and written > due)
 }
 
+spec fn is_signed_off_by(progress: Progress, due: Moment) -> Bool {
+  progress.signed_off_at is some(written) and due >= written
+}
+
+spec fn is_expected(progress: Progress, due: Moment) -> Bool {
+  is_open(progress, due) and not is_signed_off_by(progress, due)
+}
+
 // This holds of a new trip, and every round keeps it.
 pub spec fn is_sound(progress: Progress, trip: Trip) -> Bool {
   if progress.alarm is some(alarm) {
@@ -490,14 +538,17 @@ spec fn is_checked_in(was: Progress, trip: Trip, news: News, now: Moment, alarm:
   }
 }
 
-// The latest alarm is over, and the hiker has written after every checkpoint that has come due.
+// The latest alarm is over, and the hiker has written after every checkpoint that has come due and
+// isn't canceled.
 spec fn has_written_since(progress: Progress, trip: Trip, now: Moment) -> Bool {
   progress.alarm is none
     and progress.notices.latest_alarm is some(missed)
     and progress.last_written is some(written)
     and missed < written
     and every due in trip.checkpoints {
-      if due <= now or is_answered_for(progress, due) { due < written }
+      if (due <= now and not is_signed_off_by(progress, due)) or is_answered_for(progress, due) {
+        due < written
+      }
     }
 }
 
@@ -505,5 +556,5 @@ pub spec fn has_lapsed(progress: Progress, trip: Trip, now: Moment) -> Bool {
   not progress.is_safe
     and progress.alarm is none
     and not has_written_since(progress, trip, now)
-    and every due in trip.checkpoints { now - due >= 72h and not is_open(progress, due) }
+    and every due in trip.checkpoints { now - due >= 72h and not is_expected(progress, due) }
 }

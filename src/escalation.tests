@@ -209,3 +209,92 @@ test "an old alarm that had ended has reached nobody, and nor has a new one that
   refused = alarmed().recorded(ridge(), :refused)
   expect refused.upgraded(ridge()) == refused
 }
+
+// ## Signing off
+
+fn agreed() -> Trip {
+  trip = sample_trip("ridge", ["12:00", "14:00", "16:00"])
+  Trip { ..trip, starts: at("06:00"), sign_off: "Trip over" }
+}
+
+fn said(text: Str, written: Str) -> Message {
+  Message { written_at: at(written), received_at: at(written), text }
+}
+
+fn Progress.fetch(edit self, now: Str, messages: [Message] = []) -> Change? {
+  @advance(agreed(), News { messages }, at(now), 15m)
+}
+
+// Returns whether these messages leave nothing to watch for, once the first checkpoint is missed.
+fn is_ended_by(messages: [Message], trip: Trip = agreed()) -> Bool {
+  Progress {}.advanced(trip, News { messages }, at("12:30"), 15m).is_finished(trip)
+}
+
+test "a sign-off cancels the checkpoints from when it was written, even if they've come since" {
+  var progress = Progress {}
+  sign_off = said("trip over", each("06:01", "12:00", "13:00"))
+  expect progress.fetch(each("13:00", "14:10", "23:00"), [sign_off]) is none
+  expect progress.fetch("23:30") is none and progress.is_finished(agreed())
+  expect not progress.awaits_check_in(agreed(), at("23:30"))
+}
+
+test "a sign-off is judged by its whole text, and not by what an all-clear would quote" {
+  padding = " ".repeat(600)
+  expect not is_ended_by([said("Trip over{padding}for my leg", "11:00")])
+  expect is_ended_by([said("{padding}Trip over", "11:00")])
+}
+
+test "the phrase from the device's last user cancels nothing" {
+  expect not is_ended_by([said("Trip over", each("05:00", "06:00"))])
+  expect not is_ended_by([Message { ..said("Trip over", "06:00"), written_at: at("06:02") }])
+}
+
+test "a trip with no start can only be signed off after its first checkpoint" {
+  trip = Trip { ..agreed(), starts: none }
+  expect not is_ended_by([said("Trip over", each("05:00", "12:00"))], trip)
+  expect is_ended_by([said("Trip over", "12:01")], trip)
+}
+
+test "a phrase that's misdated, or doesn't count yet, cancels nothing" {
+  expect not is_ended_by([Message { ..said("Trip over", "11:00"), written_at: at("11:03") }])
+  expect not is_ended_by([said("Trip over", "12:31")])
+}
+
+test "any other text from that moment or later undoes a sign-off, in whatever order they come" {
+  sign_off = said("Trip over", "11:00")
+  other = said(each("going back", ""), each("11:00", "11:01", "12:31"))
+  (first, second) = each((sign_off, other), (other, sign_off))
+  expect not is_ended_by([first, second])
+
+  var progress = Progress {}
+  _ = progress.fetch("12:00", [first])
+  expect progress.fetch("12:30", [other, second]) == :raised(at("12:00"))
+}
+
+test "an older text doesn't undo it, and nor does the phrase again" {
+  sign_off = said("Trip over", "11:00")
+  other = each(said("going back", "10:59"), said("TRIP OVER", "11:00"))
+  expect is_ended_by([sign_off, other]) and is_ended_by([other, sign_off])
+}
+
+test "a sign-off from before a checkpoint that has come doesn't call off the alarm" {
+  var progress = alarmed()
+  (written, now, named) = each(("11:00", "12:40", "12:00"), ("13:00", "14:10", "14:00"))
+  expect progress.fetch(now, [said("Trip over", written)]) is none
+  expect progress.owed_alert() is some(alarm)
+    and progress.overdue_since(agreed(), alarm) == at(named)
+  expect progress.fetch("14:20", [said("Trip over", "14:20")]) == :called_off
+}
+
+test "nor is it an all-clear for a checkpoint that was answered for, though it cancels the rest" {
+  var progress = alarmed().recorded(agreed(), :accepted(at("12:30")))
+  (answered, written) = each(("12:35", "11:00"), ("14:35", "13:00"))
+  _ = progress.hear_ann(answered, now: answered)
+  expect progress.fetch("16:30", [said("Trip over", written)]) is none
+  expect progress.notice(agreed(), at("16:30"))?.topic == :taken("Ann")
+  expect progress.without_stale_notices(agreed(), at("16:00") + 72h).notices.uncleared.is_empty()
+}
+
+test "progress that has no sign-off is saved as it was before there were any" {
+  expect not json.encode(alarmed()).contains("signed_off")
+}
