@@ -58,6 +58,9 @@ pub Services is Peers {
   }
 }
 
+// No Text can hold half a surrogate pair, so a message has this where the service is to list one.
+pub const half_emoji = "<half an emoji>"
+
 fn Services.list_messages(self, request: PeerRequest) -> FakeResponse {
   device = request.query.get("device") else panic("no device")
   if @broken.get(device) is some(response) { return response }
@@ -70,7 +73,9 @@ fn Services.list_messages(self, request: PeerRequest) -> FakeResponse {
   })
 
   listed = found.map(((_, message)) => message)
-  FakeResponse { body: json.object().put("messages", listed).finish() }
+  FakeResponse {
+    body: json.object().put("messages", listed).finish().replace(half_emoji, `\ud83d`),
+  }
 }
 
 fn Services.accept_alert(edit self, alarm: Str, number: Str, request: PeerRequest) -> FakeResponse {

@@ -319,7 +319,13 @@ fn Watcher.decide(self, edit tracked: Tracked, news: News) {
     }
   }
 
+  had_signed_off = tracked.progress.signed_off_at is not none
   change = tracked.progress.advance(tracked.trip, news, Clock.now(), @wait)
+  has_signed_off = tracked.progress.signed_off_at is not none
+  if has_signed_off != had_signed_off {
+    log(tracked.trip.id, if has_signed_off { "signed off" } else { "a message undid the sign-off" })
+  }
+
   if change is some(made) { log_change(tracked.trip, made) }
 }
 

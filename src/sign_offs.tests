@@ -1,0 +1,183 @@
+// These tests run the real worker on a hiker who may sign off early.
+import time
+import server/scenarios {
+  FakeResponse, HostProcess, Peers, checkpoint, move_clock, start_command, wait,
+}
+import ./escalation { Acknowledgment }
+import ./samples { at, sample_trip }
+import ./scene { Services, Stop, half_emoji, has_ended, stop_worker, wait_until_moment, with_trips }
+import ./trips { Trip }
+
+with scenarios
+with Peers = Services {}
+
+fn in_july(time_of_day: Str) -> Moment {
+  time.parse("2027-07-10T{time_of_day}:00Z") else panic("not a time of day")
+}
+
+fn wait_until(time_of_day: Str) { wait_until_moment(in_july(time_of_day)) }
+
+fn hana_says(text: Str, written: Str, arrives: Str) {
+  Peers.message_text = text
+  Peers.device_sends("ridge", dated: in_july(written), arrives: in_july(arrives))
+}
+
+// Runs the scene from just after 11:00.
+fn with_ridge(scene: fn(HostProcess)) {
+  sample = sample_trip("ridge", ["12:00"])
+  ridge = Trip {
+    ..sample,
+    hiker: "Hana Novak",
+    starts: in_july("06:00"),
+    checkpoints: [in_july("12:00"), in_july("18:00"), in_july("21:00")],
+    sign_off: "Trip over",
+    contacts: sample.contacts[..2],
+  }
+
+  with_trips([ridge], () => {
+    move_clock(in_july("11:00") - at("09:00"))
+    scene(start_command("watch"))
+  })
+}
+
+// ## With no alarm under way
+
+test "a sign-off ends the trip at the next checkpoint, and nobody hears of it" {
+  with_ridge(first => {
+    hana_says("At the col", "12:05", arrives: "12:05")
+    hana_says(" TRIP OVER ", "15:00", arrives: "15:00")
+    var worker = first
+    if each(false, true) {
+      wait_until("16:00")
+      stop_worker(worker, :kill)
+      wait_until("17:00")
+      worker = start_command("watch")
+    }
+
+    wait_until("18:01")
+    expect has_ended("ridge") and worker.stderr().count("trip ridge: signed off") == 1
+
+    hana_says("going back for the tent", "18:02", arrives: "18:02")  // This reopens nothing.
+    wait_until("21:35")
+    expect Peers.tries.is_empty() and Peers.notice_tries.is_empty()
+  })
+}
+
+test "a text that's only like the phrase cancels nothing" {
+  with_ridge(worker => {
+    hana_says("At the col", "12:05", arrives: "12:05")
+    text = each("trip over by 6", "Trip over!", "Trip over" + " ".repeat(600) + "but hurt")
+    hana_says(text, "15:00", arrives: "15:00")
+    wait_until("18:31")
+    expect Peers.timeline() == ["18:30 ridge-Ann"] and not worker.stderr().contains("signed off")
+  })
+}
+
+test "a hiker who has written something else since is still watched" {
+  with_ridge(_ => {
+    hana_says("At the col", "12:05", arrives: "12:05")
+    hana_says("going back for the tent", "15:01", arrives: "15:02")
+    hana_says(" TRIP OVER ", "15:00", arrives: "15:02")
+    wait_until("18:31")
+    expect Peers.timeline() == ["18:30 ridge-Ann"]
+  })
+}
+
+// ## After an alarm
+
+const all_clear =
+  "Hana Novak has checked in on the trip ridge, with a message written at 12:40 UTC "
+    + `on 2027-07-10. It says: "trip over"`
+
+test "a sign-off calls off an alarm, its all-clear quotes it, and the trip ends" {
+  with_ridge(worker => {
+    hana_says("trip over", "12:40", arrives: "12:40")
+    wait_until("12:42")
+    expect has_ended("ridge") and worker.stderr().count("trip ridge: signed off") == 1
+
+    wait_until("21:35")
+    expect Peers.timeline() == ["12:30 ridge-Ann"] and Peers.notice_tries.size == 1
+    expect Peers.notice_timeline() == ["12:40 ridge-Ann clear-0"]
+    expect Peers.notices[0].text == all_clear
+  })
+}
+
+test "a garbled check-in is quoted, and the hiker is still watched" {
+  with_ridge(_ => {
+    hana_says("broken leg {half_emoji}", "12:40", arrives: "12:40")
+    wait_until("18:31")
+    expect Peers.notice_timeline() == ["12:40 ridge-Ann clear-0"]
+    expect Peers.notices[0].text.ends_with("It says: \"broken leg \u{FFFD}\"")
+    expect Peers.timeline() == ["12:30 ridge-Ann", "18:30 ridge-Ann"]
+  })
+}
+
+test "a sign-off that's heard late doesn't stop the escalation, but raises no other" {
+  with_ridge(_ => {
+    hana_says("At the col", "12:05", arrives: "12:05")
+    hana_says("Trip over", "15:00", arrives: "18:40")
+    wait_until("18:50")
+    Peers.acknowledgments[Peers.delivered[0].alarm] = Acknowledgment {
+      by: "Bo",
+      at: in_july("18:50"),
+    }
+
+    wait_until("21:35")
+    expect Peers.timeline() == ["18:30 ridge-Ann", "18:45 ridge-Bo"]
+    expect Peers.notice_timeline() == ["18:50 ridge-Ann taken-0", "18:50 ridge-Bo taken-1"]
+  })
+}
+
+// ## While the all-clear is failing
+
+// Runs the scene from 12:42, when Hana has signed off and Ann's all-clear gets a 500.
+fn with_failing_all_clear(scene: fn(HostProcess)) {
+  with_ridge(worker => {
+    Peers.broken_notices["ridge-Ann"] = FakeResponse { status: 500 }
+    hana_says("trip over", "12:40", arrives: "12:40")
+    wait_until("12:42")
+    scene(worker)
+  })
+}
+
+test "it's still tried after a canceled checkpoint, and the trip ends once it's sent" {
+  set_time_limit(120s)
+  with_failing_all_clear(worker => {
+    if each(none, some(Stop.kill), some(Stop.power_loss)) is some(how) {
+      stop_worker(worker, how)
+      _ = start_command("watch")
+    }
+
+    wait_until("19:00")
+    expect not has_ended("ridge")
+
+    Peers.broken_notices.clear()
+    wait_until("19:01")
+    expect Peers.notice_timeline() == ["19:00 ridge-Ann clear-0"] and has_ended("ridge")
+    expect Peers.notices[0].text == all_clear and Peers.timeline() == ["12:30 ridge-Ann"]
+  })
+}
+
+test "another message brings the checkpoints back" {
+  with_failing_all_clear(worker => {
+    hana_says("going back for the tent", "12:45", arrives: "12:45")
+    wait_until("12:50")
+    Peers.broken_notices.clear()
+    wait_until("18:31")
+    expect Peers.notices.size == 1 and Peers.notices[0].text.contains("going back for the tent")
+    expect Peers.timeline() == ["12:30 ridge-Ann", "18:30 ridge-Ann"]
+    expect worker.stderr().count("a message undid the sign-off") == 1
+  })
+}
+
+test "canceled checkpoints don't keep messages coming after the 72 hours" {
+  with_failing_all_clear(_ => {
+    move_clock(81h)
+    since = checkpoint()
+    wait(2m)
+    Peers.broken_notices.clear()
+    wait(1m)
+    expect since.outgoing_calls("GET").is_empty() and has_ended("ridge")
+    expect Peers.notices.map(sent => sent.text) == [all_clear]
+  })
+}
