@@ -1,7 +1,7 @@
 // This test draws a whole morning at random: starts, checkpoints, late messages, fast clocks,
-// acknowledgments, outages and stops. The real worker has to send just the alerts and notices
-// that a plain model does, each in the same minute. `stet test src/timelines.tests --for 5m` draws
-// more.
+// sign-offs, acknowledgments, outages and stops. The real worker has to send just the alerts and
+// notices that a plain model does, each in the same minute.
+// `stet test src/timelines.tests --for 5m` draws more.
 //
 // Things happen as a minute begins, and the worker's rounds come 10 s and 40 s into it. So no
 // timing is close, and the model can count in whole minutes, from 09:00.
@@ -29,14 +29,16 @@ fn clock(minute: Int) -> Text { "09:{minute.zero_pad(2)}" }
 data Alarm { missed: Int, alerts_sent: Int = 0, failed_minutes: Int = 0, next_alert_at: Int }
 data Answer { by: Text, at: Int }
 data Alert { alarm: Int, to: Text, summary: Text }
+data Said { dated: Int, written: Int, is_phrase: Bool }  // It counts as written at `written`.
 
 data Hike {
   id: Text,
   starts: Int?,
   checkpoints: List<Int>,
   grace: Int,
-  arrived: List<Int> = [],            // when each message that the service has counts as written
-  known: List<Int> = [],              // those that the worker could have fetched
+  has_phrase: Bool,
+  arrived: List<Said> = [],           // the messages that the service has
+  known: List<Said> = [],             // those that the worker could have fetched
   answers: Map<Int, Answer> = Map(),  // each alarm's first acknowledgment
   heard_answers: List<Int> = [],      // the times of those that ended an alarm
   alarm: Alarm? = none,
@@ -50,20 +52,39 @@ data Hike {
 
 data Reach { messages: Bool, alerts: Bool }
 
-fn Hike.has_met(self, due: Int) -> Bool { @known.any(written => written > due) }
+fn Hike.has_met(self, due: Int) -> Bool { @known.any(said => said.written > due) }
+
+fn Hike.is_answered(self, due: Int) -> Bool {
+  @heard_answers.any(answered => due + @grace <= answered)
+}
 
 fn Hike.first_open(self) -> Int? {
-  @checkpoints.first_where(due => {
-    not @has_met(due) and not @heard_answers.any(answered => due + @grace <= answered)
-  })
+  @checkpoints.first_where(due => not @has_met(due) and not @is_answered(due))
+}
+
+fn Hike.newest(self) -> Int? { @known.map(said => said.written).max() }
+
+fn Hike.has_signed_off(self) -> Bool {
+  newest = @newest() else return false
+  @has_phrase
+    and newest > (@starts else @checkpoints[0])
+    and @known.all(said => said.written < newest or said.is_phrase)
+}
+
+// A message that ties with the newest is usually not listed, if it arrives later.
+fn Hike.fetch(edit self) {
+  after = max(@newest() else -1, @starts else -1)
+  for said in @arrived {
+    if Peers.ignores_written_after or said.dated > after { @known.push_unique(said) }
+  }
 }
 
 // Does what a running worker owes the hiker in this minute.
 fn Hike.pass(edit self, minute: Int, reach: Reach) {
   is_awaited = @alarm is not none
-    or (@first_open() is some(open) and open <= minute)
+    or (@first_open() is some(open) and open <= minute and not @has_signed_off())
     or not @owed_all_clear.is_empty()
-  if is_awaited and reach.messages { @known = @arrived }
+  if is_awaited and reach.messages { @fetch() }
   if @alarm is some(alarm) {
     if @checkpoints.all(due => due > minute or @has_met(due)) {
       @alarm = none
@@ -77,7 +98,7 @@ fn Hike.pass(edit self, minute: Int, reach: Reach) {
   if @alarm is none { @notify(minute, reach) }
 
   due = @first_open() else return
-  if @alarm is none and due + @grace <= minute {
+  if @alarm is none and due + @grace <= minute and not @has_signed_off() {
     @alarm = Alarm { missed: due, next_alert_at: minute }
     @latest_alarm = due
     @reached_by_latest.clear()
@@ -98,7 +119,7 @@ fn Hike.pass(edit self, minute: Int, reach: Reach) {
   }
 
   to = "{@id}-{names[alarm.alerts_sent % names.size]}"
-  own = @known.filter(written => written > (@starts else -1))
+  own = @known.map(said => said.written).filter(written => written > (@starts else -1))
   quoted = own.max().map(written => clock(written)) else "never"
   summary = summarize(clock(minute), to, clock(due), quoted, is_unsure: not reach.messages)
   @alerts.push(Alert { alarm: alarm.missed, to, summary })
@@ -115,7 +136,11 @@ fn Hike.mark_reached(edit self, contact: Int) {
 }
 
 fn Hike.notify(edit self, minute: Int, reach: Reach) {
-  owes_check_in = @checkpoints.any(due => due <= minute and not @has_met(due))
+  owes_check_in = @checkpoints.any(due => {
+    is_canceled = @has_signed_off() and not @is_answered(due)
+    due <= minute and not @has_met(due) and not is_canceled
+  })
+
   if not owes_check_in { @taken_by = none }
   if not reach.alerts { return }
 
@@ -124,7 +149,7 @@ fn Hike.notify(edit self, minute: Int, reach: Reach) {
   }
 
   if owes_check_in { return }
-  newest = @known.max() else return
+  newest = @newest() else return
   for contact in copy @owed_all_clear {
     @send_notice(minute, contact, "clear", "with a message written at {clock(newest)}")
   }
@@ -137,7 +162,9 @@ fn Hike.send_notice(edit self, minute: Int, contact: Int, kind: Str, gist: Str) 
   @notices.push("{clock(minute)} {@id}-{names[contact]} {alarm} {kind}-{contact} {gist}")
 }
 
-fn Hike.is_over(self) -> Bool { @first_open() is none and @owed_all_clear.is_empty() }
+fn Hike.is_over(self) -> Bool {
+  @alarm is none and (@first_open() is none or @has_signed_off()) and @owed_all_clear.is_empty()
+}
 
 fn summarize(sent: Str, to: Str, due: Str, quoted: Str, is_unsure: Bool) -> Text {
   "{sent} {to} about {due}, last heard {quoted}{if is_unsure { ", unsure" } else { "" }}"
@@ -148,7 +175,7 @@ fn summarize(sent: Str, to: Str, due: Str, quoted: Str, is_unsure: Bool) -> Text
 fn one_in(edit rng: Rng, odds: Int) -> Bool { rng.below(odds) == 0 }
 
 // Checkpoints may be close enough for their grace periods to overlap.
-fn draw_hike(edit rng: Rng, id: Str) -> Hike {
+fn draw_hike(edit rng: Rng, id: Str, has_phrase: Bool) -> Hike {
   var checkpoints = List<Int>(), due = 0
   for _ in 0..=rng.below(5) {
     due += 1 + rng.below(7)
@@ -156,15 +183,21 @@ fn draw_hike(edit rng: Rng, id: Str) -> Hike {
   }
 
   starts: Int? = if one_in(edit rng, 3) { none } else { rng.below(checkpoints[0]) }
-  Hike { id, starts, checkpoints, grace: 1 + rng.below(4) }
+  Hike { id, starts, checkpoints, grace: 1 + rng.below(4), has_phrase }
 }
 
-// A message is dated from five minutes before it arrives to three after. Anyone who has been
-// alerted may answer, even about an alarm that's over.
+// A message is dated from five minutes before it arrives to three after. It may be the phrase,
+// even on a trip that has none. Anyone who has been alerted may answer, even about an alarm that's
+// over.
 fn draw_news(edit rng: Rng, edit hike: Hike, minute: Int) {
   if one_in(edit rng, 6) {
     dated = max(minute + 3 - rng.below(9), 0)
-    if dated <= minute + 2 { hike.arrived.push(min(dated, minute)) }
+    is_phrase = one_in(edit rng, 2)
+    if dated <= minute + 2 {
+      hike.arrived.push(Said { dated, written: min(dated, minute), is_phrase })
+    }
+
+    Peers.message_text = if is_phrase { "trip over " } else { "trip over soon" }
     Peers.hiker_writes(hike.id, clock(dated), arrives: clock(minute))
   }
 
@@ -231,14 +264,22 @@ fn delivered_notices(id: Str) -> List<Text> {
 fn Hike.trip(self) -> Trip {
   times = @checkpoints.map(due => clock(due))
   trip = sample_trip(@id, times.map(time => time[..]), @grace)
-  Trip { ..trip, starts: @starts.map(minute => at(clock(minute))) }
+  Trip {
+    ..trip,
+    starts: @starts.map(minute => at(clock(minute))),
+    sign_off: if @has_phrase { "Trip over" } else { none },
+  }
 }
 
 test "whatever happens in a morning, the worker sends just what's owed" (seed: u32) {
   set_time_limit(120s)
   var rng = random.new(seed)
   var hikes = List<Hike>()
-  for id in ["ridge", "gorge", "marsh", "coast"] { hikes.push(draw_hike(edit rng, id)) }
+  for id in ["ridge", "gorge", "marsh", "coast"] {
+    hikes.push(draw_hike(edit rng, id, has_phrase: false))
+  }
+
+  for id in ["creek", "dunes", "fjord"] { hikes.push(draw_hike(edit rng, id, has_phrase: true)) }
 
   Peers.ignores_written_after = one_in(edit rng, 2)
   with_trips(hikes.map(hike => hike.trip()), () => {
