@@ -94,8 +94,21 @@ fn Progress.hear(edit self, trip: Trip, messages: [Message], now: Moment) {
 
   claim every time: Moment { @has_met(time) == wrote_after(old self, messages, now, time) }
   claim has_own_text(self, old self, messages)
+  claim @signed_off_at == standing_sign_off(self, old self, trip, messages)
 
   for message in messages {
+    invariant if @last_written == old @last_written {
+      @signed_off_at == old @signed_off_at
+    } else {
+      @last_written is some(newest)
+        and (old @last_written is none or (old @last_written is some(was) and was < newest))
+        and any heard in messages {
+          heard.counts_from() == newest
+            and @signed_off_at
+              == if signs_off(trip, heard.text, newest) { some(newest) } else { none }
+        }
+    }
+
     written = message.counts_from() else continue
     if written > now { continue }
     if @last_written is some(newest) and newest >= written { continue }
@@ -306,6 +319,20 @@ pub fn Progress.advance(edit self, trip: Trip, news: News, now: Moment, wait: Du
   // The text that's kept is the newest message's own.
   claim has_own_text(self, old self, news.messages)
 
+  // The newest message signs off if it's this hiker's, and all that's been listed from that moment
+  // on is the phrase. That stands until another text is.
+  claim @signed_off_at == standing_sign_off(self, old self, trip, news.messages)
+
+  // Nothing but the agreed phrase cancels a checkpoint, and never from before the trip.
+  claim every due in trip.checkpoints {
+    if is_signed_off_by(self, due) and not is_signed_off_by(old self, due) {
+      any message in news.messages {
+        trip.is_sign_off_phrase(message.text)
+          and message.written_at > (trip.starts else trip.checkpoints[0])
+      }
+    }
+  }
+
   // What the service had received by a checkpoint's time never meets it, whatever its date.
   claim every due in trip.checkpoints {
     if @has_met(due) and not (old self).has_met(due) {
@@ -498,6 +525,26 @@ spec fn has_own_text(progress: Progress, was: Progress, messages: [Message]) -> 
       progress.last_written == min(message.written_at, message.received_at)
         and progress.last_text == message.text.first_chars(500)
     }
+}
+
+spec fn standing_sign_off(
+  progress: Progress,
+  was: Progress,
+  trip: Trip,
+  messages: [Message],
+) -> Moment? {
+  is_new = progress.last_written != was.last_written
+  since = try if is_new { progress.last_written } else { was.signed_off_at }
+  if is_new and since <= (trip.starts else trip.checkpoints[0]) { return none }
+
+  is_undone = any message in messages {
+    message.written_at - message.received_at <= 120s
+      and message.written_at >= since
+      and message.received_at >= since
+      and not trip.is_sign_off_phrase(message.text)
+  }
+
+  if is_undone { none } else { since }
 }
 
 spec fn is_answered_for(progress: Progress, due: Moment) -> Bool {

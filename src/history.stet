@@ -61,6 +61,9 @@ pub type History {
   // Nobody is owed a notice unless an alert to them was tried, whatever the disk does.
   claim owes_only(@memory.progress, @tried) and owes_only(@disk.progress, @tried)
 
+  // Only the newest message signs off, and never on a trip with no phrase, whatever the disk does.
+  claim has_valid_sign_off(@memory.progress, @trip) and has_valid_sign_off(@disk.progress, @trip)
+
   // These carry the first four above from each step to the next.
   claim is_faithful(self, @memory) and is_faithful(self, @disk)
   claim every missed in @disk.ended { @memory.ended.has(missed) }
@@ -191,6 +194,11 @@ spec fn had_time(last: Try, next: Try, wait: Duration) -> Bool {
 spec fn owes_only(progress: Progress, contacts: [Size]) -> Bool {
   (every contact in progress.notices.reached { contacts.has(contact) })
     and every contact in progress.notices.uncleared { contacts.has(contact) }
+}
+
+spec fn has_valid_sign_off(progress: Progress, trip: Trip) -> Bool {
+  progress.signed_off_at is none
+    or (trip.sign_off is not none and progress.signed_off_at == progress.last_written)
 }
 
 // The state may be out of date, but all that it records did happen.

@@ -51,6 +51,19 @@ pub fn Trip.grace(self) -> Duration { 1m * @grace_minutes }
 // Returns whether this whole text is the agreed phrase. U+FFFD marks damage, which may have been
 // anything, so it matches nothing.
 pub fn Trip.is_sign_off_phrase(self, text: Str) -> Bool {
+  claim result
+    == (@sign_off is some(agreed)
+      and not text.contains("\u{FFFD}")
+      and is_same_but_for_case(unicode.trim(text), unicode.trim(agreed)))
+
   phrase = @sign_off else return false
   unicode.trim(text).equals_no_case_ascii(unicode.trim(phrase)) and not text.contains("\u{FFFD}")
+}
+
+spec fn is_same_but_for_case(a: [u8], b: [u8]) -> Bool {
+  a.size == b.size and every i in 0..a.size {
+    a[i] == b[i]
+      or (a[i] is 'A'..='Z' and b[i] == a[i] + 32)
+      or (b[i] is 'A'..='Z' and a[i] == b[i] + 32)
+  }
 }
