@@ -12,7 +12,12 @@ with Peers = Services {}
 // There are 60, and room for two calls at a time, so it takes five minutes to try them all.
 fn with_jammed_line(next_checkpoint: Str, is_all_clear: Bool, others: [Trip], scene: fn()) {
   contacts = List.filled_by(60, i => Contact { name: "C{i}", address: "sms:c{i}" })
-  gorge = Trip { ..sample_trip("gorge", ["08:00", next_checkpoint], grace_minutes: 1), contacts }
+  gorge = Trip {
+    ..sample_trip("gorge", ["08:00", next_checkpoint], grace_minutes: 1),
+    sign_off: "Trip over",
+    contacts,
+  }
+
   with_trips([gorge] + others, () => {
     for i in 0..59 {
       Peers.broken["c{i}"] = FakeResponse { status: 500 }
@@ -52,6 +57,17 @@ test "nor do they put off their own trip's next alarm by more than a minute" {
     // An all-clear that was waiting in line isn't tried once the checkpoint has come.
     expect Peers.notice_tries.size > 10
     expect not is_all_clear or Peers.notice_tries.all(sent => sent.at < at("09:07"))
+  })
+}
+
+test "nor the alarm of a hiker who signs off, and then writes again while they wait in line" {
+  Peers.message_text = "Trip over"
+  with_jammed_line("09:07", is_all_clear: true, others: [], () => {
+    Peers.message_text = "going back for the tent"
+    Peers.hiker_writes("gorge", "09:06", arrives: "09:06")
+    wait_until("09:09")
+    expect Peers.notice_tries[0].text.contains("Trip over")
+    expect Peers.timeline()[1..] == ["09:08 c0"]
   })
 }
 
