@@ -14,6 +14,7 @@ Build it with `stet release -o out/escalator`, and describe a trip in a file suc
   "starts": "2027-07-10T06:00:00+02:00",
   "checkpoints": ["2027-07-10T12:00:00+02:00", "2027-07-10T18:00:00+02:00"],
   "grace_minutes": 30,
+  "sign_off": "Trip over",
   "contacts": [
     {"name": "Ann", "address": "sms:+15550100"},
     {"name": "Bo", "address": "mailto:bo@example.com"}
@@ -43,10 +44,26 @@ killed at any time, so run it under a service manager that restarts it.
   Notices have a line of their own, with an eighth of the descriptors or 1,000, whichever is less.
 - **Don't go back to a release that had no notices.** It takes the progress that this one saves for
   damaged, and goes on watching a trip that `end --safe` ended, unless its all-clears have gone out.
+  One that had no sign-offs can't read a trip with a `sign_off`, and so doesn't watch it.
 
 **Hikers have to write after each checkpoint's time,** and within its grace period. A message written
 at 11:59, or at 12:00 exactly, doesn't meet a 12:00 checkpoint. Once a checkpoint's time has come, only
 a message from after it calls off an alarm, even one that was raised for an earlier checkpoint.
+
+**Hikers who finish early can sign off,** if their trip has a `sign_off`. That's a phrase of up to 100
+characters, which is agreed beforehand and can't be changed. Tell them this:
+- Send the phrase as a message by itself. The case of A to Z doesn't matter, and nor does white space
+  at either end. `trip over` works, but `Trip over!` and `trip over by 6` are only check-ins.
+- Make it your last message. If you write anything else, even "thanks", you may still be watched, so
+  send the phrase again.
+- Once the trip has ended, nothing reopens it. If you go back out, ask the operator for a new one.
+- If your contacts are already being alerted when it arrives, it only stops that if you wrote it
+  after your latest checkpoint. If it may have been held up, send it again.
+
+A sign-off cancels the checkpoints that lie ahead, and is a check-in like any other. The worker may
+only notice it at the next checkpoint. It then logs `signed off`, and the trip ends once no alarm is
+under way and no notice is owed. A trip with no `starts` can only be signed off after its first
+checkpoint, since an earlier message may be the last user's.
 
 **Give a trip `starts` if its device has been used before.** Only messages written after it are asked
 for or quoted. It has to be earlier than the first checkpoint. Without it, an alert may quote the last
@@ -76,12 +93,13 @@ refused, since one that failed may have gone out. Only they get notices, of whic
 - `taken` goes to everyone whom an alarm reached, when it's acknowledged. It says by whom, and that
   it's not an all-clear. It's dropped if an all-clear can be tried first, or a new alarm is raised.
 - `clear`, the all-clear, goes to everyone who has been reached since their last one. It waits until
-  the hiker has written after every checkpoint that has come due. It gives the newest message's time
-  and the first 500 characters of its text, which may be bad news. After `end --safe`, it says instead
-  that the hiker is confirmed safe, and the worker sends it now or when it's next started.
+  the hiker has written after every checkpoint that has come due and isn't canceled. It gives the
+  newest message's time and the first 500 characters of its text, which may be bad news, with � for
+  any that were garbled. After `end --safe`, it says instead that the hiker is confirmed safe, and the
+  worker sends it now or when it's next started.
 
-A notice that fails is tried again in every round. A trip ends by itself once every checkpoint is met
-or answered for, and no notice is owed.
+A notice that fails is tried again in every round. A trip ends by itself once every checkpoint is met,
+answered for or canceled, and no notice is owed.
 
 **End a trip when its device comes back,** with `--safe` if the hiker is. Otherwise the next user's
 message could pass for the hiker's, and be quoted in an all-clear. From 72 hours after the last
@@ -114,12 +132,19 @@ who's passed over leaves a gap.
   `{"acknowledgment": null}`.
 
 ## What's proved, and what's tested
-**The rules** (src/escalation.stet, src/turns.stet, src/notices.stet) are proved for any trip, messages
-and time:
+**The rules** (src/escalation.stet, src/trips.stet, src/turns.stet, src/notices.stet) are proved for any
+trip, messages and time:
 - If no alarm is under way, one is raised exactly when a checkpoint's grace period has passed with no
-  message written after it, and no contact has answered for it. It's raised for the earliest.
+  message written after it, no contact has answered for it, and no sign-off has canceled it. It's
+  raised for the earliest.
 - An alarm ends exactly when it's acknowledged, or there's a message written after every checkpoint
-  that has come due. An older message never ends it.
+  that has come due. An older message never ends it, even if it's a sign-off.
+- A text is the phrase exactly when it differs only by the case of A to Z and white space at either
+  end, and has no U+FFFD. Nothing else cancels a checkpoint. That the rules get each message's whole
+  text is only tested.
+- A new newest message signs off exactly when it's from after `starts`, or with none the first
+  checkpoint, and every message that's listed from that moment on is the phrase. It stands until one
+  isn't. Misdated messages play no part.
 - A message counts as written at its date or its receipt, whichever is earlier, unless it's dated over
   two minutes after its receipt. What the service had received by a checkpoint's time never meets it.
 - An acknowledgment answers, for good, for every checkpoint whose grace period had ended by then. It
@@ -133,12 +158,13 @@ and time:
 - A try at an alert reaches its contact unless it's refused, and reaches nobody else. An alarm that an
   earlier release saved has reached everyone up to its turn, or all if stand-ins were being tried.
 - Unless the hiker is confirmed safe, an all-clear may be tried exactly when the alarm is over and
-  they've written after every checkpoint that has come due. It has the newest message's time and text.
-  Until then, an acknowledgment is to be told. The notices' wording and URLs are only tested.
+  they've written after every checkpoint that has come due. A canceled one is let off, unless it raised
+  an alarm or was answered for. It has the newest message's time and the first 500 characters of its
+  text. Until then, an acknowledgment is to be told. The notices' wording and URLs are only tested.
 - The rules only drop an all-clear from 72 hours after the last checkpoint, when it's waiting for a
   message, no alarm can come any more, and the hiker isn't confirmed safe.
 - A trip only counts as finished when no all-clear is owed. Unless the hiker is confirmed safe, it
-  also has no alarm, no `taken` is owed, and every checkpoint is met or answered for.
+  also has no alarm, no `taken` is owed, and every checkpoint is met, answered for or canceled.
 - Progress reads back from its JSON exactly as it was.
 
 **A round** of the real worker (src/watcher.stet) is proved, whatever the services and the disk do:
@@ -179,6 +205,8 @@ real rules, in any order and any number of times, with restarts anywhere:
   72 hours drop it, as long as the disk works. That it arrives just once relies on the service to drop
   repeats, and NOTES.md has a case where it can't.
 - Nobody is owed a notice unless an alert to them was tried, whatever the disk does.
+- A trip with no `sign_off` never has a checkpoint canceled, and a sign-off never outlasts a newer
+  message that the progress records, whatever the disk does.
 
 The proofs stop there. That the model's steps are the worker's is seen by reading it beside the
 claims on a round, and it assumes that a restart finds what was last saved.
@@ -189,12 +217,13 @@ texts and how long ago an alert was accepted; timeouts and retries; the files in
 keeping trips, notices or an unread log from holding others up.
 - The real worker runs against the fake services with lost replies, hangs, a failing disk, no file
   descriptors left, a panic in one trip, kills and power cuts. It's also restarted on a failing disk.
-- src/timelines.tests draws starts, checkpoints, late messages, fast clocks, acknowledgments, outages
-  and stops together, and compares every alert and notice with a plain model's, minute by minute.
+- src/timelines.tests draws starts, checkpoints, late messages, fast clocks, sign-offs, acknowledgments,
+  outages and stops together, and compares every alert and notice with a plain model's, minute by
+  minute.
 - src/failing_alerts.tests draws failing alerts and restarts, and compares every try, round by round.
 - A script runs the built program on 1,200 trips at once. By hand it has run 10,000, in about 240 MB.
-  Others run it with a log that nobody reads, and with 1,000 contacts and 17 MB of old messages,
-  and with 1,000 notices that hang. By hand it has sent 20,000 all-clears in 5 s. Each stand-in takes
-  a save, so a round tried 14,000 in 2 minutes.
+  Others run it with a log that nobody reads, with 1,000 contacts and 17 MB of old messages,
+  with 1,000 notices that hang, and with sign-offs in replies of 15 MB. By hand it has sent 20,000
+  all-clears in 5 s. Each stand-in takes a save, so a round tried 14,000 in 2 minutes.
 
 **Checked at run time:** trip files and saved progress, against their types, as they're read.
