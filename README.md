@@ -132,37 +132,52 @@ who's passed over leaves a gap.
   `{"acknowledgment": null}`.
 
 ## What's proved, and what's tested
+A checkpoint is *met* by a message that counts as written after it. A *round* is one pass of checking
+for news and sending what's due, and a trip's *progress* is what the worker saves about it.
+
 **The rules** (src/escalation.stet, src/trips.stet, src/turns.stet, src/notices.stet) are proved for any
-trip, messages and time:
-- If no alarm is under way, one is raised exactly when a checkpoint's grace period has passed with no
-  message written after it, no contact has answered for it, and no sign-off has canceled it. It's
-  raised for the earliest.
-- An alarm ends exactly when it's acknowledged, or there's a message written after every checkpoint
-  that has come due. An older message never ends it, even if it's a sign-off.
-- A text is the phrase exactly when it differs only by the case of A to Z and white space at either
-  end, and has no U+FFFD. Nothing else cancels a checkpoint. That the rules get each message's whole
-  text is only tested.
-- A new newest message signs off exactly when it's from after `starts`, or with none the first
-  checkpoint, and every message that's listed from that moment on is the phrase. It stands until one
-  isn't. Misdated messages play no part.
-- A message counts as written at its date or its receipt, whichever is earlier, unless it's dated over
-  two minutes after its receipt. What the service had received by a checkpoint's time never meets it.
+trip, messages and time.
+
+*Messages and sign-offs*
+- A message counts as written at its date or its receipt, whichever is earlier. One that's dated over
+  two minutes after its receipt plays no part in any rule. What the service had received by a
+  checkpoint's time never meets it.
+- A text is the sign-off phrase exactly when it differs only by the case of A to Z and white space at
+  either end, and has no U+FFFD. Nothing else cancels a checkpoint.
+- The phrase signs off exactly when it's the newest message, it's from after `starts` (or the first
+  checkpoint, if there's no `starts`), and no other text that's fetched with it is as new or newer.
+  If such a text is fetched later, it undoes the sign-off.
+
+It's not proved that a hiker who writes again after signing off is still watched, and REVIEWS.md has
+two cases where they aren't. In all these rules, "newest" goes by when a message counts as written,
+and a fast clock can put two in the wrong order. And once the worker has a message, it doesn't ask
+for others that are dated at that same moment.
+
+*Alarms*
+- If no alarm is under way, one is raised exactly when a checkpoint's grace period has passed, and it
+  isn't met, answered for by a contact, or canceled. It's raised for the earliest such checkpoint.
+- Unless the operator ends the trip, an alarm ends exactly when it's acknowledged, or every checkpoint
+  that has come due is met. An older message never ends it, even if it's a sign-off.
 - An acknowledgment answers, for good, for every checkpoint whose grace period had ended by then. It
   never excuses a later one that the hiker still had time to meet.
-- An alert names the earliest checkpoint that's neither met nor answered for, and that one has come
-  due, though its grace period may still be running. How its time is spelled, and the rest of the
-  alert's text, are only tested.
+- An alert names the earliest checkpoint that's neither met nor answered for. That one has come due,
+  though it may be in its grace period, or canceled by a sign-off that was heard late.
 - A message from at or before `starts` makes no difference to what an alert says.
 - An alarm starts with the first contact. It moves on by one when their time to answer is over or
-  their address is refused, and to a stand-in whose alert is accepted. Nothing else moves it.
-- A try at an alert reaches its contact unless it's refused, and reaches nobody else. An alarm that an
-  earlier release saved has reached everyone up to its turn, or all if stand-ins were being tried.
+  their address is refused, and to a stand-in whose alert is accepted. Nothing else moves it. That
+  an accepted or refused alert is passed on to this rule is only tested.
+
+*Notices and endings*
+- Trying an alert counts as reaching that contact, unless it's refused, and reaches nobody else. An
+  alarm that was saved before there were notices has reached everyone up to its turn, or the whole
+  list if stand-ins were being tried.
 - Unless the hiker is confirmed safe, an all-clear may be tried exactly when the alarm is over and
-  they've written after every checkpoint that has come due. A canceled one is let off, unless it raised
-  an alarm or was answered for. It has the newest message's time and the first 500 characters of its
-  text. Until then, an acknowledgment is to be told. The notices' wording and URLs are only tested.
-- The rules only drop an all-clear from 72 hours after the last checkpoint, when it's waiting for a
-  message, no alarm can come any more, and the hiker isn't confirmed safe.
+  every checkpoint that has come due is met. A canceled checkpoint needn't be, unless it raised an
+  alarm or was answered for. Until then, the only notice is `taken`, after an acknowledgment.
+- An all-clear has the newest message's time and the first 500 characters of its text. In a tie, that
+  may be either message.
+- An all-clear that's owed only expires if it's still waiting for a message 72 hours after the last
+  checkpoint, no alarm can come any more, and the hiker isn't confirmed safe.
 - A trip only counts as finished when no all-clear is owed. Unless the hiker is confirmed safe, it
   also has no alarm, no `taken` is owed, and every checkpoint is met, answered for or canceled.
 - Progress reads back from its JSON exactly as it was.
@@ -170,50 +185,53 @@ trip, messages and time:
 **A round** of the real worker (src/watcher.stet) is proved, whatever the services and the disk do:
 - Unless the worker is stopping, it asks for that trip's messages and acknowledgment, and applies the
   rules once to the answers. A call that fails, or waits too long in line, counts as no news.
-- It asks for just the messages that were written after both `starts` and the newest that it knows.
-- It tries contacts if the rules leave an alert owed, and otherwise none. It starts with the contact
-  whose turn it is, or the stand-in at whom it was stopped. Before each try, it tries to save whom
-  that's for. No other part of the worker sends alerts.
+- It asks for just the messages that are dated after both `starts` and the newest that it knows.
+- It tries contacts exactly when the rules call for an alert. It starts with the contact whose turn it
+  is, or the stand-in at whom it was stopped. Before each try, it tries to save whom that's for. No
+  other part of the worker sends alerts.
 - It goes on down the list exactly when that alert has failed in ten rounds and fails again, whatever
   the other calls did. Unless the worker is stopping, it then tries each other contact once, until an
   alert is accepted.
 - A contact only counts as alerted, or as refused, if the alert service said so. Their time to answer
   runs from when it says that it accepted the alert.
-- A notice is only tried for a contact who is owed it, and only if the rules still allowed it when its
-  wait in line ended. An all-clear that's tried stays owed until the service accepts or refuses it.
-- It only takes a hiker to be safe if the store, or the saved progress, says so. No round of news and
-  alerts begins once the store has said that.
+- A notice is only tried if the rules still allow it after its wait in line. An all-clear that's tried
+  stays owed until the service accepts or refuses it. That each kind of notice goes to the contacts
+  who are owed that kind is only tested.
+- It only takes a hiker to be safe if the data folder says so, and once it has read that, it begins
+  no more rounds of news and alerts.
 - It goes on from where the last round ended, or from the progress that was loaded. The worker only
   ends a trip that's finished.
 
 The compiler also checks that the running worker's code prints only through a queue.
 
 **A whole escalation** is proved of a model (src/history.stet), which takes a round's steps with the
-real rules, in any order and any number of times, with restarts anywhere:
-- Nobody is skipped, even if saves fail or progress is damaged. Before it's a contact's turn, each
-  earlier one was alerted, or refused, or their alert failed and a stand-in's was then accepted.
-- Nobody is alerted twice for one turn, as long as the disk works. The escalation never goes back to
-  an earlier turn, and only starts again once its alarm has ended. A try may be repeated under the
-  same name, so this relies on the alert service to drop repeats.
-- Each contact whose alert the service confirmed has all their time to answer, as long as the disk
-  works and the clock isn't set back. That's time by the clock, so setting it forward cuts it short.
-  If a stop comes before the confirmation is saved, that alert is the next to be tried. Should it
-  then fail, it counts as any other failure does.
+real rules, in any order and any number of times, with restarts anywhere.
+
+*Even if saves fail or progress is damaged*
+- Nobody is skipped. Before it's a contact's turn, each earlier one was alerted, or refused, or their
+  alert failed and a stand-in's was then accepted.
 - No alert is tried for an alarm that has ended, unless its end was lost: by a stop that came before
   it was saved, or by damage to the disk.
-- Everyone who has been reached is owed an all-clear until the service accepts or refuses it, or the
-  72 hours drop it, as long as the disk works. That it arrives just once relies on the service to drop
-  repeats, and NOTES.md has a case where it can't.
-- Nobody is owed a notice unless an alert to them was tried, whatever the disk does.
-- A trip with no `sign_off` never has a checkpoint canceled, and a sign-off never outlasts a newer
-  message that the progress records, whatever the disk does.
+- Nobody is owed a notice unless an alert to them was tried.
+- A trip with no `sign_off` never has a checkpoint canceled. On other trips, a sign-off only stands
+  while it's the newest message in the progress.
 
-The proofs stop there. That the model's steps are the worker's is seen by reading it beside the
-claims on a round, and it assumes that a restart finds what was last saved.
+*As long as the disk works, and the alert service drops repeats*
+- Nobody is alerted twice for one turn. The escalation never goes back to an earlier turn, and only
+  starts again once its alarm has ended.
+- Each contact whose alert the service confirmed has all their time to answer, unless the clock is
+  changed. If a stop comes before the confirmation is saved, that alert is the next to be tried, and
+  if it then fails, it counts as any other failure does.
+- Everyone who has been reached is owed an all-clear until the service accepts or refuses it, or it
+  expires. NOTES.md has a case where it can arrive twice (rule 11).
+
+The proofs stop there. That the worker takes the same steps as the model was only checked by reading
+the two, and the model assumes that a restart finds what was last saved.
 
 **Only tested:** that every trip gets its rounds, and on time; that every notice that's owed is tried
-in each round; the requests to both services and the reading of their replies, including messages'
-texts and how long ago an alert was accepted; timeouts and retries; the files in the data folder; and
+in each round; the wording of alerts and notices, and how their times are spelled; the requests to
+both services and the reading of their replies, including that the rules get each message's whole
+text, and how long ago an alert was accepted; timeouts and retries; the files in the data folder; and
 keeping trips, notices or an unread log from holding others up.
 - The real worker runs against the fake services with lost replies, hangs, a failing disk, no file
   descriptors left, a panic in one trip, kills and power cuts. It's also restarted on a failing disk.
