@@ -140,8 +140,8 @@ trip, messages and time.
 
 *Messages and sign-offs*
 - A message counts as written at its date or its receipt, whichever is earlier. One that's dated over
-  two minutes after its receipt plays no part in any rule. What the service had received by a
-  checkpoint's time never meets it.
+  two minutes after its receipt meets no checkpoint, and neither makes nor undoes a sign-off. What
+  the service had received by a checkpoint's time never meets it.
 - A text is the sign-off phrase exactly when it differs only by the case of A to Z and white space at
   either end, and has no U+FFFD. Nothing else cancels a checkpoint.
 - The phrase signs off exactly when it's the newest message, it's from after `starts` (or the first
