@@ -42,7 +42,7 @@ fn with_ridge(scene: fn(HostProcess)) {
 
 // ## With no alarm under way
 
-test "a sign-off ends the trip at the next checkpoint, and nobody hears of it" {
+test "a sign-off ends the trip once the next grace period is over, and nobody hears of it" {
   with_ridge(first => {
     hana_says("At the col", "12:05", arrives: "12:05")
     hana_says(" TRIP OVER ", "15:00", arrives: "15:00")
@@ -54,10 +54,13 @@ test "a sign-off ends the trip at the next checkpoint, and nobody hears of it" {
       worker = start_command("watch")
     }
 
-    wait_until("18:01")
+    wait_until("18:29")
+    expect not has_ended("ridge")
+
+    wait_until("18:31")
     expect has_ended("ridge") and worker.stderr().count("trip ridge: signed off") == 1
 
-    hana_says("going back for the tent", "18:02", arrives: "18:02")  // This reopens nothing.
+    hana_says("going back for the tent", "18:32", arrives: "18:32")  // This reopens nothing.
     wait_until("21:35")
     expect Peers.tries.is_empty() and Peers.notice_tries.is_empty()
   })
@@ -83,6 +86,84 @@ test "a hiker who has written something else since is still watched" {
   })
 }
 
+// ## Until the next grace period is over
+
+// Runs the scene from 18:02, when the worker has heard the sign-off that Hana wrote at 15:00.
+fn with_sign_off_heard(scene: fn(HostProcess)) {
+  with_ridge(worker => {
+    hana_says("At the col", "12:05", arrives: "12:05")
+    hana_says("Trip over", "15:00", arrives: "15:00")
+    wait_until("18:02")
+    scene(worker)
+  })
+}
+
+test "a message that arrives in the grace period undoes the sign-off, even across a restart" {
+  with_sign_off_heard(worker => {
+    hana_says("broken leg", "17:50", arrives: "18:05")
+    if each(false, true) {
+      stop_worker(worker, :kill)
+      wait_until("18:20")
+      _ = start_command("watch")
+    }
+
+    wait_until("18:31")
+    expect Peers.timeline() == ["18:30 ridge-Ann"]
+  })
+}
+
+test "while messages can't be fetched, a signed-off trip neither ends nor raises an alarm" {
+  with_sign_off_heard(_ => {
+    is_hurt = each(false, true)
+    if is_hurt { hana_says("broken leg", "17:50", arrives: "18:05") }
+    Peers.broken["ridge-device"] = FakeResponse { status: 500 }
+    wait_until("19:00")
+    expect not has_ended("ridge") and Peers.tries.is_empty()
+
+    Peers.broken.clear()
+    wait_until("19:01")
+    expect Peers.timeline() == if is_hurt { ["19:00 ridge-Ann"] } else { [] }
+    expect has_ended("ridge") == not is_hurt
+  })
+}
+
+test "from 72 hours after the last checkpoint, it ends without them" {
+  with_sign_off_heard(_ => {
+    Peers.broken["ridge-device"] = FakeResponse { status: 500 }
+    move_clock(72h + 2h + 56m)
+    wait(1m)
+    expect not has_ended("ridge")
+
+    wait(2m)
+    expect has_ended("ridge") and Peers.tries.is_empty()
+  })
+}
+
+test "a slow reply from before the end of the grace period doesn't end the trip" {
+  with_sign_off_heard(worker => {
+    stop_worker(worker, :kill)
+    wait_until_moment(in_july("18:30") - 5s)
+    Peers.broken["ridge-device"] = FakeResponse { body: `{"messages": []}`, delay_ms: 8_000 }
+    _ = start_command("watch")
+    wait(2s)
+    Peers.broken.clear()
+    Peers.message_text = "broken leg"
+    Peers.device_sends("ridge", dated: in_july("17:50"), arrives: in_july("18:30") - 2s)
+    wait_until("18:31")
+    expect Peers.timeline() == ["18:30 ridge-Ann"]
+  })
+}
+
+test "a sign-off that cancels nothing ends the trip at once" {
+  with_ridge(_ => {
+    hana_says("At the col", "12:05", arrives: "12:05")
+    hana_says("At the hut", "18:05", arrives: "18:05")
+    hana_says("Trip over", "21:05", arrives: "21:05")
+    wait_until("21:06")
+    expect has_ended("ridge") and Peers.tries.is_empty()
+  })
+}
+
 // ## After an alarm
 
 const all_clear =
@@ -92,7 +173,10 @@ const all_clear =
 test "a sign-off calls off an alarm, its all-clear quotes it, and the trip ends" {
   with_ridge(worker => {
     hana_says("trip over", "12:40", arrives: "12:40")
-    wait_until("12:42")
+    wait_until("18:29")
+    expect not has_ended("ridge")
+
+    wait_until("18:31")
     expect has_ended("ridge") and worker.stderr().count("trip ridge: signed off") == 1
 
     wait_until("21:35")
