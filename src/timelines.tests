@@ -48,6 +48,7 @@ data Hike {
   taken_by: Text? = none,
   owed_all_clear: Set<Int> = Set(),
   notices: List<Text> = [],
+  has_ended: Bool = false,
 }
 
 data Reach { messages: Bool, alerts: Bool }
@@ -81,8 +82,14 @@ fn Hike.fetch(edit self) {
 
 // Does what a running worker owes the hiker in this minute.
 fn Hike.pass(edit self, minute: Int, reach: Reach) {
+  if @has_ended { return }
+  @play_round(minute, reach)
+  @has_ended = @is_over(minute, reach)
+}
+
+fn Hike.play_round(edit self, minute: Int, reach: Reach) {
   is_awaited = @alarm is not none
-    or (@first_open() is some(open) and open <= minute and not @has_signed_off())
+    or (@first_open() is some(open) and open <= minute)
     or not @owed_all_clear.is_empty()
   if is_awaited and reach.messages { @fetch() }
   if @alarm is some(alarm) {
@@ -162,8 +169,10 @@ fn Hike.send_notice(edit self, minute: Int, contact: Int, kind: Str, gist: Str) 
   @notices.push("{clock(minute)} {@id}-{names[contact]} {alarm} {kind}-{contact} {gist}")
 }
 
-fn Hike.is_over(self) -> Bool {
-  @alarm is none and (@first_open() is none or @has_signed_off()) and @owed_all_clear.is_empty()
+fn Hike.is_over(self, minute: Int, reach: Reach) -> Bool {
+  if @alarm is not none or not @owed_all_clear.is_empty() { return false }
+  open = @first_open() else return true
+  @has_signed_off() and reach.messages and open + @grace <= minute
 }
 
 fn summarize(sent: Str, to: Str, due: Str, quoted: Str, is_unsure: Bool) -> Text {
@@ -301,7 +310,7 @@ test "whatever happens in a morning, the worker sends just what's owed" (seed: u
         hike.pass(minute, reach)
         expect delivered_summaries(hike.id) == hike.alerts.map(alert => alert.summary)
         expect delivered_notices(hike.id).sorted() == hike.notices.sorted()
-        expect has_ended(hike.id) == hike.is_over()
+        expect has_ended(hike.id) == hike.has_ended
       }
     }
   })
