@@ -55,8 +55,10 @@
 - Only the newest message that the worker has seen can sign off, and only if it's from after `starts`.
   Any other text that counts as written at the same time or later, even in the future, undoes it. The
   checkpoints then hold again, unless the trip has ended.
-- Messages are fetched after the 72 hours for a checkpoint that's still open, but not for one that's
-  canceled. An all-clear that's owed is kept until that checkpoint is settled.
+- A signed-off trip's messages are fetched from its first canceled checkpoint on, leaving out any that
+  a contact has answered for. The round that ends it has to begin after that one's grace period.
+- Messages are fetched after the 72 hours for a checkpoint that's still open, and an all-clear that's
+  owed is kept until it's settled. For a canceled one, they're only fetched during its grace period.
 - If messages can't be fetched, that counts as silence, and the alert says so. If acknowledgments
   can't be fetched, the escalation goes on.
 - If the alert service recovers in the middle of a round that's trying stand-ins, the turn goes to

@@ -61,9 +61,11 @@ characters, which is agreed beforehand and can't be changed. Tell them this:
   after your latest checkpoint. If it may have been held up, send it again.
 
 A sign-off cancels the checkpoints that lie ahead, and is a check-in like any other. The worker may
-only notice it at the next checkpoint. It then logs `signed off`, and the trip ends once no alarm is
-under way and no notice is owed. A trip with no `starts` can only be signed off after its first
-checkpoint, since an earlier message may be the last user's.
+only notice it at the next checkpoint. It then logs `signed off`, and waits out that checkpoint's
+grace period, in case another message is on its way. After that, the trip ends in a round that has
+fetched its messages, once no alarm is under way and no notice is owed. If they can't be fetched, it
+raises no alarm and keeps trying, until 72 hours after the last checkpoint. A trip with no `starts`
+can only be signed off after its first checkpoint, since an earlier message may be the last user's.
 
 **Give a trip `starts` if its device has been used before.** Only messages written after it are asked
 for or quoted. It has to be earlier than the first checkpoint. Without it, an alert may quote the last
@@ -98,8 +100,8 @@ refused, since one that failed may have gone out. Only they get notices, of whic
   any that were garbled. After `end --safe`, it says instead that the hiker is confirmed safe, and the
   worker sends it now or when it's next started.
 
-A notice that fails is tried again in every round. A trip ends by itself once every checkpoint is met,
-answered for or canceled, and no notice is owed.
+A notice that fails is tried again in every round. A trip ends by itself once every checkpoint is met
+or answered for, or a sign-off has stood as above, and no notice is owed.
 
 **End a trip when its device comes back,** with `--safe` if the hiker is. Otherwise the next user's
 message could pass for the hiker's, and be quoted in an all-clear. From 72 hours after the last
@@ -179,7 +181,9 @@ for others that are dated at that same moment.
 - An all-clear that's owed only expires if it's still waiting for a message 72 hours after the last
   checkpoint, no alarm can come any more, and the hiker isn't confirmed safe.
 - A trip only counts as finished when no all-clear is owed. Unless the hiker is confirmed safe, it
-  also has no alarm, no `taken` is owed, and every checkpoint is met, answered for or canceled.
+  also has no alarm, no `taken` is owed, and every checkpoint is met, answered for or canceled. If
+  any is canceled, the first one's grace period was over when the round began, and either that round
+  fetched the messages, or it's 72 hours after the last checkpoint.
 - Progress reads back from its JSON exactly as it was.
 
 **A round** of the real worker (src/watcher.stet) is proved, whatever the services and the disk do:

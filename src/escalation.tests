@@ -130,7 +130,7 @@ test "an acknowledgment ends the alarm, and the next missed checkpoint raises a 
 test "an acknowledgment covers every checkpoint that had been missed by then" {
   var progress = alarmed()
   expect progress.hear_ann("14:30", now: "14:31") == :acknowledged("Ann")
-  expect progress.is_finished(ridge())
+  expect progress.is_finished(ridge(), at("14:31"), has_fetched: false)
 }
 
 test "an acknowledgment that's heard late, or misdated, covers no more than that" {
@@ -146,10 +146,11 @@ test "messages are awaited from each checkpoint until it's met, and the last one
   expect progress.awaits_check_in(ridge(), at("12:00"))
 
   _ = progress.tick("12:10", ["12:05"])
-  expect not progress.awaits_check_in(ridge(), at("13:59")) and not progress.is_finished(ridge())
+  expect not progress.awaits_check_in(ridge(), at("13:59"))
+  expect not progress.is_finished(ridge(), at("13:59"), has_fetched: true)
 
   _ = progress.tick("14:10", ["14:05"])
-  expect progress.is_finished(ridge())
+  expect progress.is_finished(ridge(), at("14:10"), has_fetched: false)
 }
 
 // ## Moving down the list
@@ -225,17 +226,38 @@ fn Progress.fetch(edit self, now: Str, messages: [Message] = []) -> Change? {
   @advance(agreed(), News { messages }, at(now), 15m)
 }
 
-// Returns whether these messages leave nothing to watch for, once the first checkpoint is missed.
+// Returns whether these messages, fetched at 12:30, leave nothing to watch for by the evening.
 fn is_ended_by(messages: [Message], trip: Trip = agreed()) -> Bool {
-  Progress {}.advanced(trip, News { messages }, at("12:30"), 15m).is_finished(trip)
+  progress = Progress {}.advanced(trip, News { messages }, at("12:30"), 15m)
+  progress.is_finished(trip, at("18:00"), has_fetched: true)
 }
 
 test "a sign-off cancels the checkpoints from when it was written, even if they've come since" {
   var progress = Progress {}
   sign_off = said("trip over", each("06:01", "12:00", "13:00"))
   expect progress.fetch(each("13:00", "14:10", "23:00"), [sign_off]) is none
-  expect progress.fetch("23:30") is none and progress.is_finished(agreed())
-  expect not progress.awaits_check_in(agreed(), at("23:30"))
+  expect progress.fetch("23:30") is none
+  expect progress.is_finished(agreed(), at("23:30"), has_fetched: true)
+}
+
+test "messages are awaited from the first canceled checkpoint, until its grace period is over" {
+  var progress = Progress {}
+  _ = progress.fetch("13:00", [said("Trip over", "13:00")])
+  expect not progress.awaits_check_in(agreed(), at("13:59"))
+  expect progress.awaits_check_in(agreed(), at("14:00"))
+  expect not progress.is_finished(agreed(), at("14:30") - 1ms, has_fetched: true)
+  expect not progress.is_finished(agreed(), at("14:30"), has_fetched: false)
+  expect progress.is_finished(agreed(), at("14:30"), has_fetched: true)
+}
+
+test "they're given up on 72 hours after the last checkpoint, but never within that grace period" {
+  (grace_minutes, limit) = each((30, at("16:00") + 72h), (6000, at("14:00") + 100h))
+  trip = Trip { ..agreed(), grace_minutes }
+  news = News { messages: [said("Trip over", "13:00")] }
+  progress = Progress {}.advanced(trip, news, at("13:00"), 15m)
+  expect progress.awaits_check_in(trip, limit - 1ms) and not progress.awaits_check_in(trip, limit)
+  expect not progress.is_finished(trip, limit - 1ms, has_fetched: false)
+  expect progress.is_finished(trip, limit, has_fetched: false)
 }
 
 test "a sign-off is judged by its whole text, and not by what an all-clear would quote" {

@@ -132,9 +132,13 @@ fn Watcher.watch(self, id: Str) {
   claim never uses Watcher.run_round except [Watcher.tend]
   claim never uses Watcher.notify except [Watcher.tend]
 
-  // The worker only ends a trip that's finished.
+  // The worker only ends a trip that's finished, going by when its last round began. A reply that
+  // was asked for any earlier could leave out a message that had arrived in time.
+  claim before Watcher.tend(_, _, began_at) { Clock.now returned began_at }
   claim before Watcher.mark_ended(_, ended) {
-    ended == id and last Watcher.tend(_, left) returned _ and left.progress.is_finished(left.trip)
+    ended == id
+      and last Watcher.tend(_, left, began_at) returned has_fetched
+      and left.progress.is_finished(left.trip, began_at, has_fetched)
   }
 
   if @was_ended(id) { return }  // It may have ended since the scan listed it.
@@ -143,16 +147,20 @@ fn Watcher.watch(self, id: Str) {
   var tracked = Tracked { trip, progress, saved: progress }
   log(id, "watching")
   while not @was_ended(id) {
-    @tend(edit tracked)
-    if tracked.progress.is_finished(trip) and @mark_ended(id) { break }
+    now = Clock.now()
+    has_fetched = @tend(edit tracked, now)
+    if tracked.progress.is_finished(trip, now, has_fetched) and @mark_ended(id) { break }
     if tasks.sleep(@poll) is not :woke { return }
   }
 
   log(id, "ended")
 }
 
-// Does all that's due in one round: first the news and alerts, and then the notices.
-fn Watcher.tend(self, edit tracked: Tracked) {
+// Does all that's due in one round: first the news and alerts, and then the notices. Returns
+// whether the rules were given the hiker's messages.
+fn Watcher.tend(self, edit tracked: Tracked, began_at: Moment) -> Bool {
+  claim result == (Watcher.run_round returned true)
+
   // Each part starts from what the one before it left, and nothing else changes the progress.
   claim Watcher.run_round.calls.size <= 1 and Watcher.notify.calls.size == 1
   claim before Watcher.run_round(_, given) { given == old tracked }
@@ -179,14 +187,14 @@ fn Watcher.tend(self, edit tracked: Tracked) {
   // What changed is saved, or at least tried, before anyone is told and before the next round.
   claim before Watcher.notify(_, given) { last Watcher.save(_, kept) returned _ and kept == given }
 
-  if tracked.progress.awaits_check_in(tracked.trip, Clock.now())
-      and not @was_confirmed_safe(tracked.trip.id) {
-    @run_round(edit tracked)
-  }
+  awaits_news = tracked.progress.awaits_check_in(tracked.trip, began_at)
+    and not @was_confirmed_safe(tracked.trip.id)
+  has_fetched = if awaits_news { @run_round(edit tracked) } else { false }
 
   @review_notices(edit tracked)
   @save(edit tracked)
   @notify(edit tracked)
+  has_fetched
 }
 
 // If there's no telling, it's safer to go on watching.
@@ -268,8 +276,10 @@ fn Watcher.save(self, edit tracked: Tracked) {
 
 // Always asks for news first, so that no alert goes out that a waiting message would have spared.
 // If a service can't be reached, the round goes on without it, since silence has to raise the
-// alarm.
-fn Watcher.run_round(self, edit tracked: Tracked) {
+// alarm. Returns whether the rules were given the hiker's messages.
+fn Watcher.run_round(self, edit tracked: Tracked) -> Bool {
+  claim result == (Watcher.decide called and Watcher.check_messages returned some(_))
+
   // Unless the worker is stopping, the rules are applied once, to what the services have just said.
   claim Watcher.decide.calls.size <= 1
   claim Watcher.decide called or is_stopping returned true
@@ -302,12 +312,14 @@ fn Watcher.run_round(self, edit tracked: Tracked) {
     () => @check_messages(trip, tracked.progress),
     () => @check_alarm(trip, tracked.progress),
   )
-  if is_stopping() { return }
+  if is_stopping() { return false }
 
   @decide(edit tracked, News { messages: inbox?.messages else [], acknowledgment })
   if tracked.progress.owed_alert() is not none {
     @alert(edit tracked, has_checked_messages: inbox is not none)
   }
+
+  inbox is not none
 }
 
 // Applies the rules to the news, as of this moment.
