@@ -18,8 +18,12 @@ fn in_july(time_of_day: Str) -> Moment {
 fn wait_until(time_of_day: Str) { wait_until_moment(in_july(time_of_day)) }
 
 fn hana_says(text: Str, written: Str, arrives: Str) {
+  device_sends(text, dated: in_july(written), arrives: in_july(arrives))
+}
+
+fn device_sends(text: Str, dated: Moment, arrives: Moment) {
   Peers.message_text = text
-  Peers.device_sends("ridge", dated: in_july(written), arrives: in_july(arrives))
+  Peers.device_sends("ridge", dated, arrives)
 }
 
 // Runs the scene from just after 11:00.
@@ -86,6 +90,59 @@ test "a hiker who has written something else since is still watched" {
   })
 }
 
+// ## Which came last
+
+test "a text that's dated later undoes a sign-off, though a fast clock makes it older or misdated" {
+  with_ridge(_ => {
+    (signed_off, went_back) = each(("15:02", "15:03"), ("15:03", "15:04"))
+    hana_says("At the col", "12:05", arrives: "12:05")
+    hana_says("Trip over", signed_off, arrives: each("15:10", "18:10"))
+    device_sends("going back", dated: in_july(went_back), arrives: in_july("15:01") + 10s)
+    wait_until("18:31")
+    expect Peers.timeline() == ["18:30 ridge-Ann"]
+  })
+}
+
+test "a text from the sign-off's very moment undoes it, though it arrives in a later round" {
+  with_ridge(_ => {
+    is_all_clear_late = each(true, false)
+    if is_all_clear_late {
+      Peers.broken_notices["ridge-Ann"] = FakeResponse { status: 500 }
+    }
+
+    hana_says("Trip over", "12:40", arrives: "12:41")
+    hana_says("going back", "12:40", arrives: "12:45")
+    wait_until("12:50")
+    Peers.broken_notices.clear()
+    wait_until("18:31")
+    expect Peers.timeline() == ["12:30 ridge-Ann", "18:30 ridge-Ann"]
+    expect Peers.notice_timeline()
+      == ["{if is_all_clear_late { "12:50" } else { "12:41" }} ridge-Ann clear-0"]
+  })
+}
+
+test "an older text doesn't undo it, and nor does one that the service had before the trip" {
+  with_ridge(_ => {
+    hana_says("At the col", "12:05", arrives: "12:05")
+    hana_says("Trip over", each("15:00", "15:02"), arrives: "15:00")
+    hana_says("nearly down", "14:50", arrives: "18:05")
+    far_ahead = time.parse("2099-01-01T00:00:00Z") else panic("not a time")
+    device_sends("hello", dated: far_ahead, arrives: in_july(each("05:00", "06:00")))
+    wait_until("18:31")
+    expect has_ended("ridge") and Peers.tries.is_empty()
+  })
+}
+
+test "nor does one that a fast clock dated after the sign-off's receipt, but before its date" {
+  with_ridge(_ => {
+    hana_says("nearly down", "15:01", arrives: "14:59")
+    hana_says("At the col", "12:05", arrives: "12:05")
+    hana_says("Trip over", "15:02", arrives: "15:00")
+    wait_until("18:31")
+    expect has_ended("ridge") and Peers.tries.is_empty()
+  })
+}
+
 // ## Until the next grace period is over
 
 // Runs the scene from 18:02, when the worker has heard the sign-off that Hana wrote at 15:00.
@@ -147,8 +204,7 @@ test "a slow reply from before the end of the grace period doesn't end the trip"
     _ = start_command("watch")
     wait(2s)
     Peers.broken.clear()
-    Peers.message_text = "broken leg"
-    Peers.device_sends("ridge", dated: in_july("17:50"), arrives: in_july("18:30") - 2s)
+    device_sends("broken leg", dated: in_july("17:50"), arrives: in_july("18:30") - 2s)
     wait_until("18:31")
     expect Peers.timeline() == ["18:30 ridge-Ann"]
   })
