@@ -337,6 +337,18 @@ pub fn Progress.advance(edit self, trip: Trip, news: News, now: Moment, wait: Du
   // on is the phrase. That stands until another text is.
   claim @signed_off_at == standing_sign_off(self, old self, trip, news.messages)
 
+  // A hiker is still watched if the device's own dates don't show that the phrase came last.
+  claim if @signed_off_at is some(since) {
+    every other in news.messages {
+      trip.is_sign_off_phrase(other.text)
+        or (trip.starts is some(start) and other.received_at <= start)
+        or other.written_at < since
+        or any phrase in news.messages {
+          trip.is_sign_off_phrase(phrase.text) and phrase.written_at > other.written_at
+        }
+    }
+  }
+
   // Nothing but the agreed phrase cancels a checkpoint, and never from before the trip.
   claim every due in trip.checkpoints {
     if is_signed_off_by(self, due) and not is_signed_off_by(old self, due) {

@@ -29,7 +29,7 @@ fn clock(minute: Int) -> Text { "09:{minute.zero_pad(2)}" }
 data Alarm { missed: Int, alerts_sent: Int = 0, failed_minutes: Int = 0, next_alert_at: Int }
 data Answer { by: Text, at: Int }
 data Alert { alarm: Int, to: Text, summary: Text }
-data Said { dated: Int, written: Int, is_phrase: Bool }  // It counts as written at `written`.
+data Said { dated: Int, received: Int, is_phrase: Bool }
 
 data Hike {
   id: Text,
@@ -38,7 +38,7 @@ data Hike {
   grace: Int,
   has_phrase: Bool,
   arrived: List<Said> = [],           // the messages that the service has
-  known: List<Said> = [],             // those that the worker could have fetched
+  known: List<Said> = [],             // those that it had when it last answered the worker
   answers: Map<Int, Answer> = Map(),  // each alarm's first acknowledgment
   heard_answers: List<Int> = [],      // the times of those that ended an alarm
   alarm: Alarm? = none,
@@ -53,7 +53,12 @@ data Hike {
 
 data Reach { messages: Bool, alerts: Bool }
 
-fn Hike.has_met(self, due: Int) -> Bool { @known.any(said => said.written > due) }
+// Returns when it counts as written, or none if it's misdated.
+fn Said.written(self) -> Int? {
+  if @dated > @received + 2 { none } else { min(@dated, @received) }
+}
+
+fn Hike.has_met(self, due: Int) -> Bool { @newest() is some(written) and written > due }
 
 fn Hike.is_answered(self, due: Int) -> Bool {
   @heard_answers.any(answered => due + @grace <= answered)
@@ -63,21 +68,20 @@ fn Hike.first_open(self) -> Int? {
   @checkpoints.first_where(due => not @has_met(due) and not @is_answered(due))
 }
 
-fn Hike.newest(self) -> Int? { @known.map(said => said.written).max() }
+fn Hike.newest(self) -> Int? { @known.filter_map(said => said.written()).max() }
 
 fn Hike.has_signed_off(self) -> Bool {
   newest = @newest() else return false
   @has_phrase
     and newest > (@starts else @checkpoints[0])
-    and @known.all(said => said.written < newest or said.is_phrase)
+    and @known.any(said => said.is_phrase and said.written() == newest and not @is_undone(said))
 }
 
-// A message that ties with the newest is usually not listed, if it arrives later.
-fn Hike.fetch(edit self) {
-  after = max(@newest() else -1, @starts else -1)
-  for said in @arrived {
-    if Peers.ignores_written_after or said.dated > after { @known.push_unique(said) }
-  }
+fn Hike.is_undone(self, sign_off: Said) -> Bool {
+  @known.filter(other => not other.is_phrase).any(other => {
+    (other.dated >= sign_off.dated and other.received > (@starts else -1))
+      or (other.written() is some(written) and written >= min(sign_off.dated, sign_off.received))
+  })
 }
 
 // Does what a running worker owes the hiker in this minute.
@@ -91,7 +95,7 @@ fn Hike.play_round(edit self, minute: Int, reach: Reach) {
   is_awaited = @alarm is not none
     or (@first_open() is some(open) and open <= minute)
     or not @owed_all_clear.is_empty()
-  if is_awaited and reach.messages { @fetch() }
+  if is_awaited and reach.messages { @known = @arrived }
   if @alarm is some(alarm) {
     if @checkpoints.all(due => due > minute or @has_met(due)) {
       @alarm = none
@@ -126,7 +130,7 @@ fn Hike.play_round(edit self, minute: Int, reach: Reach) {
   }
 
   to = "{@id}-{names[alarm.alerts_sent % names.size]}"
-  own = @known.map(said => said.written).filter(written => written > (@starts else -1))
+  own = @known.filter_map(said => said.written()).filter(written => written > (@starts else -1))
   quoted = own.max().map(written => clock(written)) else "never"
   summary = summarize(clock(minute), to, clock(due), quoted, is_unsure: not reach.messages)
   @alerts.push(Alert { alarm: alarm.missed, to, summary })
@@ -195,19 +199,24 @@ fn draw_hike(edit rng: Rng, id: Str, has_phrase: Bool) -> Hike {
   Hike { id, starts, checkpoints, grace: 1 + rng.below(4), has_phrase }
 }
 
-// A message is dated from five minutes before it arrives to three after. It may be the phrase,
-// even on a trip that has none. Anyone who has been alerted may answer, even about an alarm that's
-// over.
+fn add_message(edit hike: Hike, said: Said) {
+  hike.arrived.push(said)
+  Peers.message_text = if said.is_phrase { "trip over " } else { "trip over soon" }
+  Peers.hiker_writes(hike.id, clock(said.dated), arrives: clock(said.received))
+}
+
+// A message is dated from five minutes before it arrives to five after, or within a minute of the
+// one before it. It may be the phrase, even on a trip that has none. Anyone who has been alerted
+// may answer, even about an alarm that's over.
 fn draw_news(edit rng: Rng, edit hike: Hike, minute: Int) {
   if one_in(edit rng, 6) {
-    dated = max(minute + 3 - rng.below(9), 0)
-    is_phrase = one_in(edit rng, 2)
-    if dated <= minute + 2 {
-      hike.arrived.push(Said { dated, written: min(dated, minute), is_phrase })
-    }
+    dated = max(minute + 5 - rng.below(11), 0)
+    add_message(edit hike, Said { dated, received: minute, is_phrase: one_in(edit rng, 2) })
+  }
 
-    Peers.message_text = if is_phrase { "trip over " } else { "trip over soon" }
-    Peers.hiker_writes(hike.id, clock(dated), arrives: clock(minute))
+  if hike.arrived.last() is some(last) and minute <= last.received + 3 and one_in(edit rng, 5) {
+    dated = (last.dated + 1 - rng.below(3)).clamp(0, 59)
+    add_message(edit hike, Said { dated, received: minute, is_phrase: not last.is_phrase })
   }
 
   to = "{hike.id}-{names[rng.below(names.size)]}"

@@ -429,6 +429,13 @@ fn Watcher.check_messages(self, trip: Trip, progress: Progress) -> Inbox? {
     }
   }
 
+  // No text that could undo a sign-off is left out of what it asks for.
+  claim before MessageService.fetch(_, _, written_after) {
+    if progress.signed_off_at is some(since) and is_after(since, trip.starts) {
+      is_after(since, written_after)
+    }
+  }
+
   claim every MessageService.fetch returned inbox { result == inbox }
   claim result is none or MessageService.fetch returned _
 
