@@ -1,14 +1,7 @@
 # Notes
 
 ## Open questions
-- **Should a sign-off that's heard late call off an alarm?** Say it's written at 15:00, and heard at
-  18:40, when the 18:00 alarm is under way. It doesn't, because of rule 3. The alarm goes on, and the
-  all-clear waits for a newer message. Only the checkpoints after that alarm's are canceled.
-- **May a trip with no `starts` be signed off before its first checkpoint?** It can't be, because of
-  rule 1. The device's last user may have ended with the same phrase, and then a hiker who never
-  wrote would go unwatched. Such a trip can be signed off by a message from after that checkpoint.
-- **Should a message whose times are garbled or misdated undo a sign-off?** It doesn't, since it never
-  counts, and there's no telling whether it's the newer one.
+None.
 
 ## Rules that must always hold
 1. If I miss a check-in and my grace period passes, my contacts are alerted.
@@ -31,6 +24,8 @@
 13. Nobody gets a notice unless an alert may have reached them.
 14. Nothing but the agreed phrase cancels a checkpoint.
 15. A trip without `sign_off`, saved ones included, gets the same alerts as before there were sign-offs.
+16. If I write something else, dated no earlier than my sign-off, and it arrives before my next
+    checkpoint's grace period is over, I'm still watched.
 
 ## Other rules
 - Each contact's wait starts when the alert service accepts their alert, and follows the wall clock.
@@ -51,10 +46,12 @@
   A text with U+FFFD in it never is, since that may stand for anything.
 - A sign-off cancels the checkpoints from the time that it was written, even if it's heard later. One
   that has already raised an alarm, or that a contact has answered for, still needs a check-in before
-  there's an all-clear.
+  there's an all-clear. So a sign-off that's heard late calls off no alarm.
 - Only the newest message that the worker has seen can sign off, and only if it's from after `starts`.
-  Any other text that counts as written at the same time or later, even in the future, undoes it. The
-  checkpoints then hold again, unless the trip has ended.
+  Any other text that counts as written at the same time or later, even in the future, undoes it. So
+  does one whose own date is the sign-off's or later, even if it's misdated, unless the service had
+  received it by `starts`. The checkpoints then hold again, unless the trip has ended.
+- A message whose times are garbled undoes no sign-off, and nor does the phrase if it's misdated.
 - A signed-off trip's messages are fetched from its first canceled checkpoint on, leaving out any that
   a contact has answered for. The round that ends it has to begin after that one's grace period.
 - Messages are fetched after the 72 hours for a checkpoint that's still open, and an all-clear that's

@@ -55,7 +55,8 @@ characters, which is agreed beforehand and can't be changed. Tell them this:
 - Send the phrase as a message by itself. The case of A to Z doesn't matter, and nor does white space
   at either end. `trip over` works, but `Trip over!` and `trip over by 6` are only check-ins.
 - Make it your last message. If you write anything else, even "thanks", you may still be watched, so
-  send the phrase again.
+  send the phrase again. Any text that's dated the same as the sign-off or later undoes it, whichever
+  arrives first.
 - Once the trip has ended, nothing reopens it. If you go back out, ask the operator for a new one.
 - If your contacts are already being alerted when it arrives, it only stops that if you wrote it
   after your latest checkpoint. If it may have been held up, send it again.
@@ -72,8 +73,10 @@ for or quoted. It has to be earlier than the first checkpoint. Without it, an al
 user's message, and a history of over 16 MB can't be fetched, so the hiker counts as silent.
 
 **A device's clock may be up to two minutes fast.** A message that's dated up to two minutes after the
-service received it, two minutes included, counts in every way as written when it was received. One
-that's dated later never counts.
+service received it, two minutes included, counts as written when it was received. One
+that's dated later is *misdated*, and meets no checkpoint. But a message's own date can always undo a
+sign-off, so **a message that's dated far ahead blocks later sign-offs,** unless the service had
+received it by `starts`. The hiker then has to meet each checkpoint, or you have to end the trip.
 
 | What | Default | Set by |
 |-|-|-|
@@ -142,18 +145,18 @@ trip, messages and time.
 
 *Messages and sign-offs*
 - A message counts as written at its date or its receipt, whichever is earlier. One that's dated over
-  two minutes after its receipt meets no checkpoint, and neither makes nor undoes a sign-off. What
-  the service had received by a checkpoint's time never meets it.
+  two minutes after its receipt meets no checkpoint, and makes no sign-off. What the service had
+  received by a checkpoint's time never meets it.
 - A text is the sign-off phrase exactly when it differs only by the case of A to Z and white space at
   either end, and has no U+FFFD. Nothing else cancels a checkpoint.
 - The phrase signs off exactly when it's the newest message, it's from after `starts` (or the first
-  checkpoint, if there's no `starts`), and no other text that's fetched with it is as new or newer.
-  If such a text is fetched later, it undoes the sign-off.
+  checkpoint, if there's no `starts`), and nothing that's fetched with it undoes it. Another text
+  does that, then or in a later fetch, if it's as new or newer. It also does if it's dated no earlier
+  and was received after any `starts`.
 
-It's not proved that a hiker who writes again after signing off is still watched, and REVIEWS.md has
-two cases where they aren't. In all these rules, "newest" goes by when a message counts as written,
-and a fast clock can put two in the wrong order. And once the worker has a message, it doesn't ask
-for others that are dated at that same moment.
+In all these rules, "newest" goes by when a message counts as written. They're about one fetch at a
+time, and rely on the service to list all that's asked for, even if it has listed it before. That a
+hiker who writes again in time is still watched, across all of a trip's rounds, is only tested.
 
 *Alarms*
 - If no alarm is under way, one is raised exactly when a checkpoint's grace period has passed, and it
@@ -190,6 +193,7 @@ for others that are dated at that same moment.
 - Unless the worker is stopping, it asks for that trip's messages and acknowledgment, and applies the
   rules once to the answers. A call that fails, or waits too long in line, counts as no news.
 - It asks for just the messages that are dated after both `starts` and the newest that it knows.
+  While a sign-off stands, it asks for those from that very moment too.
 - It tries contacts exactly when the rules call for an alert. It starts with the contact whose turn it
   is, or the stand-in at whom it was stopped. Before each try, it tries to save whom that's for. No
   other part of the worker sends alerts.

@@ -74,12 +74,22 @@ fn signs_off(trip: Trip, text: Str, written: Moment) -> Bool {
   written > (trip.starts else trip.checkpoints[0]) and trip.is_sign_off_phrase(text)
 }
 
-// If there's doubt about which came last, the hiker is still watched. So this includes a message
-// from that very moment, and one that doesn't count yet.
-fn has_other_text_since(trip: Trip, messages: [Message], since: Moment) -> Bool {
+// Returns whether there's other text from the sign-off's time or later, going either by when they
+// count as written or by their dates. If there's doubt about which came last, the hiker is still
+// watched. So this includes a message that doesn't count yet, and one that never will.
+fn is_undone(trip: Trip, messages: [Message], signed_off_at: Moment) -> Bool {
+  // Every fetch lists a standing sign-off again, so its date needn't be saved.
+  dated = messages
+      .filter_map(message => {
+        if message.counts_from() == signed_off_at { some(message.written_at) } else { none }
+      })
+      .max()
+    else signed_off_at
+
   messages.any(message => {
-    message.counts_from() is some(written)
-      and written >= since
+    counts_later = message.counts_from() is some(written) and written >= signed_off_at
+    is_last_users = trip.starts is some(start) and message.received_at <= start
+    (counts_later or (message.written_at >= dated and not is_last_users))
       and not trip.is_sign_off_phrase(message.text)
   })
 }
@@ -117,9 +127,7 @@ fn Progress.hear(edit self, trip: Trip, messages: [Message], now: Moment) {
     @signed_off_at = if signs_off(trip, message.text, written) { written } else { none }
   }
 
-  if @signed_off_at is some(since) and has_other_text_since(trip, messages, since) {
-    @signed_off_at = none
-  }
+  if @signed_off_at is some(since) and is_undone(trip, messages, since) { @signed_off_at = none }
 }
 
 // Returns when the hiker's own newest message was written. The service may have listed one from
@@ -127,6 +135,16 @@ fn Progress.hear(edit self, trip: Trip, messages: [Message], now: Moment) {
 pub fn Progress.last_heard(self, trip: Trip) -> Moment? {
   written = try @last_written
   if trip.starts is some(start) and written <= start { none } else { written }
+}
+
+// Returns the date after which messages could be news. That includes a sign-off's own moment, since
+// another text from then would undo it.
+pub fn Progress.fetch_after(self, trip: Trip) -> Moment? {
+  if @signed_off_at is some(since) {
+    return max(since - 1ms, trip.starts else trip.checkpoints[0])
+  }
+
+  @last_heard(trip) else trip.starts
 }
 
 fn Progress.has_met(self, checkpoint: Moment) -> Bool {
@@ -334,7 +352,7 @@ pub fn Progress.advance(edit self, trip: Trip, news: News, now: Moment, wait: Du
   claim has_own_text(self, old self, news.messages)
 
   // The newest message signs off if it's this hiker's, and all that's been listed from that moment
-  // on is the phrase. That stands until another text is.
+  // on, or from its date on, is the phrase. That stands until another text is.
   claim @signed_off_at == standing_sign_off(self, old self, trip, news.messages)
 
   // A hiker is still watched if the device's own dates don't show that the phrase came last.
@@ -563,14 +581,24 @@ spec fn standing_sign_off(
   since = try if is_new { progress.last_written } else { was.signed_off_at }
   if is_new and since <= (trip.starts else trip.checkpoints[0]) { return none }
 
-  is_undone = any message in messages {
-    message.written_at - message.received_at <= 120s
+  has_other_text = any message in messages {
+    not trip.is_sign_off_phrase(message.text)
       and message.written_at >= since
-      and message.received_at >= since
-      and not trip.is_sign_off_phrase(message.text)
+      and ((message.written_at - message.received_at <= 120s and message.received_at >= since)
+        or is_dated_last(message, trip, messages, since))
   }
 
-  if is_undone { none } else { since }
+  if has_other_text { none } else { since }
+}
+
+// It arrived after the trip began, and is dated no earlier than all that count as written `since`.
+spec fn is_dated_last(message: Message, trip: Trip, messages: [Message], since: Moment) -> Bool {
+  (if trip.starts is some(start) { message.received_at > start } else { true })
+    and every other in messages {
+      if other.received_at == since and other.written_at - since <= 120s {
+        other.written_at <= message.written_at
+      }
+    }
 }
 
 spec fn is_answered_for(progress: Progress, due: Moment) -> Bool {

@@ -299,6 +299,25 @@ test "an older text doesn't undo it, and nor does the phrase again" {
   expect is_ended_by([sign_off, other]) and is_ended_by([other, sign_off])
 }
 
+test "a text that's dated far ahead blocks a sign-off, unless it came before the trip" {
+  far_ahead = Message { ..said("hello", "06:01"), written_at: at("06:01") + 24h * 365 }
+  last_users = Message { ..far_ahead, received_at: at("06:00") }
+  sign_off = said("Trip over", "12:10")
+  expect not is_ended_by([far_ahead, sign_off]) and is_ended_by([last_users, sign_off])
+  expect is_ended_by([Message { ..far_ahead, text: "Trip over" }, sign_off])
+
+  // With no start, there's no telling whose it is.
+  expect not is_ended_by([last_users, sign_off], Trip { ..agreed(), starts: none })
+}
+
+test "of two sign-offs that count from one moment, the later date stands" {
+  dated =
+    ["11:00", "11:02"].map(time => Message { ..said("Trip over", "11:00"), written_at: at(time) })
+  between = Message { ..said("nearly down", "10:59"), written_at: at("11:01") }
+  expect is_ended_by(dated + [between]) and is_ended_by(dated.reversed() + [between])
+  expect not is_ended_by([dated[0], between])
+}
+
 test "a sign-off from before a checkpoint that has come doesn't call off the alarm" {
   var progress = alarmed()
   (written, now, named) = each(("11:00", "12:40", "12:00"), ("13:00", "14:10", "14:00"))

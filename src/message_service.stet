@@ -6,7 +6,8 @@ import ./replies
 
 pub type MessageService { api: web.Client }
 
-// `unusable` counts the messages that were left out, because they're malformed or misdated.
+// `unusable` counts the messages that can't meet a checkpoint. The malformed ones are left out, but
+// not the misdated ones, which can still undo a sign-off.
 pub data Inbox { messages: List<Message> = [], unusable: Size = 0 }
 
 // Each message is read by itself, so that a garbled one can't hide a check-in.
@@ -34,8 +35,7 @@ pub fn MessageService.fetch(self, device: Str, written_after: Moment?) -> Inbox 
   }
 
   listed = replies.get<Listing>(@api, path).messages
-  messages = listed
-    .filter_map(raw => read_message(raw.text()))
-    .filter(message => message.counts_from() is not none)
-  Inbox { unusable: listed.size - messages.size, messages }
+  messages = listed.filter_map(raw => read_message(raw.text()))
+  usable = messages.count(message => message.counts_from() is not none)
+  Inbox { unusable: listed.size - usable, messages }
 }

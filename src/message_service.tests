@@ -16,10 +16,9 @@ test "it asks for what a device has written since its newest known message" {
     == "https://sat.example/messages?device=sat-1&written_after=2027-03-01T12%3A05%3A00.000Z"
 }
 
-test "a garbled or misdated message doesn't hide a good one" {
+test "a garbled message doesn't hide a good one" {
   bad = each(
     `{"written_at": "noon", "received_at": "2027-03-01T12:00:00Z"}`,
-    `{"written_at": "2099-01-01T00:00:00Z", "received_at": "2027-03-01T12:00:00Z"}`,
     `{"received_at": "2027-03-01T12:00:00Z"}`,
     "null",
   )
@@ -33,13 +32,16 @@ test "a garbled or misdated message doesn't hide a good one" {
   }
 }
 
-test "a message is passed on unless it's dated over two minutes after its receipt" (drawn: i16) {
-  lead = each(Duration.from_ms(Int(drawn) * 10), 120s, 120s + 1ms)
-  message = Message { written_at: at("12:05") + lead, received_at: at("12:05") }
-  reply = web.reply(200, json.object().put("messages", [message]).finish())
+test "a message is passed on whatever its date, and reported if that's misdated" (drawn: i16) {
+  lead = each(Duration.from_ms(Int(drawn) * 10), 120s, 120s + 1ms, 24h * 365 * 72)
+  messages: List<Message> = [
+    Message { written_at: at("12:05") + lead, received_at: at("12:05") },
+    Message { written_at: at("12:05"), received_at: at("12:20"), text: "ok" },
+  ]
+  reply = web.reply(200, json.object().put("messages", messages).finish())
   with Http = web.FakeHttp { replies: [reply] } {
     expect service().fetch("sat-1", none)
-      == if lead <= 120s { Inbox { messages: [message] } } else { Inbox { unusable: 1 } }
+      == Inbox { messages, unusable: if lead <= 120s { 0 } else { 1 } }
   }
 }
 

@@ -423,16 +423,21 @@ fn Watcher.check_messages(self, trip: Trip, progress: Progress) -> Inbox? {
   // the service answered. It asks for all that's both new and from this trip, and for no more.
   claim MessageService.fetch called or semaphore.with_permit failed _
   claim before MessageService.fetch(_, device, written_after) {
-    device == trip.device and every time: Moment {
-      is_after(time, written_after)
-        == (is_after(time, progress.last_written) and is_after(time, trip.starts))
-    }
+    device == trip.device
+      and (progress.signed_off_at is not none or every time: Moment {
+        is_after(time, written_after)
+          == (is_after(time, progress.last_written) and is_after(time, trip.starts))
+      })
   }
 
-  // No text that could undo a sign-off is left out of what it asks for.
+  // After a sign-off it goes back by a millisecond at most, but far enough that no text which could
+  // undo that is left out.
   claim before MessageService.fetch(_, _, written_after) {
-    if progress.signed_off_at is some(since) and is_after(since, trip.starts) {
-      is_after(since, written_after)
+    if progress.signed_off_at is some(since) {
+      earliest = trip.starts else trip.checkpoints[0]
+      written_after is some(bound)
+        and bound >= max(earliest, since - 1ms)
+        and (bound < since or since <= earliest)
     }
   }
 
@@ -442,7 +447,7 @@ fn Watcher.check_messages(self, trip: Trip, progress: Progress) -> Inbox? {
   inbox = semaphore.with_permit(
     MessageCalls,
     max_queue_time,
-    () => @messages.fetch(trip.device, progress.last_heard(trip) else trip.starts),
+    () => @messages.fetch(trip.device, progress.fetch_after(trip)),
   ) catch e {
     log_failure(trip, "can't fetch messages: {e}")
     return none
