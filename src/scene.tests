@@ -38,11 +38,17 @@ pub shared data Services {
   broken: Map<Text, FakeResponse> = Map(),
   broken_notices: Map<Text, FakeResponse> = Map(),  // the same, for notices to these addresses
   receipt_delay_ms: Int = 0,  // how long after a new alert or notice has gone out its reply comes
+
+  // The alert service takes this many calls in any minute, and answers the rest with a 429.
+  max_calls_a_minute: Int? = none,
+  recent_calls: List<Moment> = [],
 }
 
 pub Services is Peers {
   fn respond(edit self, request: PeerRequest) -> FakeResponse {
     expect request.header("authorization") == "Bearer {request.peer}-token"
+    if request.peer == "alerts" and not @takes_call(request.at) { return FakeResponse { status: 429 } }
+
     match (request.peer[..], request.route[..]) {
       ("messages", ["GET", "messages"]) => @list_messages(request)
       ("alerts", ["PUT", "alarms", alarm, "alerts", number]) =>
@@ -56,6 +62,14 @@ pub Services is Peers {
       else => panic("the services have no such route")
     }
   }
+}
+
+fn Services.takes_call(edit self, now: Moment) -> Bool {
+  limit = @max_calls_a_minute else return true
+  @recent_calls.retain(taken => now - taken < 1m)
+  if @recent_calls.size >= limit { return false }
+  @recent_calls.push(now)
+  true
 }
 
 // No Text can hold half a surrogate pair, so a message has this where the service is to list one.

@@ -1,0 +1,98 @@
+// These tests run the real worker against an alert service that answers some calls with a 429.
+import json
+import server/scenarios {
+  FakeResponse, Peers, becomes_true, move_clock, start_command, wait, write_file,
+}
+import ./escalation { Progress }
+import ./notices { Notices }
+import ./samples { at, sample_trip }
+import ./scene { Services, add_trip, has_ended, wait_until, wait_until_moment, with_trips }
+import ./trips { Contact, Trip }
+
+with scenarios
+with Peers = Services {}
+
+// Adds a trip whose contacts are all owed an all-clear, which gets this status.
+fn add_found_hiker(id: Str, contact_count: Size, status: Int = 500) {
+  contacts = List.filled_by(contact_count, i => Contact { name: "C{i}", address: "sms:{id}-{i}" })
+  for i in 0..contact_count { Peers.broken_notices["{id}-{i}"] = FakeResponse { status } }
+
+  uncleared = List.filled_by(contact_count, i => Size(i))
+  notices = Notices { latest_alarm: at("08:00"), uncleared }
+  progress = Progress { last_written: at("08:50"), notices }
+  write_file("data/progress/{id}.json", json.encode(progress))
+  add_trip(Trip { ..sample_trip(id, ["08:00"]), contacts })
+}
+
+// Returns a trip whose grace period ends at this time.
+fn overdue_at(id: Str, moment: Moment) -> Trip {
+  Trip { ..sample_trip(id, ["12:00"]), checkpoints: [moment - 30m] }
+}
+
+fn first_alerted_at(id: Str) -> Moment? {
+  Peers.delivered.first_where(alert => alert.to.starts_with("{id}-"))?.at
+}
+
+test "a hundred failing all-clears starve nobody's alerts, and are all sent in the end" {
+  set_time_limit(120s)
+  ids: [Str] = ["ridge", "marsh", "coast"]
+  with_trips(List.filled_by(3, i => overdue_at(ids[i], at("12:30") + 30s * i)), () => {
+    Peers.max_calls_a_minute = 60
+    move_clock(3h + 20m)
+    add_found_hiker("gorge", 100)
+    wait_until_moment(at("12:30") - each(5m, 75s, 40s, 10s, 0s))
+    _ = start_command("watch")
+    wait_until("12:34")
+    for i, id in ids {
+      expect first_alerted_at(id) is some(sent) and sent <= at("12:33") + 30s * i
+    }
+
+    expect Peers.recipients().sorted() == ["coast-Ann", "marsh-Ann", "ridge-Ann"]
+
+    Peers.broken_notices.clear()
+    expect becomes_true(10m, () => has_ended("gorge"))
+    expect Peers.notices.size == 100
+  })
+}
+
+test "an all-clear waits ten minutes at most, though another trip's alerts get a 429 for an hour" {
+  with_trips([overdue_at("ridge", at("12:30"))], () => {
+    for name in ["Ann", "Bo", "Cy"] { Peers.broken["ridge-{name}"] = FakeResponse { status: 429 } }
+    move_clock(3h + 29m)
+    _ = start_command("watch")
+    wait_until("12:35")
+    add_found_hiker("gorge", 1)
+    Peers.broken_notices.clear()
+    wait_until("12:44")
+    expect Peers.notice_tries.is_empty()
+
+    wait_until("12:46")
+    expect Peers.notices.size == 1 and has_ended("gorge")
+  })
+}
+
+// Returns how long a failing notice goes untried, when these calls get this status for one round.
+fn longest_gap(broken: Str, status: Int) -> Duration {
+  with_trips([overdue_at("ridge", at("09:01"))], () => {
+    add_found_hiker("gorge", 1, status: if broken == "gorge-0" { status } else { 500 })
+    _ = start_command("watch")
+    wait(if broken == "ridge" { 1m + 15s } else { 45s })
+    Peers.broken[broken] = FakeResponse { status, delay_ms: 1000 }
+    wait(30s)
+    Peers.broken.clear()
+    wait(4m)
+  })
+
+  tries = Peers.notice_tries
+  List.filled_by(tries.size - 1, i => tries[i + 1].at - tries[i].at).max() else panic("no retry")
+}
+
+test "a 429 for an alert or for acknowledgments pauses another trip's notices for two minutes" {
+  expect 2m + 30s <= longest_gap(each("ridge-Ann", "ridge"), 429) < 2m + 31s
+}
+
+test "no other failure pauses them, and nor does a 429 for a notice or for messages" {
+  (broken, status) =
+    each(("ridge-Ann", 503), ("ridge", 500), ("gorge-0", 429), ("ridge-device", 429))
+  expect longest_gap(broken, status) < 31s
+}
