@@ -1,5 +1,6 @@
 // These tests run the real worker against an alert service that answers some calls with a 429.
 import json
+import random
 import server/scenarios {
   FakeResponse, Peers, becomes_true, move_clock, start_command, wait, write_file,
 }
@@ -95,4 +96,63 @@ test "no other failure pauses them, and nor does a 429 for a notice or for messa
   (broken, status) =
     each(("ridge-Ann", 503), ("ridge", 500), ("gorge-0", 429), ("ridge-device", 429))
   expect longest_gap(broken, status) < 31s
+}
+
+// ## Any mix of limits and failures
+
+const polls: List<Duration> = [20s, 30s, 45s, 3m]
+
+test "whatever notices fail, an overdue hiker's contact is alerted once the limit allows" (
+  seed: u32,
+) {
+  set_time_limit(120s)
+  var rng = random.new(seed)
+  poll = polls[rng.below(polls.size)]
+  deadlines = List.filled_by(3, _ => at("09:04") + 1s * rng.below(240))
+  with_trips([], () => {
+    Peers.max_calls_a_minute = 15 + rng.below(15)
+    for i in 0..=rng.below(3) {
+      add_found_hiker("gorge-{i}", 15 + rng.below(25), status: [429, 500, 503][rng.below(3)])
+    }
+
+    _ = start_command("watch --poll {poll.seconds()}s")
+    for i, deadline in deadlines {
+      wait(1s * rng.below(30))
+      add_trip(overdue_at("ridge-{i}", deadline))
+    }
+
+    // The first try comes within a poll. It takes a minute for the calls before it to be forgotten.
+    max_delay = poll + 1m + poll + 5s
+    wait_until_moment(at("09:08") + max_delay)
+    for i, deadline in deadlines {
+      expect first_alerted_at("ridge-{i}") is some(sent) and sent - deadline <= max_delay
+    }
+  })
+}
+
+test "however pauses come and go, none keeps a notice for over ten minutes or drops it" (
+  seed: u32,
+) {
+  set_time_limit(120s)
+  var rng = random.new(seed)
+  poll = polls[rng.below(polls.size)]
+  with_trips([overdue_at("ridge", at("09:00"))], () => {
+    add_found_hiker("gorge", 2)
+    _ = start_command("watch --poll {poll.seconds()}s")
+    for _ in 0..50 {
+      wait(30s)
+      Peers.broken.clear()
+      if rng.below(2) == 0 { Peers.broken["ridge"] = FakeResponse { status: 429 } }
+    }
+
+    Peers.broken_notices.clear()
+    expect becomes_true(10m + poll, () => has_ended("gorge"))
+    expect Peers.notice_timeline().size == 2
+
+    // A pause only keeps a notice from the round after its last try.
+    for to in ["gorge-0", "gorge-1"] {
+      tries = Peers.notice_tries.filter(sent => sent.to == to)
+      for i in 1..tries.size { expect tries[i].at - tries[i - 1].at <= poll + 10m }
+    }
+  })
 }
