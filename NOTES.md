@@ -1,7 +1,10 @@
 # Notes
 
 ## Open questions
-None.
+- **Should a pause be longer if `--poll` is?** Two minutes would be over before the alert's next try,
+  and notices could then starve it for good, against rule 17. So with a poll of over 90 s, a pause
+  lasts for the poll and 30 s. With one of ten minutes or more, holding a notice for even one round
+  would keep it too long. None is held then, and rule 17 can't be kept under a rate limit.
 
 ## Rules that must always hold
 1. If I miss a check-in and my grace period passes, my contacts are alerted.
@@ -20,12 +23,14 @@ None.
 10. Unless the operator says that I'm safe, no all-clear is tried while I owe a check-in.
 11. If I check in while I'm watched, everyone who was alerted is told, once, however often the worker
     restarts. They may be told again if that's in doubt, and a new alarm comes before the retry.
-12. However many notices fail or hang, no alert of any trip is put off by more than a minute.
+12. However many notices fail or hang, no alert of any trip is put off by more than a minute,
+    unless they've used up a rate limit that it shares.
 13. Nobody gets a notice unless an alert may have reached them.
 14. Nothing but the agreed phrase cancels a checkpoint.
 15. A trip without `sign_off`, saved ones included, gets the same alerts as before there were sign-offs.
 16. If I write something else, dated no earlier than my sign-off, and it arrives before my next
     checkpoint's grace period is over, I'm still watched.
+17. Failing notices never keep my contacts from being alerted.
 
 ## Other rules
 - Each contact's wait starts when the alert service accepts their alert, and follows the wall clock.
@@ -78,6 +83,10 @@ None.
 - A notice gets one attempt in a round. Only a 200 accepts it, and not a 201 or a 204. If more are
   hanging than there's room for, the rest wait in line, but only for 10 s once a checkpoint is due,
   even one that's canceled.
+- A call fails with a 429 if that's the answer to its last attempt. A 429 for a notice or for messages
+  pauses nothing. A pause stops the notices that are waiting in line too, and a restart forgets it.
+- Each notice has ten minutes of its own, from when a pause first holds it. It's tried in the last
+  round before they're over, and if it fails, it can be held again.
 - A trip doesn't end by itself while a notice is owed. From 72 hours after the last checkpoint, an
   all-clear that's waiting for a message is dropped, but notices that are only failing are kept.
 - `end --safe` turns every all-clear that's owed into one that says so. Plain `end` drops all notices,

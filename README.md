@@ -106,10 +106,18 @@ refused, since one that failed may have gone out. Only they get notices, of whic
 A notice that fails is tried again in every round. A trip ends by itself once every checkpoint is met
 or answered for, or a sign-off has stood as above, and no notice is owed.
 
+**Notices give way to alerts.** When an alert, or a call for acknowledgments, fails with a 429, every
+trip's notices pause for the next two minutes. A pause drops no notice, and pauses never keep one from
+being tried for over ten minutes. **A shared rate limit can still delay an alert by over a minute,**
+since the pause only begins once a call has failed. Keep `--poll` under ten minutes, or no notice is
+ever paused.
+
 **End a trip when its device comes back,** with `--safe` if the hiker is. Otherwise the next user's
 message could pass for the hiker's, and be quoted in an all-clear. From 72 hours after the last
 checkpoint, messages aren't fetched, and an all-clear that's still waiting for one is dropped and
 logged. That limit doesn't apply while an alarm is under way, or a checkpoint could still raise one.
+**An outage across the end of the 72 hours can lose an all-clear.** If the worker or the message
+service is down then, a message that was written in time is never fetched.
 
 NOTES.md has the smaller rules.
 
@@ -140,8 +148,8 @@ who's passed over leaves a gap.
 A checkpoint is *met* by a message that counts as written after it. A *round* is one pass of checking
 for news and sending what's due, and a trip's *progress* is what the worker saves about it.
 
-**The rules** (src/escalation.stet, src/trips.stet, src/turns.stet, src/notices.stet) are proved for any
-trip, messages and time.
+**The rules** (src/escalation.stet, src/trips.stet, src/turns.stet, src/notices.stet, src/pauses.stet)
+are proved for any trip, messages and time.
 
 *Messages and sign-offs*
 - A message counts as written at its date or its receipt, whichever is earlier. One that's dated over
@@ -187,6 +195,8 @@ hiker who writes again in time is still watched, across all of a trip's rounds, 
   also has no alarm, no `taken` is owed, and every checkpoint is met, answered for or canceled. If
   any is canceled, the first one's grace period was over when the round began, and either that round
   fetched the messages, or it's 72 hours after the last checkpoint.
+- A pause lasts for two minutes, or for the poll and 30 s if that's longer. It holds a notice unless
+  one more poll would make ten minutes since that notice was first held, with no try in between.
 - Progress reads back from its JSON exactly as it was.
 
 **A round** of the real worker (src/watcher.stet) is proved, whatever the services and the disk do:
@@ -205,6 +215,7 @@ hiker who writes again in time is still watched, across all of a trip's rounds, 
 - A notice is only tried if the rules still allow it after its wait in line. An all-clear that's tried
   stays owed until the service accepts or refuses it. That each kind of notice goes to the contacts
   who are owed that kind is only tested.
+- An alert or a call for acknowledgments pauses the notices exactly when it fails with a 429.
 - It only takes a hiker to be safe if the data folder says so, and once it has read that, it begins
   no more rounds of news and alerts.
 - It goes on from where the last round ended, or from the progress that was loaded. The worker only
@@ -237,7 +248,7 @@ The proofs stop there. That the worker takes the same steps as the model was onl
 the two, and the model assumes that a restart finds what was last saved.
 
 **Only tested:** that every trip gets its rounds, and on time; that every notice that's owed is tried
-in each round; the wording of alerts and notices, and how their times are spelled; the requests to
+in each round, outside a pause; that a pause reaches every trip, and lets alerts through; the wording of alerts and notices, and how their times are spelled; the requests to
 both services and the reading of their replies, including that the rules get each message's whole
 text, and how long ago an alert was accepted; timeouts and retries; the files in the data folder; and
 keeping trips, notices or an unread log from holding others up.
@@ -247,6 +258,8 @@ keeping trips, notices or an unread log from holding others up.
   outages and stops together, and compares every alert and notice with a plain model's, minute by
   minute.
 - src/failing_alerts.tests draws failing alerts and restarts, and compares every try, round by round.
+- src/rate_limits.tests draws rate limits, failing notices and polls, and bounds how long an alert or a
+  notice waits.
 - A script runs the built program on 1,200 trips at once. By hand it has run 10,000, in about 240 MB.
   Others run it with a log that nobody reads, with 1,000 contacts and 17 MB of old messages,
   with 1,000 notices that hang, and with sign-offs in replies of 15 MB. By hand it has sent 20,000

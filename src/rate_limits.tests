@@ -1,6 +1,7 @@
 // These tests run the real worker against an alert service that answers some calls with a 429.
 import json
 import random
+import unix
 import server/scenarios {
   FakeResponse, Peers, becomes_true, move_clock, start_command, wait, write_file,
 }
@@ -96,6 +97,23 @@ test "no other failure pauses them, and nor does a 429 for a notice or for messa
   (broken, status) =
     each(("ridge-Ann", 503), ("ridge", 500), ("gorge-0", 429), ("ridge-device", 429))
   expect longest_gap(broken, status) < 31s
+}
+
+test "a pause also stops the notices that were already waiting in line" {
+  with_trips([overdue_at("ridge", at("09:01"))], () => {
+    add_found_hiker("gorge", 60)
+    for i in 0..60 {
+      Peers.broken_notices["gorge-{i}"] = FakeResponse { delay_ms: 3_600_000 }
+    }
+
+    Peers.broken["ridge-Ann"] = FakeResponse { status: 429 }
+    Process.resource_limit.answer_next(:ok(16, 16))  // This leaves room for two notices at a time.
+    worker = start_command("watch")
+    wait_until("09:05")
+    expect Peers.notice_tries.size > 10
+    expect Peers.notice_tries.all(sent => sent.at < at("09:01") + 5s)
+    expect worker.stderr().count("pausing notices") == 1
+  })
 }
 
 // ## Any mix of limits and failures

@@ -47,7 +47,9 @@ pub shared data Services {
 pub Services is Peers {
   fn respond(edit self, request: PeerRequest) -> FakeResponse {
     expect request.header("authorization") == "Bearer {request.peer}-token"
-    if request.peer == "alerts" and not @takes_call(request.at) { return FakeResponse { status: 429 } }
+    if request.peer == "alerts" and not @takes_call(request.at) {
+      return FakeResponse { status: 429 }
+    }
 
     match (request.peer[..], request.route[..]) {
       ("messages", ["GET", "messages"]) => @list_messages(request)

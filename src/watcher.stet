@@ -10,6 +10,7 @@ import ./alert_service { AlertService }
 import ./escalation { Acknowledgment, Alarm, Change, News, Progress }
 import ./message_service { Inbox, MessageService }
 import ./notices { Notice }
+import ./pauses { Holds, Pause }
 import ./store { Store }
 import ./trips { Trip }
 import ./turns { Delivery, Turn }
@@ -40,6 +41,10 @@ shared port MessageCalls = semaphore.Semaphore
 shared port AlertCalls = semaphore.Semaphore
 shared port NoticeCalls = semaphore.Semaphore
 shared port Saves = semaphore.Semaphore
+
+// There's one pause for all trips, and each trip has holds of its own.
+shared port NoticePause = Pause { start, is_on }
+shared port NoticeHolds = Holds { admit }
 
 const max_saves = 16
 
@@ -81,13 +86,16 @@ pub fn Watcher.run(self) {
       MessageCalls = semaphore.Semaphore.new(permits),
       AlertCalls = semaphore.Semaphore.new(permits),
       NoticeCalls = semaphore.Semaphore.new((max_files / 8).clamp(1, max_notice_calls)),
+      NoticePause = Pause(),
       Saves = semaphore.Semaphore.new(max_saves) {
     queue.Queue<Text>.new(64).feed_workers(
       max_tasks: tasks.unlimited,
       start => @scan(start),
       id => {
         _entry = RosterEntry { id }
-        @watch(id) catch e { log(id, "NOT WATCHED, will try again: {e}") }
+        with NoticeHolds = Holds() {
+          @watch(id) catch e { log(id, "NOT WATCHED, will try again: {e}") }
+        }
       },
     ) catch queue.Unfinished(_) {}  // This only says that trips were still under way at the cancel.
   }
@@ -478,6 +486,10 @@ fn Watcher.check_alarm(self, trip: Trip, progress: Progress) -> Acknowledgment? 
   claim every AlertService.acknowledgment returned found { result == found }
   claim result is none or AlertService.acknowledgment returned _
 
+  // A 429 pauses the notices, and nothing else does.
+  claim (Watcher.pause_notices called)
+    == any AlertService.acknowledgment failed e { e.code == "429" }
+
   alarm = try progress.alarm
   semaphore.with_permit(
     AlertCalls,
@@ -485,6 +497,7 @@ fn Watcher.check_alarm(self, trip: Trip, progress: Progress) -> Acknowledgment? 
     () => @alerts.acknowledgment(trip, alarm),
   ) catch e {
     log_failure(trip, "can't collect acknowledgments: {e}")
+    if e is error.Error { code: "429", .. } { @pause_notices() }
     none
   }
 }
@@ -504,6 +517,9 @@ fn Watcher.deliver(self, trip: Trip, alarm: Alarm, alert: alert_service.Alert) -
   // Any other try counts as failed, unless the worker is stopping.
   claim if result is :interrupted { is_stopping returned true }
 
+  // A 429 pauses the notices, and nothing else does.
+  claim (Watcher.pause_notices called) == any AlertService.send failed e { e.code == "429" }
+
   // Their time to answer runs from when the service says that it accepted the alert.
   claim after AlertService.send returned :accepted(age) {
     any Clock.now returned now { result == :accepted(now - age) }
@@ -511,6 +527,7 @@ fn Watcher.deliver(self, trip: Trip, alarm: Alarm, alert: alert_service.Alert) -
 
   receipt = semaphore.with_permit(AlertCalls, () => @alerts.send(trip, alarm, alert)) catch e {
     log_failure(trip, "can't alert {alert.to.name}: {e}")
+    if e is error.Error { code: "429", .. } { @pause_notices() }
     return if is_stopping() { :interrupted } else { :failed }
   }
 
@@ -606,13 +623,17 @@ fn Watcher.tell(
       and (checked, due) == (tracked, notice)
   }
 
+  // So does any pause.
+  claim before AlertService.notify { last Watcher.is_admitted(_, notice, contact) returned true }
+
   // It stays owed unless the service accepts or refuses it.
   claim result == (AlertService.notify returned _)
 
   trip = tracked.trip
   name = trip.contacts[contact].name
   receipt = semaphore.with_permit(NoticeCalls, queue_time, () => {
-    if @is_due(tracked, notice) { @alerts.notify(trip, notice, contact) } else { none }
+    may_try = @is_due(tracked, notice) and @is_admitted(notice, contact)
+    if may_try { @alerts.notify(trip, notice, contact) } else { none }
   }) catch e {
     log_failure(trip, "can't notify {name}: {e}")
     return false
@@ -639,6 +660,17 @@ fn Watcher.is_due(self, tracked: Tracked, notice: Notice) -> Bool {
   not @was_ended(trip.id)
     and (progress.is_safe or not @was_confirmed_safe(trip.id))
     and progress.notice(trip, Clock.now()) == notice
+}
+
+fn Watcher.pause_notices(self) {
+  now = Clock.monotonic()
+  if not NoticePause.is_on(now) { Log.line("pausing notices, since the alert service is busy") }
+  NoticePause.start(now, @poll)
+}
+
+fn Watcher.is_admitted(self, notice: Notice, contact: Size) -> Bool {
+  now = Clock.monotonic()
+  NoticeHolds.admit(notice, contact, NoticePause.is_on(now), now, @poll)
 }
 
 // ## The log
