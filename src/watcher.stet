@@ -6,6 +6,7 @@ import queue
 import semaphore
 import tasks
 import unix
+import web
 import ./alert_service { AlertService }
 import ./escalation { Acknowledgment, Alarm, Change, News, Progress }
 import ./message_service { Inbox, MessageService }
@@ -79,6 +80,10 @@ pub fn Watcher.run(self) {
   claim never uses Store.end_as_safe
   claim never uses Store.end except [Watcher.mark_ended]
   claim never uses Watcher.mark_ended except [Watcher.watch]
+
+  // No reply is turned down just because it ends by closing the connection.
+  claim never uses Http.send except [web.Client.request]
+  claim before web.Client.request(_, _, call) { call.allow_close_delimited or call.status_only }
 
   max_files = max_open_files()
   permits = max(max_files / 3, 1)

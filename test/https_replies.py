@@ -17,6 +17,8 @@ receipts = {
     "whole": (200, b'{"age_seconds": 0}'),
     "cut": (200, b'{"age_seconds"'),
     "ageless": (200, b"{}"),
+    "refused": (422, b"{}"),
+    "limited": (429, b"{}"),
 }
 tries = {id: [] for id in receipts}
 
@@ -87,7 +89,7 @@ def watch_until(condition):
 start_services()
 for id in receipts:
     add_trip(id)
-log = watch_until(lambda: all(len(made) >= 3 for made in tries.values()))
+log = watch_until(lambda: all(len(made) >= 4 for made in tries.values()))
 
 numbers, times = zip(*tries["whole"][:3])
 assert numbers == (0, 1, 2), numbers
@@ -97,3 +99,6 @@ assert "trip whole: can't" not in log
 for id in ["cut", "ageless"]:
     assert [number for number, _ in tries[id][:3]] == [0, 0, 0], id
     assert f"trip {id}: can't alert Ann" in log and f"trip {id}: alerted" not in log
+
+assert [number for number, _ in tries["refused"][:3]] == [0, 1, 2], tries["refused"]
+assert "trip refused: can't" not in log and "pausing notices" in log
