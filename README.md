@@ -123,6 +123,7 @@ NOTES.md has the smaller rules.
 
 ## The two services
 Both take `Authorization: Bearer TOKEN`, and use JSON with RFC 3339 times. src/scene.tests fakes them.
+A reply may end by closing the connection, even over HTTPS, so long as its JSON is whole.
 
 **Messages**
 - `GET /messages?device=D&written_after=T` lists all of that device's messages that were written
@@ -221,6 +222,7 @@ hiker who writes again in time is still watched, across all of a trip's rounds, 
 - It goes on from where the last round ended, or from the progress that was loaded. The worker only
   ends a trip that's finished.
 
+Every call that the worker makes is proved to allow a reply that ends by closing the connection.
 The compiler also checks that the running worker's code prints only through a queue.
 
 **A whole escalation** is proved of a model (src/history.stet), which takes a round's steps with the
@@ -262,7 +264,8 @@ keeping trips, notices or an unread log from holding others up.
   notice waits.
 - A script runs the built program on 1,200 trips at once. By hand it has run 10,000, in about 240 MB.
   Others run it with a log that nobody reads, with 1,000 contacts and 17 MB of old messages,
-  with 1,000 notices that hang, and with sign-offs in replies of 15 MB. By hand it has sent 20,000
-  all-clears in 5 s. Each stand-in takes a save, so a round tried 14,000 in 2 minutes.
+  with 1,000 notices that hang, with sign-offs in replies of 15 MB, and with HTTPS replies that have
+  no length. By hand it has sent 20,000 all-clears in 5 s. Each stand-in takes a save, so a round
+  tried 14,000 in 2 minutes.
 
 **Checked at run time:** trip files and saved progress, against their types, as they're read.

@@ -65,7 +65,12 @@ pub proof fn quotes_no_stranger(trip: Trip, progress: Progress, alarm: Alarm, ha
 
 // It's safe to call this again for the same turn, since the service sends each alert just once.
 pub fn AlertService.send(self, trip: Trip, alarm: Alarm, alert: Alert) -> Receipt {
-  call = web.Request { method: "PUT", body: :json(json.encode(alert)) }
+  call = web.Request {
+    method: "PUT",
+    body: :json(json.encode(alert)),
+    allow_close_delimited: true,  // A receipt that was cut short doesn't parse.
+  }
+
   response = @api.request(
     "/alarms/{alarm_id(trip, alarm.missed)}/alerts/{alarm.turn.alert_number()}",
     call,

@@ -41,6 +41,11 @@ test "only a 422 means that a contact can't be reached" {
   with Http = web.FakeHttp { replies: [reply] } { expect send_second() fails _ }
 }
 
+test "a receipt that's cut short, or has no age, is a failure" {
+  body = each("", `{"age_seconds"`, `{"age_seconds": 1`, "\{\}", `{"age_seconds": null}`)
+  with Http = web.FakeHttp { replies: [web.reply(200, body)] } { expect send_second() fails _ }
+}
+
 test "an alarm has an acknowledgment or none" {
   answered = `{"acknowledgment": {"by": "Ann", "at": "2027-03-01T12:40:00Z"}}`
   var http = web.FakeHttp {
