@@ -113,6 +113,35 @@ test "a contact has all their time, though their receipt's age isn't a whole num
   })
 }
 
+test "a contact's time starts now if their receipt's age is from before the checkpoint" {
+  with_trips([sample_trip("ridge", ["08:30"])], () => {
+    age = each("1000000000", "1801", "1e12", "1e300")
+    for to in ["ridge-Ann", "ridge-Bo", "ridge-Cy"] {
+      Peers.broken[to] = FakeResponse { body: "\{\"age_seconds\": {age}\}" }
+    }
+
+    worker = start_command("watch")
+    for count, minute in ["09:15", "09:30"] {
+      wait_until(minute)
+      expect Peers.tries.size == count + 1
+      wait(30s)
+      expect Peers.tries.size == count + 2
+    }
+
+    expect Peers.tries == ["ridge-Ann 0", "ridge-Bo 1", "ridge-Cy 2"]
+    expect not worker.stderr().contains("can't")
+  })
+}
+
+test "an age from just after the checkpoint is believed" {
+  with_trips([sample_trip("ridge", ["08:30"])], () => {
+    Peers.broken["ridge-Ann"] = FakeResponse { body: `{"age_seconds": 1799}` }
+    _ = start_command("watch --wait 40m")
+    wait_until("09:11")
+    expect Peers.timeline() == ["09:10 ridge-Bo"]
+  })
+}
+
 // ## Trouble with one trip
 
 test "a contact who can't be reached is passed over" {
