@@ -34,6 +34,7 @@
 
 ## Other rules
 - Each contact's wait starts when the alert service accepts their alert, and follows the wall clock.
+  If the receipt's age puts that before the alarm's checkpoint, or in the future, it starts at once.
   After a long stop, the escalation goes on with the next contact, and doesn't rush to catch up.
 - Any contact who was alerted may acknowledge, even after their turn. That answers for every
   checkpoint whose grace period had ended by then. The next one that's missed raises a new alarm,

@@ -136,8 +136,8 @@ A reply may end by closing the connection, even over HTTPS, so long as its JSON 
 who's passed over leaves a gap.
 - `PUT /alarms/ALARM/alerts/N` with `{"to": {"name": "…", "address": "…"}, "text": "…"}` sends an
   alert, unless that one has been sent already. It answers `{"age_seconds": 0}`, or for a repeat how
-  long ago it was first accepted, which may have a fraction. A 422 means that the address can't be
-  reached.
+  long ago it was first accepted, which may have a fraction. If that's before the alarm's checkpoint,
+  the contact's time starts now. A 422 means that the address can't be reached.
 - `PUT /alarms/ALARM/notices/KIND-N`, with the same body, sends a notice, unless that one has been
   sent already. ALARM is the trip's latest alarm, and N the contact's place in the list, from 0. A 200
   accepts it, whatever its body, and a 422 drops it.
@@ -212,7 +212,7 @@ hiker who writes again in time is still watched, across all of a trip's rounds, 
   the other calls did. Unless the worker is stopping, it then tries each other contact once, until an
   alert is accepted.
 - A contact only counts as alerted, or as refused, if the alert service said so. Their time to answer
-  runs from when it says that it accepted the alert.
+  runs from when it says that it accepted the alert, or from now if that's before the checkpoint.
 - A notice is only tried if the rules still allow it after its wait in line. An all-clear that's tried
   stays owed until the service accepts or refuses it. That each kind of notice goes to the contacts
   who are owed that kind is only tested.

@@ -115,7 +115,7 @@ test "a contact has all their time, though their receipt's age isn't a whole num
 
 test "a contact's time starts now if their receipt's age is from before the checkpoint" {
   with_trips([sample_trip("ridge", ["08:30"])], () => {
-    age = each("1000000000", "1801", "1e12", "1e300")
+    age = each("1000000000", "1e12", "1e300")
     for to in ["ridge-Ann", "ridge-Bo", "ridge-Cy"] {
       Peers.broken[to] = FakeResponse { body: "\{\"age_seconds\": {age}\}" }
     }
@@ -133,12 +133,13 @@ test "a contact's time starts now if their receipt's age is from before the chec
   })
 }
 
-test "an age from just after the checkpoint is believed" {
+test "an age from just after the checkpoint is believed, and one from just before it isn't" {
   with_trips([sample_trip("ridge", ["08:30"])], () => {
-    Peers.broken["ridge-Ann"] = FakeResponse { body: `{"age_seconds": 1799}` }
+    (age, next) = each((1799, "09:10"), (1801, "09:40"))
+    Peers.broken["ridge-Ann"] = FakeResponse { body: "\{\"age_seconds\": {age}\}" }
     _ = start_command("watch --wait 40m")
-    wait_until("09:11")
-    expect Peers.timeline() == ["09:10 ridge-Bo"]
+    wait_until("09:41")
+    expect Peers.timeline() == ["{next} ridge-Bo"]
   })
 }
 

@@ -529,9 +529,12 @@ fn Watcher.deliver(self, trip: Trip, alarm: Alarm, alert: alert_service.Alert) -
   // the clock has been set back to before it.
   claim if result is :accepted(at) { at >= alarm.missed or Clock.now returned at }
 
-  // Their time to answer runs from when the service says that it accepted the alert.
+  // Their time to answer runs from when the service says that it accepted the alert, or from now if
+  // that's before the checkpoint.
   claim after AlertService.send returned :accepted(age) {
-    any Clock.now returned now { result == :accepted(now - age) }
+    any Clock.now returned now {
+      result == :accepted(if now - age >= alarm.missed { now - age } else { now })
+    }
   }
 
   receipt = semaphore.with_permit(AlertCalls, () => @alerts.send(trip, alarm, alert)) catch e {
@@ -542,7 +545,10 @@ fn Watcher.deliver(self, trip: Trip, alarm: Alarm, alert: alert_service.Alert) -
 
   :accepted(age) = receipt else return :refused
   log(trip.id, "alerted {alert.to.name}")
-  :accepted(Clock.now() - age)
+
+  // No alert can be older than its checkpoint, so such an age says nothing.
+  now = Clock.now()
+  :accepted(if now - age < alarm.missed { now } else { now - age })
 }
 
 // ## Notices
