@@ -5,6 +5,9 @@
   and notices could then starve it for good, against rule 17. So with a poll of over 90 s, a pause
   lasts for the poll and 30 s. With one of ten minutes or more, holding a notice for even one round
   would keep it too long. None is held then, and rule 17 can't be kept under a rate limit.
+- **Should an age be doubted if it's from within the grace period?** No alert is that old either, but
+  the ticket draws the line at the checkpoint. So a service that always says 1000 s still takes away
+  each contact's time to answer.
 
 ## Rules that must always hold
 1. If I miss a check-in and my grace period passes, my contacts are alerted.
@@ -29,7 +32,8 @@
 14. Nothing but the agreed phrase cancels a checkpoint.
 15. A trip without `sign_off`, saved ones included, gets the same alerts as before there were sign-offs.
 16. If I write something else, dated no earlier than my sign-off, and it arrives before my next
-    checkpoint's grace period is over, I'm still watched.
+    checkpoint's grace period is over, I'm still watched, unless it can't be fetched before the 72 hours
+    are over.
 17. Failing notices never keep my contacts from being alerted.
 
 ## Other rules
@@ -87,7 +91,7 @@
 - A call fails with a 429 if that's the answer to its last attempt. A 429 for a notice or for messages
   pauses nothing. A pause stops the notices that are waiting in line too, and a restart forgets it.
 - Each notice has ten minutes of its own, from when a pause first holds it. It's tried in the last
-  round before they're over, and if it fails, it can be held again.
+  round before they're over, going by the poll, and if it fails, it can be held again.
 - A trip doesn't end by itself while a notice is owed. From 72 hours after the last checkpoint, an
   all-clear that's waiting for a message is dropped, but notices that are only failing are kept.
 - `end --safe` turns every all-clear that's owed into one that says so. Plain `end` drops all notices,

@@ -73,10 +73,10 @@ for or quoted. It has to be earlier than the first checkpoint. Without it, an al
 user's message, and a history of over 16 MB can't be fetched, so the hiker counts as silent.
 
 **A device's clock may be up to two minutes fast.** A message that's dated up to two minutes after the
-service received it, two minutes included, counts as written when it was received. One
-that's dated later is *misdated*, and meets no checkpoint. But a message's own date can always undo a
-sign-off, so **a message that's dated far ahead blocks later sign-offs,** unless the service had
-received it by `starts`. The hiker then has to meet each checkpoint, or you have to end the trip.
+service received it, two minutes included, counts as written when it was received. One that's dated
+later is *misdated*, and meets no checkpoint. But either can undo a sign-off by its own date, so
+**a message that's dated far ahead blocks later sign-offs,** unless the service had received it by
+`starts`. The hiker then has to meet each checkpoint, or you have to end the trip.
 
 | What | Default | Set by |
 |-|-|-|
@@ -103,8 +103,8 @@ refused, since one that failed may have gone out. Only they get notices, of whic
   any that were garbled. After `end --safe`, it says instead that the hiker is confirmed safe, and the
   worker sends it now or when it's next started.
 
-A notice that fails is tried again in every round. A trip ends by itself once every checkpoint is met
-or answered for, or a sign-off has stood as above, and no notice is owed.
+A notice that fails is tried again in every round, except during a pause. A trip ends by itself once
+every checkpoint is met or answered for, or a sign-off has stood as above, and no notice is owed.
 
 **Notices give way to alerts.** When an alert, or a call for acknowledgments, fails with a 429, every
 trip's notices pause for the next two minutes. A pause drops no notice, and pauses never keep one from
@@ -113,11 +113,11 @@ since the pause only begins once a call has failed. Keep `--poll` under ten minu
 ever paused.
 
 **End a trip when its device comes back,** with `--safe` if the hiker is. Otherwise the next user's
-message could pass for the hiker's, and be quoted in an all-clear. From 72 hours after the last
-checkpoint, messages aren't fetched, and an all-clear that's still waiting for one is dropped and
-logged. That limit doesn't apply while an alarm is under way, or a checkpoint could still raise one.
-**An outage across the end of the 72 hours can lose an all-clear.** If the worker or the message
-service is down then, a message that was written in time is never fetched.
+message could pass for the hiker's, and undo a sign-off or be quoted in an all-clear. From 72 hours
+after the last checkpoint, messages aren't fetched, and an all-clear that's still waiting for one is
+dropped and logged. That limit doesn't apply while an alarm is under way, or a checkpoint could still
+raise one. **An outage across the end of the 72 hours can lose an all-clear.** If the worker or the
+message service is down then, a message that was written in time is never fetched.
 
 NOTES.md has the smaller rules.
 
@@ -250,10 +250,11 @@ The proofs stop there. That the worker takes the same steps as the model was onl
 the two, and the model assumes that a restart finds what was last saved.
 
 **Only tested:** that every trip gets its rounds, and on time; that every notice that's owed is tried
-in each round, outside a pause; that a pause reaches every trip, and lets alerts through; the wording of alerts and notices, and how their times are spelled; the requests to
-both services and the reading of their replies, including that the rules get each message's whole
-text, and how long ago an alert was accepted; timeouts and retries; the files in the data folder; and
-keeping trips, notices or an unread log from holding others up.
+in each round, outside a pause; that a pause reaches every trip, and lets alerts through; the wording
+of alerts and notices, and how their times are spelled; the requests to both services and the reading
+of their replies, including that the rules get each message's whole text, and how long ago an alert
+was accepted; timeouts and retries; the files in the data folder; and keeping trips, notices or an
+unread log from holding others up.
 - The real worker runs against the fake services with lost replies, hangs, a failing disk, no file
   descriptors left, a panic in one trip, kills and power cuts. It's also restarted on a failing disk.
 - src/timelines.tests draws starts, checkpoints, late messages, fast clocks, sign-offs, acknowledgments,
