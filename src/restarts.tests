@@ -137,6 +137,21 @@ test "damaged progress is set aside, and the escalation finds its place again" {
   })
 }
 
+test "progress that owes a notice to someone who isn't on the list counts as damaged" {
+  with_trips([ridge()], () => {
+    owed = each(`"uncleared":[0,1,2023]`, `"uncleared":[3]`, `"reached":[3],"taken_by":"Bo"`)
+    saved = `{"last_written":"2027-03-01T08:50:00.000Z",`
+      + `"notices":{"latest_alarm":"2027-03-01T08:00:00.000Z",`
+      + owed
+      + "\}\}"
+    write_file("data/progress/ridge.json", saved)
+    _ = start_command(watch)
+    wait_until("09:14")
+    expect Peers.timeline() == in_turn and Peers.notice_tries.is_empty()
+    expect read_file("data/progress/ridge.json.damaged") == saved
+  })
+}
+
 test "progress that can't be read for lack of file descriptors isn't taken for damaged" {
   with_trips([ridge()], () => {
     _ = start_command(watch)
