@@ -142,6 +142,15 @@ fn Watcher.watch(self, id: Str) {
       }
   }
 
+  // Whatever was on the disk, it begins by owing notices only to the trip's own contacts.
+  claim before Watcher.tend(_, given) {
+    notices = given.progress.notices
+    Watcher.tend called or every contact: Size {
+      contact < given.trip.contacts.size
+        or not (notices.reached.has(contact) or notices.uncleared.has(contact))
+    }
+  }
+
   claim never uses Watcher.run_round except [Watcher.tend]
   claim never uses Watcher.notify except [Watcher.tend]
 
