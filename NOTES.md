@@ -105,7 +105,7 @@
 - Progress that can't be read is renamed to ID.json.damaged, and the trip starts over from what the
   services remember, which doesn't include the notices that were owed. If it's for lack of file
   descriptors, the progress is left as it is, and the trip is logged as NOT WATCHED until it can be
-  read.
+  read. Progress that names a contact who isn't on the trip's list counts as damaged.
 - If nobody is reading the log, alerts still go out. Some 100,000 lines can wait in memory, and later
   ones are dropped. Those that are waiting are lost at a kill, or 2 s after a stop.
 - A trip can't be changed, and its id can't be reused. To change plans, add a new trip and end the

@@ -46,6 +46,11 @@ pub fn Notices.settle(edit self, topic: Topic, contacts: [Size]) {
   }
 }
 
+pub fn Notices.fit(self, contact_count: Size) -> Bool {
+  @reached.all(contact => contact < contact_count)
+    and @uncleared.all(contact => contact < contact_count)
+}
+
 pub fn Notices.is_any_owed(self) -> Bool {
   not @uncleared.is_empty() or (@taken_by is not none and not @reached.is_empty())
 }

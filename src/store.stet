@@ -93,9 +93,13 @@ pub fn Store.trip(self, id: Str) -> Trip {
   trip
 }
 
-pub fn Store.progress(self, id: Str) -> Progress {
+pub fn Store.progress(self, id: Str, contact_count: Size) -> Progress {
+  claim if succeeds { result.notices.fit(contact_count) }
+
   saved = io.read(@progress_file(id)) catch io.Error { reason: :missing, .. } { return Progress {} }
-  json.decode_saved<Progress>(saved)
+  progress = json.decode_saved<Progress>(saved)
+  if not progress.notices.fit(contact_count) { fail error.other("it names an unknown contact") }
+  progress
 }
 
 pub fn Store.save_progress(self, id: Str, progress: Progress) {

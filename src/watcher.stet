@@ -165,7 +165,7 @@ fn Watcher.watch(self, id: Str) {
 
   if @was_ended(id) { return }  // It may have ended since the scan listed it.
   trip = @store.trip(id)
-  progress = @load_progress(id)?.upgraded(trip) else return
+  progress = @load_progress(id, trip.contacts.size)?.upgraded(trip) else return
   var tracked = Tracked { trip, progress, saved: progress }
   log(id, "watching")
   while not @was_ended(id) {
@@ -254,13 +254,14 @@ fn Watcher.mark_ended(self, id: Str) -> Bool {
 // Damaged progress mustn't leave a hiker unwatched, so the trip starts over. The services remember
 // its messages, alerts and acknowledgments, so it soon catches up.
 // Returns none if the task is canceled.
-fn Watcher.load_progress(self, id: Str) -> Progress? {
+fn Watcher.load_progress(self, id: Str, contact_count: Size) -> Progress? {
+  claim if succeeds and result is some(progress) { progress.notices.fit(contact_count) }
   claim if succeeds and result is some(progress) {
     Store.progress(id: id) returned progress
       or (Store.set_progress_aside(id: id) called and progress == Progress {})
   }
 
-  backoff.retry_any_failure(() => @store.progress(id), first_delay: 2s) catch e {
+  backoff.retry_any_failure(() => @store.progress(id, contact_count), first_delay: 2s) catch e {
     if is_stopping() { return none }
     if e is io.Error(failure) and failure.reason is :too_many { fail failure }  // The file is fine.
     log(id, "starting over, since its progress can't be read: {e}")
