@@ -91,6 +91,25 @@ test "a trip may have a sign-off phrase, which can't be changed" {
   })
 }
 
+test "a trip with a phrase can be ended in either way, even if its checkpoints are past" {
+  with_files(() => {
+    expect add_with_sign_off("Trip over") == CommandResult { stdout: added_for_noon }
+    expect run_command("end ridge") == CommandResult { stdout: "Ended ridge.\n" }
+    again = run_command("add ridge.json")
+    expect again.exit_code == 1 and again.stdout == "" and again.stderr.contains("ended")
+
+    plan = read_file("ridge.json") else panic("no plan")
+    write_file("past.json", plan.replace("ridge", "past").replace("2027", "2026"))
+    expect run_command("add past.json") == CommandResult {
+      stdout: "Added past. Its first check-in is due at 2026-07-10T12:00:00.000Z.\n",
+    }
+
+    expect run_command("end past --safe") == CommandResult {
+      stdout: "Ended past. Anyone who was alerted will be told that the hiker is safe.\n",
+    }
+  })
+}
+
 test "a phrase that's blank or over 100 characters is refused, and nothing is stored" {
   with_files(() => {
     run = add_with_sign_off(each("  ", "x".repeat(101)))
