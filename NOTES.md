@@ -1,14 +1,5 @@
 # Notes
 
-## Open questions
-- **Should a pause be longer if `--poll` is?** Two minutes would be over before the alert's next try,
-  and notices could then starve it for good, against rule 17. So with a poll of over 90 s, a pause
-  lasts for the poll and 30 s. With one of ten minutes or more, holding a notice for even one round
-  would keep it too long. None is held then, and rule 17 can't be kept under a rate limit.
-- **Should an age be doubted if it's from within the grace period?** No alert is that old either, but
-  the ticket draws the line at the checkpoint. So a service that always says 1000 s still takes away
-  each contact's time to answer.
-
 ## Rules that must always hold
 1. If I miss a check-in and my grace period passes, my contacts are alerted.
 2. No alarm is raised before my grace period is over, and no alert is about a check-in that's known

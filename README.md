@@ -109,8 +109,11 @@ every checkpoint is met or answered for, or a sign-off has stood as above, and n
 **Notices give way to alerts.** When an alert, or a call for acknowledgments, fails with a 429, every
 trip's notices pause for the next two minutes. A pause drops no notice, and pauses never keep one from
 being tried for over ten minutes. **A shared rate limit can still delay an alert by over a minute,**
-since the pause only begins once a call has failed. Keep `--poll` under ten minutes, or no notice is
-ever paused.
+since the pause only begins once a call has failed. With a `--poll` of over 90 seconds, a pause lasts
+for the poll and 30 seconds. With one of ten minutes or more, no notice is ever held.
+
+**An alert's age is believed if it's from after the checkpoint.** So an alert service that always says
+1000 seconds takes away each contact's time to answer.
 
 **End a trip when its device comes back,** with `--safe` if the hiker is. Otherwise the next user's
 message could pass for the hiker's, and undo a sign-off or be quoted in an all-clear. From 72 hours
