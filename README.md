@@ -82,7 +82,7 @@ later is *misdated*, and meets no checkpoint. But either can undo a sign-off by 
 |-|-|-|
 | The grace period | 30 minutes | `grace_minutes` |
 | Each contact's time to answer | 15 minutes | `watch --wait 15m` |
-| The pause between a trip's rounds of checking and retrying | 30 seconds | `watch --poll 30s` |
+| The time between a trip's rounds of checking and retrying | 30 seconds | `watch --poll 30s` |
 | A call's time limit | 10 seconds, and 3 attempts in a round, or 1 for a notice | |
 
 If nobody answers, it starts again from the first contact, and never gives up.

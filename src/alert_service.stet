@@ -10,7 +10,8 @@ import ./trips { Contact, Trip }
 
 pub type AlertService { api: web.Client }
 
-pub data Alert is Json { to: Contact, text: Text }
+// The body of an alert or a notice.
+pub data AddressedText is Json { to: Contact, text: Text }
 
 // `age` is how long ago the service first accepted the alert, which is 0 unless this was a repeat.
 pub type Receipt = accepted(age: Duration) | refused
@@ -30,7 +31,12 @@ fn readable(moment: Moment) -> Text {
 }
 
 // Returns the alert for the contact whose turn it is, or for the stand-in who is being tried.
-pub fn compose(trip: Trip, progress: Progress, alarm: Alarm, has_checked_messages: Bool) -> Alert {
+pub fn compose(
+  trip: Trip,
+  progress: Progress,
+  alarm: Alarm,
+  has_checked_messages: Bool,
+) -> AddressedText {
   claim result.to == trip.contacts[(alarm.turn.number + alarm.turn.ahead) % trip.contacts.size]
   claim result.text.starts_with(
     "{trip.hiker} is overdue on the trip {trip.id}, and was due to check in at "
@@ -50,7 +56,7 @@ pub fn compose(trip: Trip, progress: Progress, alarm: Alarm, has_checked_message
   }
 
   text.add(" Please acknowledge this alert if you're acting on it.")
-  Alert { to: trip.contacts[alarm.turn.contact_index(trip.contacts.size)], text }
+  AddressedText { to: trip.contacts[alarm.turn.contact_index(trip.contacts.size)], text }
 }
 
 // A message from before the trip makes no difference to an alert.
@@ -64,7 +70,7 @@ pub proof fn quotes_no_stranger(trip: Trip, progress: Progress, alarm: Alarm, ha
 }
 
 // It's safe to call this again for the same turn, since the service sends each alert just once.
-pub fn AlertService.send(self, trip: Trip, alarm: Alarm, alert: Alert) -> Receipt {
+pub fn AlertService.send(self, trip: Trip, alarm: Alarm, alert: AddressedText) -> Receipt {
   call = web.Request {
     method: "PUT",
     body: :json(json.encode(alert)),
@@ -115,7 +121,7 @@ fn notice_text(trip: Trip, topic: Topic) -> Text {
 // It's safe to call this again, since the service drops repeats. `status_only` makes it a single
 // attempt, since a retry could begin after a checkpoint has come due.
 pub fn AlertService.notify(self, trip: Trip, notice: Notice, contact: Size) -> NoticeReceipt {
-  body = Alert { to: trip.contacts[contact], text: notice_text(trip, notice.topic) }
+  body = AddressedText { to: trip.contacts[contact], text: notice_text(trip, notice.topic) }
   response = @api.request(
     "/alarms/{alarm_id(trip, notice.alarm)}/notices/{kind(notice.topic)}-{contact}",
     web.Request { method: "PUT", body: :json(json.encode(body)), status_only: true },

@@ -100,7 +100,7 @@ fn sent_to_bo(topic: Topic) -> (Text, Text) {
   var http = web.FakeHttp { replies: [web.reply(200)] }
   with Http = edit http { expect notify_bo(topic) == :accepted }
 
-  body = json.decode<Alert>(http.sent[0].body)
+  body = json.decode<AddressedText>(http.sent[0].body)
   expect http.sent[0].method == "PUT" and body.to == ridge().contacts[1]
   url = "{http.sent[0].url}"
   (url.trim_prefix("https://alerts.example/alarms/ridge_1815220800000/notices/"), body.text)

@@ -36,9 +36,9 @@ pub fn Progress.upgraded(self, trip: Trip) -> Progress {
   claim result == Progress { ..self, notices: result.notices }
   claim if @alarm is some(alarm) and @notices.latest_alarm is none {
     result.notices.latest_alarm == alarm.missed
-      and result.notices.reached == result.notices.uncleared
+      and result.notices.awaiting_taken == result.notices.uncleared
       and every contact: Size {
-        result.notices.reached.has(contact)
+        result.notices.awaiting_taken.has(contact)
           == (contact < trip.contacts.size
             and (contact <= alarm.turn.number or (alarm.turn.stage is :sending(n) and n >= 10)))
       }
@@ -52,7 +52,10 @@ pub fn Progress.upgraded(self, trip: Trip) -> Progress {
   has_stand_ins = turn.stage is :sending(failures) and failures >= max_failures
   count = if has_stand_ins { trip.contacts.size } else { min(turn.number + 1, trip.contacts.size) }
   reached = List.filled_by(count, contact => Size(contact))
-  Progress { ..self, notices: Notices { latest_alarm: missed, reached, uncleared: reached } }
+  Progress {
+    ..self,
+    notices: Notices { latest_alarm: missed, awaiting_taken: reached, uncleared: reached },
+  }
 }
 
 pub type Change = raised(missed: Moment) | called_off | acknowledged(by: Text) | unanswered
@@ -207,7 +210,7 @@ pub fn Progress.is_finished(self, trip: Trip, now: Moment, has_fetched: Bool) ->
         or (@alarm is none
           and (every due in trip.checkpoints { not is_expected(self, due) })
           and has_had_time_to_undo(self, trip, now, has_fetched)
-          and (@notices.taken_by is none or @notices.reached.is_empty()))))
+          and (@notices.taken_by is none or @notices.awaiting_taken.is_empty()))))
 
   if @is_safe { return @notices.uncleared.is_empty() }
   if @may_alert(trip) or @notices.is_any_owed() { return false }
@@ -427,12 +430,16 @@ pub fn Progress.record(edit self, trip: Trip, delivery: Delivery) -> Bool {
   claim self == Progress { ..old self, alarm: @alarm, notices: @notices }
 
   // The contact is reached unless their address is refused, and nobody else is.
-  claim @notices
-    == Notices { ..old @notices, reached: @notices.reached, uncleared: @notices.uncleared }
+  claim @notices == Notices {
+    ..old @notices,
+    awaiting_taken: @notices.awaiting_taken,
+    uncleared: @notices.uncleared,
+  }
+
   claim old @alarm is some(was) and every contact: Size {
     is_new = contact == (was.turn.number + was.turn.ahead) % trip.contacts.size
       and delivery is not :refused
-    @notices.reached.has(contact) == (is_new or (old @notices.reached).has(contact))
+    @notices.awaiting_taken.has(contact) == (is_new or (old @notices.awaiting_taken).has(contact))
       and @notices.uncleared.has(contact) == (is_new or (old @notices.uncleared).has(contact))
   }
 
@@ -498,7 +505,7 @@ pub fn Progress.notice(self, trip: Trip, now: Moment) -> Notice? {
 pub fn Progress.drop_stale_notices(edit self, trip: Trip, now: Moment) {
   claim self == Progress { ..old self, notices: @notices }
   claim @notices.latest_alarm == old @notices.latest_alarm
-    and @notices.reached == old @notices.reached
+    and @notices.awaiting_taken == old @notices.awaiting_taken
 
   // "This is not an all-clear" never follows one.
   claim @notices.taken_by

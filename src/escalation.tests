@@ -177,7 +177,7 @@ test "a contact is reached by any try that isn't refused, and a later refusal do
   _ = progress.record(ridge(), each(:failed, :interrupted))
   _ = progress.record(ridge(), :refused)
   _ = progress.record(ridge(), :accepted(at("12:31")))
-  expect progress.notices.reached == [1, 2] and progress.notices.uncleared == [1, 2]
+  expect progress.notices.awaiting_taken == [1, 2] and progress.notices.uncleared == [1, 2]
 }
 
 test "a new alarm has reached nobody, but the last one's all-clears are still owed" {
@@ -338,4 +338,12 @@ test "nor is it an all-clear for a checkpoint that was answered for, though it c
 
 test "progress that has no sign-off is saved as it was before there were any" {
   expect not json.encode(alarmed()).contains("signed_off")
+}
+
+// ## Saved files
+
+test "those who are awaiting a `taken` are saved as `reached`" {
+  progress = Progress { notices: Notices { awaiting_taken: [1] } }
+  expect json.encode(progress).contains(`"notices":{"reached":[1],"uncleared":[]}`)
+  expect json.decode_saved<Progress>(`{"notices":{"reached":[1]}}`) == progress
 }

@@ -42,7 +42,7 @@ test "while every alert fails, nobody loses their turn, though acknowledgments w
   with_overdue_hiker(everyone, each(429, 503), () => {
     _ = start_command("watch")
     wait_until("13:30")
-    wait_for_pause()
+    wait_for_round_to_end()
     Peers.broken.clear()
     wait_until("13:50")
     expect Peers.delivered.map(alert => "{alert.to} {alert.number}")
@@ -91,8 +91,7 @@ test "a resumed round goes on to the end of the list, and the next starts from t
   })
 }
 
-// Waits until the worker is between two rounds.
-fn wait_for_pause() {
+fn wait_for_round_to_end() {
   loop {
     count = Peers.tries.size
     wait(5s)

@@ -192,7 +192,7 @@ spec fn had_time(last: Try, next: Try, wait: Duration) -> Bool {
 }
 
 spec fn owes_only(progress: Progress, contacts: [Size]) -> Bool {
-  (every contact in progress.notices.reached { contacts.has(contact) })
+  (every contact in progress.notices.awaiting_taken { contacts.has(contact) })
     and every contact in progress.notices.uncleared { contacts.has(contact) }
 }
 

@@ -33,11 +33,11 @@ data Ending {
 }
 
 data Timing {
-  poll: Pause = 30s,  // how often to ask the services for news, and to retry what failed
-  wait: Pause = 15m,  // how long each contact has to answer
+  poll: PositiveDuration = 30s,  // how often to ask the services for news, and to retry what failed
+  wait: PositiveDuration = 15m,  // how long each contact has to answer
 }
 
-type Pause = Duration where it > 0s, "must be more than 0s"
+type PositiveDuration = Duration where it > 0s, "must be more than 0s"
 
 Ending is cli.Cli
 Timing is cli.Cli { poll as "--poll DURATION", wait as "--wait DURATION" }

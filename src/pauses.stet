@@ -37,7 +37,7 @@ pub type Holds { since: Map<Name, MonotonicTime> }
 pub fn Holds.new() -> Holds { Holds { since: Map() } }
 
 // Returns whether to try the notice now. If it's held, its next chance is `poll` from now.
-pub fn Holds.admit(
+pub fn Holds.admit_or_hold(
   edit self,
   notice: Notice,
   contact: Size,

@@ -94,11 +94,14 @@ pub fn Store.trip(self, id: Str) -> Trip {
 }
 
 pub fn Store.progress(self, id: Str, contact_count: Size) -> Progress {
-  claim if succeeds { result.notices.fit(contact_count) }
+  claim if succeeds { result.notices.has_only_known_contacts(contact_count) }
 
   saved = io.read(@progress_file(id)) catch io.Error { reason: :missing, .. } { return Progress {} }
   progress = json.decode_saved<Progress>(saved)
-  if not progress.notices.fit(contact_count) { fail error.other("it names an unknown contact") }
+  if not progress.notices.has_only_known_contacts(contact_count) {
+    fail error.other("it names an unknown contact")
+  }
+
   progress
 }
 

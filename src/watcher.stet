@@ -20,7 +20,7 @@ pub data Watcher {
   store: Store,
   messages: MessageService,
   alerts: AlertService,
-  poll: Duration,  // the pause between a trip's rounds
+  poll: Duration,  // the time between a trip's rounds
   wait: Duration,  // how long each contact has to answer
 }
 
@@ -45,7 +45,7 @@ shared port Saves = semaphore.Semaphore
 
 // There's one pause for all trips, and each trip has holds of its own.
 shared port NoticePause = Pause { start, is_on }
-shared port NoticeHolds = Holds { admit }
+shared port NoticeHolds = Holds { admit_or_hold }
 
 const max_saves = 16
 
@@ -147,7 +147,7 @@ fn Watcher.watch(self, id: Str) {
     notices = given.progress.notices
     Watcher.tend called or every contact: Size {
       contact < given.trip.contacts.size
-        or not (notices.reached.has(contact) or notices.uncleared.has(contact))
+        or not (notices.awaiting_taken.has(contact) or notices.uncleared.has(contact))
     }
   }
 
@@ -255,7 +255,10 @@ fn Watcher.mark_ended(self, id: Str) -> Bool {
 // its messages, alerts and acknowledgments, so it soon catches up.
 // Returns none if the task is canceled.
 fn Watcher.load_progress(self, id: Str, contact_count: Size) -> Progress? {
-  claim if succeeds and result is some(progress) { progress.notices.fit(contact_count) }
+  claim if succeeds and result is some(progress) {
+    progress.notices.has_only_known_contacts(contact_count)
+  }
+
   claim if succeeds and result is some(progress) {
     Store.progress(id: id) returned progress
       or (Store.set_progress_aside(id: id) called and progress == Progress {})
@@ -517,7 +520,7 @@ fn Watcher.check_alarm(self, trip: Trip, progress: Progress) -> Acknowledgment? 
   }
 }
 
-fn Watcher.deliver(self, trip: Trip, alarm: Alarm, alert: alert_service.Alert) -> Delivery {
+fn Watcher.deliver(self, trip: Trip, alarm: Alarm, alert: alert_service.AddressedText) -> Delivery {
   // The service is asked just once, unless the worker is stopped while this waits in line.
   claim AlertService.send.calls.size <= 1
   claim AlertService.send called or semaphore.with_permit failed _
@@ -649,7 +652,7 @@ fn Watcher.tell(
   }
 
   // So does any pause.
-  claim before AlertService.notify { last Watcher.is_admitted(_, notice, contact) returned true }
+  claim before AlertService.notify { last Watcher.admit_or_hold(_, notice, contact) returned true }
 
   // It stays owed unless the service accepts or refuses it.
   claim result == (AlertService.notify returned _)
@@ -657,7 +660,7 @@ fn Watcher.tell(
   trip = tracked.trip
   name = trip.contacts[contact].name
   receipt = semaphore.with_permit(NoticeCalls, queue_time, () => {
-    may_try = @is_due(tracked, notice) and @is_admitted(notice, contact)
+    may_try = @is_due(tracked, notice) and @admit_or_hold(notice, contact)
     if may_try { @alerts.notify(trip, notice, contact) } else { none }
   }) catch e {
     log_failure(trip, "can't notify {name}: {e}")
@@ -693,9 +696,10 @@ fn Watcher.pause_notices(self) {
   NoticePause.start(now, @poll)
 }
 
-fn Watcher.is_admitted(self, notice: Notice, contact: Size) -> Bool {
+// Starts or clears the hold on this contact's notice, and returns whether to try it now.
+fn Watcher.admit_or_hold(self, notice: Notice, contact: Size) -> Bool {
   now = Clock.monotonic()
-  NoticeHolds.admit(notice, contact, NoticePause.is_on(now), now, @poll)
+  NoticeHolds.admit_or_hold(notice, contact, NoticePause.is_on(now), now, @poll)
 }
 
 // ## The log
