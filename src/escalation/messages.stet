@@ -1,0 +1,69 @@
+// What the hiker's messages count for, and which ones to ask for.
+part of escalation
+
+// `written_at` is by the hiker's device, and `received_at` by the message service.
+pub data Message is Json { written_at: Moment, received_at: Moment, text: Text = "" }
+
+// How fast a device's clock may be. If it's out by more, there's no telling when it wrote anything.
+const max_clock_lead = 2m
+
+// Returns when the message counts as written, or none if it never counts. That's never after its
+// receipt, or a fast clock would meet checkpoints that are still to come.
+pub fn Message.counts_from(self) -> Moment? {
+  if @written_at > @received_at + max_clock_lead { none } else { min(@written_at, @received_at) }
+}
+
+const max_quoted_chars = 500
+
+fn Progress.hear(edit self, trip: Trip, messages: [Message], now: Moment) {
+  claim self == Progress {
+    ..old self,
+    last_written: @last_written,
+    last_text: @last_text,
+    signed_off_at: @signed_off_at,
+  }
+
+  claim every time: Moment { @has_met(time) == wrote_after(old self, messages, now, time) }
+  claim has_own_text(self, old self, messages)
+  claim @signed_off_at == standing_sign_off(self, old self, trip, messages)
+
+  for message in messages {
+    invariant if @last_written == old @last_written {
+      @signed_off_at == old @signed_off_at
+    } else {
+      @last_written is some(newest)
+        and (old @last_written is none or (old @last_written is some(was) and was < newest))
+        and any heard in messages {
+          heard.counts_from() == newest
+            and @signed_off_at
+              == if signs_off(trip, heard.text, newest) { some(newest) } else { none }
+        }
+    }
+
+    written = message.counts_from() else continue
+    if written > now { continue }
+    if @last_written is some(newest) and newest >= written { continue }
+    @last_written = written
+    @last_text = message.text.first_chars(max_quoted_chars)
+    @signed_off_at = if signs_off(trip, message.text, written) { written } else { none }
+  }
+
+  if @signed_off_at is some(since) and is_undone(trip, messages, since) { @signed_off_at = none }
+}
+
+// Returns when the hiker's own newest message was written. The service may have listed one from
+// before the trip, which is someone else's.
+pub fn Progress.last_heard(self, trip: Trip) -> Moment? {
+  written = try @last_written
+  if trip.starts is some(start) and written <= start { none } else { written }
+}
+
+// Returns the date after which messages could be news. That includes a sign-off's own moment, since
+// another text from then would undo it.
+pub fn Progress.fetch_after(self, trip: Trip) -> Moment? {
+  if @signed_off_at is some(since) {
+    return max(since - 1ms, trip.starts else trip.checkpoints[0])
+  }
+
+  @last_heard(trip) else trip.starts
+}
