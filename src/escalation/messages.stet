@@ -61,9 +61,7 @@ pub fn Progress.last_heard(self, trip: Trip) -> Moment? {
 // Returns the date after which messages could be news. That includes a sign-off's own moment, since
 // another text from then would undo it.
 pub fn Progress.fetch_after(self, trip: Trip) -> Moment? {
-  if @signed_off_at is some(since) {
-    return max(since - 1ms, trip.starts else trip.checkpoints[0])
-  }
+  if @signed_off_at is some(since) { return max(since - 1ms, sign_offs_count_after(trip)) }
 
   @last_heard(trip) else trip.starts
 }

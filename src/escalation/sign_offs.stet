@@ -1,10 +1,12 @@
 // A hiker who finishes early writes the agreed phrase, which cancels the checkpoints ahead.
 part of escalation
 
-// The device's last user may have had the same phrase. With no start to go by, only a message from
-// after the first checkpoint is sure to be this hiker's.
+// Returns the time after which a sign-off is this hiker's, since the device's last user may have
+// had the same phrase. With no start to go by, that's only sure after the first checkpoint.
+fn sign_offs_count_after(trip: Trip) -> Moment { trip.starts else trip.checkpoints[0] }
+
 fn signs_off(trip: Trip, text: Str, written: Moment) -> Bool {
-  written > (trip.starts else trip.checkpoints[0]) and trip.is_sign_off_phrase(text)
+  written > sign_offs_count_after(trip) and trip.is_sign_off_phrase(text)
 }
 
 // Returns whether there's other text from the sign-off's time or later, going either by when they
