@@ -3,7 +3,7 @@ import error
 import json { Json }
 import time
 import web
-import ./escalation { Acknowledgment, Alarm, Progress }
+import ./escalation { Acknowledgment, Alarm, Fetch, Progress }
 import ./notices { Notice, Topic }
 import ./replies
 import ./trips { Contact, Trip }
@@ -31,12 +31,7 @@ fn readable(moment: Moment) -> Text {
 }
 
 // Returns the alert for the contact whose turn it is, or for the stand-in who is being tried.
-pub fn compose(
-  trip: Trip,
-  progress: Progress,
-  alarm: Alarm,
-  has_checked_messages: Bool,
-) -> AddressedText {
+pub fn compose(trip: Trip, progress: Progress, alarm: Alarm, fetch: Fetch) -> AddressedText {
   claim result.to == trip.contacts[(alarm.turn.number + alarm.turn.ahead) % trip.contacts.size]
   claim result.text.starts_with(
     "{trip.hiker} is overdue on the trip {trip.id}, and was due to check in at "
@@ -51,7 +46,7 @@ pub fn compose(
     text.add(" No message from them has been seen.")
   }
 
-  if not has_checked_messages {
+  if fetch is :not_fetched {
     text.add(" The satellite service can't be reached, so there may be a newer message.")
   }
 
@@ -60,10 +55,10 @@ pub fn compose(
 }
 
 // A message from before the trip makes no difference to an alert.
-pub proof fn quotes_no_stranger(trip: Trip, progress: Progress, alarm: Alarm, has_checked: Bool) {
+pub proof fn quotes_no_stranger(trip: Trip, progress: Progress, alarm: Alarm, fetch: Fetch) {
   require trip.starts is some(start) and progress.last_written is some(written) and written <= start
-  claim compose(trip, progress, alarm, has_checked)
-    == compose(trip, Progress { ..progress, last_written: none }, alarm, has_checked)
+  claim compose(trip, progress, alarm, fetch)
+    == compose(trip, Progress { ..progress, last_written: none }, alarm, fetch)
 
   unheard = Progress { ..progress, last_written: none }
   prove progress.overdue_since(trip, alarm) == unheard.overdue_since(trip, alarm)

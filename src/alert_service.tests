@@ -9,7 +9,7 @@ fn service() -> AlertService {
 }
 
 fn send_second() -> Receipt {
-  alert = compose(ridge(), Progress {}, second_turn(), has_checked_messages: true)
+  alert = compose(ridge(), Progress {}, second_turn(), :fetched)
   service().send(ridge(), second_turn(), alert)
 }
 
@@ -27,7 +27,7 @@ test "an alert is named by its trip, its checkpoint and its turn" {
 
 test "an alert says what's known of the hiker, and what isn't" {
   progress = Progress { last_written: at("13:05") }
-  expect compose(ridge(), progress, second_turn(), has_checked_messages: false).text
+  expect compose(ridge(), progress, second_turn(), :not_fetched).text
     == "Hana is overdue on the trip ridge, and was due to check in at 14:00 UTC on 2027-03-01. "
       + "Their last message was written at 13:05 UTC on 2027-03-01. "
       + "The satellite service can't be reached, so there may be a newer message. "

@@ -130,7 +130,7 @@ test "an acknowledgment ends the alarm, and the next missed checkpoint raises a 
 test "an acknowledgment covers every checkpoint that had been missed by then" {
   var progress = alarmed()
   expect progress.hear_ann("14:30", now: "14:31") == :acknowledged("Ann")
-  expect progress.is_finished(ridge(), at("14:31"), has_fetched: false)
+  expect progress.is_finished(ridge(), at("14:31"), :not_fetched)
 }
 
 test "an acknowledgment that's heard late, or misdated, covers no more than that" {
@@ -147,10 +147,10 @@ test "messages are awaited from each checkpoint until it's met, and the last one
 
   _ = progress.tick("12:10", ["12:05"])
   expect not progress.awaits_check_in(ridge(), at("13:59"))
-  expect not progress.is_finished(ridge(), at("13:59"), has_fetched: true)
+  expect not progress.is_finished(ridge(), at("13:59"), :fetched)
 
   _ = progress.tick("14:10", ["14:05"])
-  expect progress.is_finished(ridge(), at("14:10"), has_fetched: false)
+  expect progress.is_finished(ridge(), at("14:10"), :not_fetched)
 }
 
 // ## Moving down the list
@@ -229,7 +229,7 @@ fn Progress.fetch(edit self, now: Str, messages: [Message] = []) -> Change? {
 // Returns whether these messages, fetched at 12:30, leave nothing to watch for by the evening.
 fn is_ended_by(messages: [Message], trip: Trip = agreed()) -> Bool {
   progress = Progress {}.advanced(trip, News { messages }, at("12:30"), 15m)
-  progress.is_finished(trip, at("18:00"), has_fetched: true)
+  progress.is_finished(trip, at("18:00"), :fetched)
 }
 
 test "a sign-off cancels the checkpoints from when it was written, even if they've come since" {
@@ -237,7 +237,7 @@ test "a sign-off cancels the checkpoints from when it was written, even if they'
   sign_off = said("trip over", each("06:01", "12:00", "13:00"))
   expect progress.fetch(each("13:00", "14:10", "23:00"), [sign_off]) is none
   expect progress.fetch("23:30") is none
-  expect progress.is_finished(agreed(), at("23:30"), has_fetched: true)
+  expect progress.is_finished(agreed(), at("23:30"), :fetched)
 }
 
 test "messages are awaited from the first canceled checkpoint, until its grace period is over" {
@@ -245,9 +245,9 @@ test "messages are awaited from the first canceled checkpoint, until its grace p
   _ = progress.fetch("13:00", [said("Trip over", "13:00")])
   expect not progress.awaits_check_in(agreed(), at("13:59"))
   expect progress.awaits_check_in(agreed(), at("14:00"))
-  expect not progress.is_finished(agreed(), at("14:30") - 1ms, has_fetched: true)
-  expect not progress.is_finished(agreed(), at("14:30"), has_fetched: false)
-  expect progress.is_finished(agreed(), at("14:30"), has_fetched: true)
+  expect not progress.is_finished(agreed(), at("14:30") - 1ms, :fetched)
+  expect not progress.is_finished(agreed(), at("14:30"), :not_fetched)
+  expect progress.is_finished(agreed(), at("14:30"), :fetched)
 }
 
 test "they're given up on 72 hours after the last checkpoint, but never within that grace period" {
@@ -256,8 +256,8 @@ test "they're given up on 72 hours after the last checkpoint, but never within t
   news = News { messages: [said("Trip over", "13:00")] }
   progress = Progress {}.advanced(trip, news, at("13:00"), 15m)
   expect progress.awaits_check_in(trip, limit - 1ms) and not progress.awaits_check_in(trip, limit)
-  expect not progress.is_finished(trip, limit - 1ms, has_fetched: false)
-  expect progress.is_finished(trip, limit, has_fetched: false)
+  expect not progress.is_finished(trip, limit - 1ms, :not_fetched)
+  expect progress.is_finished(trip, limit, :not_fetched)
 }
 
 test "a sign-off is judged by its whole text, and not by what an all-clear would quote" {

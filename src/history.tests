@@ -53,5 +53,5 @@ test "a history still owes an all-clear after a restart, until the service takes
   notice = history.memory.progress.notice(trip, at("12:40")) else panic("no notice is due")
   history.notify(notice, [1])
   expect history.untold.is_empty()
-    and history.memory.progress.is_finished(trip, at("12:40"), has_fetched: false)
+    and history.memory.progress.is_finished(trip, at("12:40"), :not_fetched)
 }

@@ -8,7 +8,7 @@ import tasks
 import unix
 import web
 import ./alert_service { AlertService }
-import ./escalation { Acknowledgment, Alarm, Change, News, Progress }
+import ./escalation { Acknowledgment, Alarm, Change, Fetch, News, Progress }
 import ./message_service { Inbox, MessageService }
 import ./notices { Notice }
 import ./pauses { Holds, Pause }
@@ -159,8 +159,8 @@ fn Watcher.watch(self, id: Str) {
   claim before Watcher.tend(_, _, began_at) { Clock.now returned began_at }
   claim before Watcher.mark_ended(_, ended) {
     ended == id
-      and last Watcher.tend(_, left, began_at) returned has_fetched
-      and left.progress.is_finished(left.trip, began_at, has_fetched)
+      and last Watcher.tend(_, left, began_at) returned fetch
+      and left.progress.is_finished(left.trip, began_at, fetch)
   }
 
   if @was_ended(id) { return }  // It may have ended since the scan listed it.
@@ -170,18 +170,17 @@ fn Watcher.watch(self, id: Str) {
   log(id, "watching")
   while not @was_ended(id) {
     now = Clock.now()
-    has_fetched = @tend(edit tracked, now)
-    if tracked.progress.is_finished(trip, now, has_fetched) and @mark_ended(id) { break }
+    fetch = @tend(edit tracked, now)
+    if tracked.progress.is_finished(trip, now, fetch) and @mark_ended(id) { break }
     if tasks.sleep(@poll) is not :woke { return }
   }
 
   log(id, "ended")
 }
 
-// Does all that's due in one round: first the news and alerts, and then the notices. Returns
-// whether the rules were given the hiker's messages.
-fn Watcher.tend(self, edit tracked: Tracked, began_at: Moment) -> Bool {
-  claim result == (Watcher.run_round returned true)
+// Does all that's due in one round: first the news and alerts, and then the notices.
+fn Watcher.tend(self, edit tracked: Tracked, began_at: Moment) -> Fetch {
+  claim (result is :fetched) == (Watcher.run_round returned :fetched)
 
   // Each part starts from what the one before it left, and nothing else changes the progress.
   claim Watcher.run_round.calls.size <= 1 and Watcher.notify.calls.size == 1
@@ -211,12 +210,12 @@ fn Watcher.tend(self, edit tracked: Tracked, began_at: Moment) -> Bool {
 
   awaits_news = tracked.progress.awaits_check_in(tracked.trip, began_at)
     and not @was_confirmed_safe(tracked.trip.id)
-  has_fetched = if awaits_news { @run_round(edit tracked) } else { false }
+  fetch = if awaits_news { @run_round(edit tracked) } else { Fetch.not_fetched }
 
   @review_notices(edit tracked)
   @save(edit tracked)
   @notify(edit tracked)
-  has_fetched
+  fetch
 }
 
 // If there's no telling, it's safer to go on watching.
@@ -302,9 +301,9 @@ fn Watcher.save(self, edit tracked: Tracked) {
 
 // Always asks for news first, so that no alert goes out that a waiting message would have spared.
 // If a service can't be reached, the round goes on without it, since silence has to raise the
-// alarm. Returns whether the rules were given the hiker's messages.
-fn Watcher.run_round(self, edit tracked: Tracked) -> Bool {
-  claim result == (Watcher.decide called and Watcher.check_messages returned some(_))
+// alarm.
+fn Watcher.run_round(self, edit tracked: Tracked) -> Fetch {
+  claim (result is :fetched) == (Watcher.decide called and Watcher.check_messages returned some(_))
 
   // Unless the worker is stopping, the rules are applied once, to what the services have just said.
   claim Watcher.decide.calls.size <= 1
@@ -338,14 +337,12 @@ fn Watcher.run_round(self, edit tracked: Tracked) -> Bool {
     () => @check_messages(trip, tracked.progress),
     () => @check_alarm(trip, tracked.progress),
   )
-  if is_stopping() { return false }
+  if is_stopping() { return :not_fetched }
 
+  fetch: Fetch = if inbox is none { :not_fetched } else { :fetched }
   @decide(edit tracked, News { messages: inbox?.messages else [], acknowledgment })
-  if tracked.progress.owed_alert() is not none {
-    @alert(edit tracked, has_checked_messages: inbox is not none)
-  }
-
-  inbox is not none
+  if tracked.progress.owed_alert() is not none { @alert(edit tracked, fetch) }
+  fetch
 }
 
 // Applies the rules to the news, as of this moment.
@@ -368,13 +365,13 @@ fn Watcher.decide(self, edit tracked: Tracked, news: News) {
 }
 
 // Tries the alert that's owed, and then stand-ins for as long as the rules say to go on.
-fn Watcher.alert(self, edit tracked: Tracked, has_checked_messages: Bool) {
+fn Watcher.alert(self, edit tracked: Tracked, fetch: Fetch) {
   require tracked.progress.owed_alert() is not none
 
   // It starts with the alert that's owed, and goes down the list one contact at a time, trying none
   // twice. Each try starts from where the last one left the progress.
-  claim before Watcher.try_contact(_, given, has_checked) {
-    has_checked == has_checked_messages
+  claim before Watcher.try_contact(_, given, given_fetch) {
+    given_fetch == fetch
       and if Watcher.try_contact called {
         last Watcher.try_contact(_, left) returned true and given == left
       } else {
@@ -392,7 +389,7 @@ fn Watcher.alert(self, edit tracked: Tracked, has_checked_messages: Bool) {
     invariant tracked.progress.alarm is some(alarm)
       and Watcher.try_contact.calls.size <= min(alarm.turn.ahead, tracked.trip.contacts.size - 1)
 
-    if not @try_contact(edit tracked, has_checked_messages) { break }
+    if not @try_contact(edit tracked, fetch) { break }
   }
 
   alarm = tracked.progress.alarm else panic("no try ends an alarm")
@@ -400,7 +397,7 @@ fn Watcher.alert(self, edit tracked: Tracked, has_checked_messages: Bool) {
 }
 
 // Tries the alert that's owed, and returns whether to go on to a stand-in.
-fn Watcher.try_contact(self, edit tracked: Tracked, has_checked_messages: Bool) -> Bool {
+fn Watcher.try_contact(self, edit tracked: Tracked, fetch: Fetch) -> Bool {
   require tracked.progress.owed_alert() is not none
 
   // It makes one try, at that alert, once it has tried to save what a stop during it would leave.
@@ -408,7 +405,7 @@ fn Watcher.try_contact(self, edit tracked: Tracked, has_checked_messages: Bool) 
   claim before Watcher.deliver(_, trip, alarm, alert) {
     trip == old tracked.trip
       and alarm == old tracked.progress.alarm
-      and alert == alert_service.compose(trip, old tracked.progress, alarm, has_checked_messages)
+      and alert == alert_service.compose(trip, old tracked.progress, alarm, fetch)
       and any Watcher.save(_, kept) returned _ {
         kept.progress == (old tracked.progress).recorded(trip, :interrupted)
       }
@@ -430,7 +427,7 @@ fn Watcher.try_contact(self, edit tracked: Tracked, has_checked_messages: Bool) 
   tracked.progress = untried
 
   alarm = tracked.progress.alarm else panic("no alert is owed")
-  alert = alert_service.compose(trip, tracked.progress, alarm, has_checked_messages)
+  alert = alert_service.compose(trip, tracked.progress, alarm, fetch)
   tracked.progress.record(trip, @deliver(trip, alarm, alert))
 }
 

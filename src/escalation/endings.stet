@@ -24,7 +24,7 @@ pub fn Progress.awaits_check_in(self, trip: Trip, now: Moment) -> Bool {
         or (any due in trip.checkpoints { due <= now and is_expected(self, due) })
         or (@notices.uncleared.size > 0 and any due in trip.checkpoints { now - due < 72h })
         or ((any due in trip.checkpoints { due <= now and is_open(self, due) })
-          and not has_had_time_to_undo(self, trip, now, has_fetched: false))))
+          and not has_had_time_to_undo(self, trip, now, :not_fetched))))
 
   if @is_safe { return false }
   @alarm is not none
@@ -34,8 +34,8 @@ pub fn Progress.awaits_check_in(self, trip: Trip, now: Moment) -> Bool {
 }
 
 // Returns whether there's nothing left to watch for, or to tell anyone, after a round that began at
-// `now`. `has_fetched` is whether that round got the hiker's messages.
-pub fn Progress.is_finished(self, trip: Trip, now: Moment, has_fetched: Bool) -> Bool {
+// `now`.
+pub fn Progress.is_finished(self, trip: Trip, now: Moment, fetch: Fetch) -> Bool {
   // A hiker is never dropped during an alarm, while there's a checkpoint that they could miss, or
   // while a notice is owed. Once they're confirmed safe, only the all-clears matter.
   claim result
@@ -43,12 +43,12 @@ pub fn Progress.is_finished(self, trip: Trip, now: Moment, has_fetched: Bool) ->
       and (@is_safe
         or (@alarm is none
           and (every due in trip.checkpoints { not is_expected(self, due) })
-          and has_had_time_to_undo(self, trip, now, has_fetched)
+          and has_had_time_to_undo(self, trip, now, fetch)
           and (@notices.taken_by is none or @notices.awaiting_taken.is_empty()))))
 
   if @is_safe { return @notices.uncleared.is_empty() }
   if @may_alert(trip) or @notices.is_any_owed() { return false }
 
   canceled = @next_checkpoint(trip) else return true
-  (has_fetched and now >= canceled + trip.grace()) or is_past_undoing(trip, canceled, now)
+  (fetch is :fetched and now >= canceled + trip.grace()) or is_past_undoing(trip, canceled, now)
 }

@@ -4,6 +4,9 @@ part of escalation
 // `written_at` is by the hiker's device, and `received_at` by the message service.
 pub data Message is Json { written_at: Moment, received_at: Moment, text: Text = "" }
 
+// Whether a round got the hiker's messages from the service, even if there were none.
+pub type Fetch = fetched | not_fetched
+
 // How fast a device's clock may be. If it's out by more, there's no telling when it wrote anything.
 const max_clock_lead = 2m
 

@@ -93,16 +93,11 @@ spec fn is_expected(progress: Progress, due: Moment) -> Bool {
 
 // No checkpoint is open, or the first one's grace period is over, and either the messages have been
 // fetched since or it's 72 hours after the last checkpoint.
-spec fn has_had_time_to_undo(
-  progress: Progress,
-  trip: Trip,
-  now: Moment,
-  has_fetched: Bool,
-) -> Bool {
+spec fn has_had_time_to_undo(progress: Progress, trip: Trip, now: Moment, fetch: Fetch) -> Bool {
   (every due in trip.checkpoints { not is_open(progress, due) })
     or ((any due in trip.checkpoints {
       is_open(progress, due) and now >= due + 1m * trip.grace_minutes
-    }) and (has_fetched or every due in trip.checkpoints { now - due >= 72h }))
+    }) and (fetch is :fetched or every due in trip.checkpoints { now - due >= 72h }))
 }
 
 // This holds of a new trip, and every round keeps it.
