@@ -8,9 +8,25 @@ fn is_long_over(trip: Trip, now: Moment) -> Bool {
   trip.checkpoints.all(due => now - due >= max_wait_for_message)
 }
 
-// Returns whether to give up on the messages that could bring back this canceled checkpoint.
-fn is_past_undoing(trip: Trip, canceled: Moment, now: Moment) -> Bool {
-  is_long_over(trip, now) and now >= canceled + trip.grace()
+// A sign-off doesn't end its trip at once, since a message that undoes it may be on its way. The
+// trip goes through these stages first, which are timed by its next checkpoint.
+table SignOffStage  | awaits_messages: Bool | ends_if_fetched: Bool | ends_unfetched: Bool {
+  before_checkpoint | false                 | false                 | false
+  in_grace_period   | true                  | false                 | false
+  needs_last_fetch  | true                  | true                  | false
+  past_undoing      | false                 | true                  | true
+  nothing_to_undo   | false                 | true                  | true  // The next checkpoint isn't canceled, or there's none.
+}
+
+fn Progress.sign_off_stage(self, trip: Trip, now: Moment) -> SignOffStage {
+  match @next_checkpoint(trip) {
+    none => :nothing_to_undo
+    some(due) if not @is_canceled(due) => :nothing_to_undo
+    some(due) if now < due => :before_checkpoint
+    some(due) if now < due + trip.grace() => :in_grace_period
+    some(_) if not is_long_over(trip, now) => :needs_last_fetch
+    some(_) => :past_undoing
+  }
 }
 
 // Returns whether the hiker's messages could make a difference now.
@@ -30,7 +46,7 @@ pub fn Progress.awaits_check_in(self, trip: Trip, now: Moment) -> Bool {
   @alarm is not none
     or trip.checkpoints.any(due => due <= now and @could_raise_alarm(due))
     or (not @notices.uncleared.is_empty() and not is_long_over(trip, now))
-    or (@next_checkpoint(trip) is some(due) and due <= now and not is_past_undoing(trip, due, now))
+    or @sign_off_stage(trip, now).awaits_messages
 }
 
 // Returns whether there's nothing left to watch for, or to tell anyone, after a round that began at
@@ -49,6 +65,6 @@ pub fn Progress.is_finished(self, trip: Trip, now: Moment, fetch: Fetch) -> Bool
   if @is_safe { return @notices.uncleared.is_empty() }
   if @may_alert(trip) or @notices.is_any_owed() { return false }
 
-  canceled = @next_checkpoint(trip) else return true
-  (fetch is :fetched and now >= canceled + trip.grace()) or is_past_undoing(trip, canceled, now)
+  stage = @sign_off_stage(trip, now)
+  if fetch is :fetched { stage.ends_if_fetched } else { stage.ends_unfetched }
 }
