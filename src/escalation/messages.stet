@@ -26,9 +26,48 @@ fn Progress.hear(edit self, trip: Trip, messages: [Message], now: Moment) {
     signed_off_at: @signed_off_at,
   }
 
+  // The device is only ever credited with a message that it wrote, and none is forgotten.
   claim every time: Moment { @has_met(time) == wrote_after(old self, messages, now, time) }
+  claim every time: Moment {
+    (@last_written is some(written) and written > time)
+      == wrote_after(old self, messages, now, time)
+  }
+
+  // The text that's kept is the newest message's own.
   claim has_own_text(self, old self, messages)
+
+  // The newest message signs off if it's this hiker's, and all that's been listed from that moment
+  // on, or from its date on, is the phrase. That stands until another text is.
   claim @signed_off_at == standing_sign_off(self, old self, trip, messages)
+
+  // A hiker is still watched if the device's own dates don't show that the phrase came last.
+  claim if @signed_off_at is some(since) {
+    every other in messages {
+      trip.is_sign_off_phrase(other.text)
+        or (trip.starts is some(start) and other.received_at <= start)
+        or other.written_at < since
+        or any phrase in messages {
+          trip.is_sign_off_phrase(phrase.text) and phrase.written_at > other.written_at
+        }
+    }
+  }
+
+  // Nothing but the agreed phrase cancels a checkpoint, and never from before the trip.
+  claim every due in trip.checkpoints {
+    if is_signed_off_by(self, due) and not is_signed_off_by(old self, due) {
+      any message in messages {
+        trip.is_sign_off_phrase(message.text)
+          and message.written_at > (trip.starts else trip.checkpoints[0])
+      }
+    }
+  }
+
+  // What the service had received by a checkpoint's time never meets it, whatever its date.
+  claim every due in trip.checkpoints {
+    if @has_met(due) and not (old self).has_met(due) {
+      any message in messages { message.received_at > due }
+    }
+  }
 
   for message in messages {
     invariant if @last_written == old @last_written {

@@ -25,6 +25,27 @@ pub fn Progress.without_stale_notices(self, trip: Trip, now: Moment) -> Progress
   after
 }
 
+// The messages are heard first. Then an alarm may be raised, or the one under way may end or move
+// on.
+spec fn after_each_step(
+  was: Progress,
+  trip: Trip,
+  news: News,
+  now: Moment,
+  wait: Duration,
+) -> Progress {
+  var after = copy was
+  after.hear(trip, news.messages, now)
+  if was.alarm is none {
+    _ = after.raise_alarm(trip, now)
+  } else {
+    _ = after.end_alarm(trip, news.acknowledgment, now)
+    if after.alarm is not none { _ = after.move_on(now, wait) }
+  }
+
+  after
+}
+
 // ## Terms that share no code with the rules
 
 spec fn wrote_after(was: Progress, messages: [Message], now: Moment, time: Moment) -> Bool {
