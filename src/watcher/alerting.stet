@@ -43,8 +43,8 @@ fn Watcher.try_contact(self, edit tracked: Tracked, fetch: Fetch) -> Bool {
     trip == old tracked.trip
       and alarm == old tracked.progress.alarm
       and alert == alert_service.compose(trip, old tracked.progress, alarm, fetch)
-      and any Watcher.save(_, kept) returned _ {
-        kept.progress == (old tracked.progress).recorded(trip, :interrupted)
+      and any Watcher.save(_, id, progress) returned _ {
+        id == trip.id and progress == (old tracked.progress).recorded(trip, :interrupted)
       }
   }
 
@@ -58,10 +58,9 @@ fn Watcher.try_contact(self, edit tracked: Tracked, fetch: Fetch) -> Bool {
   // off could still keep it from being raised again. If it forgot a stand-in, someone else could be
   // alerted in their time. And if it forgot that this contact may be reached, they'd get no notice.
   trip = tracked.trip
-  untried = tracked.progress
-  tracked.progress = untried.recorded(trip, :interrupted)
-  @save(edit tracked)
-  tracked.progress = untried
+  var if_stopped = copy tracked.progress
+  _ = if_stopped.record(trip, :interrupted)
+  @save(trip.id, if_stopped, edit tracked.on_disk)
 
   alarm = tracked.progress.alarm else panic("no alert is owed")
   alert = alert_service.compose(trip, tracked.progress, alarm, fetch)

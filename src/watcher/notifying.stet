@@ -47,7 +47,9 @@ fn Watcher.notify(self, edit tracked: Tracked) {
   }
 
   // What has been settled is saved, or at least tried, and nobody is added.
-  claim tracked == old tracked or (last Watcher.save(_, kept) returned _ and kept == tracked)
+  claim tracked == old tracked
+    or (last Watcher.save(_, id, progress, on_disk) returned _
+      and (id, progress, on_disk) == (tracked.trip.id, tracked.progress, tracked.on_disk))
   claim every contact in tracked.progress.notices.uncleared {
     (old tracked.progress.notices.uncleared).has(contact)
   }
@@ -68,7 +70,7 @@ fn Watcher.notify(self, edit tracked: Tracked) {
   settled = outcomes.filter_map(outcome => outcome)
   if settled.is_empty() { return }
   tracked.progress.notices.settle(notice.topic, settled)
-  @save(edit tracked)
+  @save(tracked.trip.id, tracked.progress, edit tracked.on_disk)
 }
 
 // Tries one contact's notice, and returns whether it's no longer owed.

@@ -1,8 +1,8 @@
 // A trip's task, which runs its rounds until it ends.
 part of watcher
 
-// `saved` is the progress that's on the disk.
-type Tracked { trip: Trip, progress: Progress, saved: Progress }
+// `on_disk` is the progress that was last saved or loaded.
+type Tracked { trip: Trip, progress: Progress, on_disk: Progress }
 
 fn Watcher.watch(self, id: Str) {
   // The first round begins from the progress that was loaded, and each other where the last ended.
@@ -41,7 +41,7 @@ fn Watcher.watch(self, id: Str) {
   if @was_ended(id) { return }  // It may have ended since the scan listed it.
   trip = @store.trip(id)
   progress = @load_progress(id, trip.contacts.size)?.upgraded(trip) else return
-  var tracked = Tracked { trip, progress, saved: progress }
+  var tracked = Tracked { trip, progress, on_disk: progress }
   log(id, "watching")
   while not @was_ended(id) {
     now = Clock.now()
@@ -81,14 +81,17 @@ fn Watcher.tend(self, edit tracked: Tracked, began_at: Moment) -> Fetch {
   }
 
   // What changed is saved, or at least tried, before anyone is told and before the next round.
-  claim before Watcher.notify(_, given) { last Watcher.save(_, kept) returned _ and kept == given }
+  claim before Watcher.notify(_, given) {
+    last Watcher.save(_, id, progress, on_disk) returned _
+      and (id, progress, on_disk) == (given.trip.id, given.progress, given.on_disk)
+  }
 
   awaits_news = tracked.progress.awaits_check_in(tracked.trip, began_at)
     and not @was_confirmed_safe(tracked.trip.id)
   fetch = if awaits_news { @run_round(edit tracked) } else { Fetch.not_fetched }
 
   @review_notices(edit tracked)
-  @save(edit tracked)
+  @save(tracked.trip.id, tracked.progress, edit tracked.on_disk)
   @notify(edit tracked)
   fetch
 }

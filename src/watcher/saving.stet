@@ -30,26 +30,20 @@ fn Watcher.load_progress(self, id: Str, contact_count: Size) -> Progress? {
   }
 }
 
-// A failing disk mustn't silence an alarm, so the trip goes on, and each round tries the save
-// again.
-fn Watcher.save(self, edit tracked: Tracked) {
-  claim tracked.trip == old tracked.trip and tracked.progress == old tracked.progress
-
+// Saves the progress, unless it's what is `on_disk` already. A failing disk mustn't silence an
+// alarm, so the trip goes on, and each round tries the save again.
+fn Watcher.save(self, id: Str, progress: Progress, edit on_disk: Progress) {
   // The progress is saved unless the write fails, and only counts as saved if the store took it.
-  claim before Store.save_progress(_, id, progress) {
-    id == old tracked.trip.id and progress == old tracked.progress
+  claim before Store.save_progress(_, saved_id, saved) { saved_id == id and saved == progress }
+  claim on_disk == if Store.save_progress returned _ { progress } else { old on_disk }
+  claim on_disk == progress or write failed _
+
+  if progress == on_disk { return }
+  write(() => @store.save_progress(id, progress)) catch e {
+    return log(id, "can't save its progress: {e}")
   }
 
-  claim tracked.saved
-    == if Store.save_progress returned _ { tracked.progress } else { old tracked.saved }
-  claim tracked.saved == tracked.progress or write failed _
-
-  if tracked.progress == tracked.saved { return }
-  write(() => @store.save_progress(tracked.trip.id, tracked.progress)) catch e {
-    return log(tracked.trip.id, "can't save its progress: {e}")
-  }
-
-  tracked.saved = tracked.progress
+  on_disk = progress
 }
 
 // ## How a trip has ended
