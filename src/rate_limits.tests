@@ -99,6 +99,21 @@ test "no other failure pauses them, and nor does a 429 for a notice or for messa
   expect longest_gap(broken, status) < 31s
 }
 
+test "a call that gets a 429 is logged, and then so is the pause" {
+  contacts: List<Contact> = [Contact { name: "Ann Lee", address: "sms:ridge-Ann" }]
+  with_trips([Trip { ..overdue_at("ridge", at("09:00")), contacts }], () => {
+    (broken, failure) =
+      each(("ridge-Ann", `can't alert "Ann Lee"`), ("ridge", "can't collect acknowledgments"))
+    Peers.broken[broken] = FakeResponse { status: 429 }
+    worker = start_command("watch")
+    wait(1m)
+    log = worker.stderr()
+    lines = log.lines()
+    pause = lines.find("pausing notices, since the alert service is busy") else panic("no pause")
+    expect lines[pause - 1].starts_with("trip ridge: {failure}: ")
+  })
+}
+
 test "a pause also stops the notices that were already waiting in line" {
   with_trips([overdue_at("ridge", at("09:01"))], () => {
     add_found_hiker("gorge", 60)

@@ -106,9 +106,12 @@ fn Watcher.deliver(self, trip: Trip, alarm: Alarm, alert: alert_service.Addresse
     }
   }
 
-  receipt = semaphore.with_permit(AlertCalls, () => @alerts.send(trip, alarm, alert)) catch e {
-    log_failure(trip, "can't alert {alert.to.name}: {e}")
-    if e is error.Error { code: "429", .. } { @pause_notices() }
+  receipt = @call_alert_service(
+    trip,
+    "alert {alert.to.name}",
+    queue_time: forever,
+    call: () => @alerts.send(trip, alarm, alert),
+  ) catch _ {
     return if is_stopping() { :interrupted } else { :failed }
   }
 

@@ -25,3 +25,19 @@ fn max_open_files() -> Size {
     Process.resource_limit(:files) else fail error.other("can't read the limit on open files")
   max_files
 }
+
+// Makes an alert's call, or one for acknowledgments, once there's room for it. A failure is logged
+// before it's passed on. A 429 means that the service's own limit is reached, so notices give way.
+fn Watcher.call_alert_service<R>(
+  self,
+  trip: Trip,
+  purpose: LogLine,
+  queue_time: Duration,
+  call: fn() -> R fails error.Error,
+) -> R {
+  semaphore.with_permit(AlertCalls, queue_time, call) catch e {
+    log_failure(trip, "can't {purpose}: {e}")
+    if e is error.Error { code: "429", .. } { @pause_notices() }
+    fail e
+  }
+}

@@ -134,13 +134,12 @@ fn Watcher.check_alarm(self, trip: Trip, progress: Progress) -> Acknowledgment? 
     == any AlertService.acknowledgment failed e { e.code == "429" }
 
   alarm = try progress.alarm
-  semaphore.with_permit(
-    AlertCalls,
+  @call_alert_service(
+    trip,
+    "collect acknowledgments",
     max_queue_time,
     () => @alerts.acknowledgment(trip, alarm),
-  ) catch e {
-    log_failure(trip, "can't collect acknowledgments: {e}")
-    if e is error.Error { code: "429", .. } { @pause_notices() }
+  ) catch _ {
     none
   }
 }
