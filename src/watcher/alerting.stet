@@ -94,12 +94,8 @@ fn Watcher.deliver(self, trip: Trip, alarm: Alarm, alert: alert_service.Addresse
   // A 429 pauses the notices, and nothing else does.
   claim (Watcher.pause_notices called) == any AlertService.send failed e { e.code == "429" }
 
-  // Whatever the service says, none of their time to answer is spent before the checkpoint, unless
-  // the clock has been set back to before it.
-  claim if result is :accepted(at) { at >= alarm.missed or Clock.now returned at }
-
   // Their time to answer runs from when the service says that it accepted the alert, or from now if
-  // that's before the checkpoint.
+  // that's before the checkpoint. So no age can spend any of it before the checkpoint.
   claim after AlertService.send returned :accepted(age) {
     any Clock.now returned now {
       result == :accepted(if now - age >= alarm.missed { now - age } else { now })
