@@ -23,18 +23,13 @@ fn with_two_alerted(checkpoints: [Str], scene: fn(HostProcess)) {
   })
 }
 
-fn hana_says(text: Str, written: Str, arrives: Str) {
-  Peers.message_text = text
-  Peers.hiker_writes("ridge", written, arrives)
-}
-
 fn alarm_at(checkpoint: Str) -> Text { "ridge_{at(checkpoint).ms()}" }
 
 // ## The all-clear
 
 test "those who were alerted get an all-clear, and then the trip ends" {
   with_two_alerted(["12:00"], _ => {
-    hana_says("Slow going, all fine", "12:10", arrives: "12:50")
+    Peers.hiker_writes("ridge", "12:10", arrives: "12:50", text: "Slow going, all fine")
     wait_until("12:52")
     expect Peers.notice_timeline() == ["12:50 ridge-Ann clear-0", "12:50 ridge-Bo clear-1"]
     expect Peers.notices.all(sent => sent.text == slow_going and sent.alarm == alarm_at("12:00"))
@@ -45,7 +40,7 @@ test "those who were alerted get an all-clear, and then the trip ends" {
 test "all-clears that fail are tried in every round, and sent after a restart with the same text" {
   with_two_alerted(["12:00"], worker => {
     for to in ["ridge-Ann", "ridge-Bo"] { Peers.broken_notices[to] = FakeResponse { status: 500 } }
-    hana_says("Slow going, all fine", "12:10", arrives: "12:50")
+    Peers.hiker_writes("ridge", "12:10", arrives: "12:50", text: "Slow going, all fine")
     wait_until("12:55")
     expect Peers.notice_tries.size == 20 and not has_ended("ridge")
 
@@ -61,8 +56,8 @@ test "a refused all-clear is dropped, and one that's tried again gives the newes
   with_two_alerted(["12:00"], _ => {
     Peers.broken_notices["ridge-Ann"] = FakeResponse { status: 422 }
     Peers.broken_notices["ridge-Bo"] = FakeResponse { status: 503 }
-    hana_says("Slow going, all fine", "12:10", arrives: "12:50")
-    hana_says("broken leg", "12:52", arrives: "12:53")
+    Peers.hiker_writes("ridge", "12:10", arrives: "12:50", text: "Slow going, all fine")
+    Peers.hiker_writes("ridge", "12:52", arrives: "12:53", text: "broken leg")
     wait_until("12:55")
     Peers.broken_notices.clear()
     wait_until("12:57")
@@ -74,8 +69,8 @@ test "a refused all-clear is dropped, and one that's tried again gives the newes
 test "an all-clear that hangs holds up nobody, and isn't tried while a check-in is owed" {
   with_two_alerted(["12:00", "14:00"], _ => {
     Peers.broken_notices["ridge-Ann"] = FakeResponse { delay_ms: 3_600_000 }
-    hana_says("Slow going, all fine", "12:10", arrives: "12:50")
-    hana_says("", "14:40", arrives: "14:40")
+    Peers.hiker_writes("ridge", "12:10", arrives: "12:50", text: "Slow going, all fine")
+    Peers.hiker_writes("ridge", "14:40", arrives: "14:40")
     wait_until("14:05")
     Peers.broken_notices.clear()
     wait_until("14:42")
@@ -97,8 +92,8 @@ fn bo_acknowledges() {
 test "all who were reached hear of an acknowledgment, and of a check-in that comes hours later" {
   with_two_alerted(["12:00"], _ => {
     bo_acknowledges()
-    hana_says("Setting off", "11:55", arrives: "13:00")
-    hana_says("", "20:00", arrives: "20:00")
+    Peers.hiker_writes("ridge", "11:55", arrives: "13:00", text: "Setting off")
+    Peers.hiker_writes("ridge", "20:00", arrives: "20:00")
     wait_until("13:05")
     move_clock(6h + 54m)
     wait_until("20:02")
@@ -115,8 +110,8 @@ test "all who were reached hear of an acknowledgment, and of a check-in that com
 test "one all-clear covers both alarms, and is named by the second" {
   with_two_alerted(["12:00", "14:00"], _ => {
     bo_acknowledges()
-    hana_says("", "13:00", arrives: "14:10")
-    hana_says("", "14:40", arrives: "14:40")
+    Peers.hiker_writes("ridge", "13:00", arrives: "14:10")
+    Peers.hiker_writes("ridge", "14:40", arrives: "14:40")
     wait_until("14:42")
     expect Peers.timeline()[2..] == ["14:30 ridge-Ann"]
     expect Peers.notice_timeline()
@@ -131,7 +126,7 @@ test "a `taken` that's failing is dropped for good by an all-clear, or by a new 
     Peers.broken_notices["ridge-Bo"] = FakeResponse { status: 500 }
     bo_acknowledges()
     has_written = each(false, true)
-    if has_written { hana_says("", "12:55", arrives: "12:55") }
+    if has_written { Peers.hiker_writes("ridge", "12:55", arrives: "12:55") }
     wait_until(if has_written { "13:05" } else { "13:31" })
     Peers.broken_notices.clear()
     if not has_written { Peers.acknowledge("ridge-Ann", "13:31") }
@@ -180,10 +175,11 @@ test "from 72 hours on, nothing is fetched, and an all-clear that's waiting is d
 test "an all-clear that's only failing outlasts the 72 hours, but quotes nothing from after them" {
   with_two_alerted(["12:00"], _ => {
     Peers.broken_notices["ridge-Ann"] = FakeResponse { status: 500 }
-    hana_says("Slow going, all fine", "12:10", arrives: "12:50")
+    Peers.hiker_writes("ridge", "12:10", arrives: "12:50", text: "Slow going, all fine")
     wait_until("12:52")
     move_clock(72h)
-    Peers.device_sends("ridge", dated: at("12:30") + 72h, arrives: at("12:30") + 72h)
+    too_late = at("12:30") + 72h
+    Peers.device_sends("ridge", dated: too_late, arrives: too_late, text: "Setting off")
     wait(2m)
     expect not has_ended("ridge")
 
@@ -270,7 +266,7 @@ test "a plain end drops the notices that are owed, even once the hiker is safe" 
     Peers.broken_notices["ridge-Ann"] = FakeResponse { status: 500 }
     match each(0..3) {
       0 => bo_acknowledges()
-      1 => hana_says("", "12:10", arrives: "12:50")
+      1 => Peers.hiker_writes("ridge", "12:10", arrives: "12:50")
       else => end_as_safe()
     }
 
@@ -289,7 +285,12 @@ test "an alarm that the last release saved gets its all-clears, whichever way it
       `{"alarm":{"missed":"2027-03-01T08:00:00.000Z",`
         + `"turn":{"number":1,"stage":{"waiting":"2027-03-01T08:55:00.000Z"}}}}`,
     )
-    if each(false, true) { end_as_safe() } else { hana_says("", "08:10", arrives: "08:59") }
+    if each(false, true) {
+      end_as_safe()
+    } else {
+      Peers.hiker_writes("ridge", "08:10", arrives: "08:59")
+    }
+
     _ = start_command("watch")
     wait(1m)
     expect Peers.notice_timeline() == ["09:00 ridge-Ann clear-0", "09:00 ridge-Bo clear-1"]

@@ -10,7 +10,8 @@ with Peers = Services {}
 
 // Runs the scene from 09:05, when every contact of gorge but the last has a notice that hangs.
 // There are 60, and room for two calls at a time, so it takes five minutes to try them all.
-fn with_jammed_line(next_checkpoint: Str, is_all_clear: Bool, others: [Trip], scene: fn()) {
+// The notice is an all-clear if Hana has checked in with a `message`, and otherwise a `taken`.
+fn with_jammed_line(next_checkpoint: Str, message: Str?, others: [Trip], scene: fn()) {
   contacts = List.filled_by(60, i => Contact { name: "C{i}", address: "sms:c{i}" })
   gorge = Trip {
     ..sample_trip("gorge", ["08:00", next_checkpoint], grace_minutes: 1),
@@ -30,8 +31,8 @@ fn with_jammed_line(next_checkpoint: Str, is_all_clear: Bool, others: [Trip], sc
     expect Peers.recipients() == ["c59"]
 
     Peers.broken.clear()
-    if is_all_clear {
-      Peers.hiker_writes("gorge", "09:05", arrives: "09:05")
+    if message is some(text) {
+      Peers.hiker_writes("gorge", "09:05", arrives: "09:05", text: text)
     } else {
       Peers.acknowledge("c59", "09:05")
     }
@@ -41,7 +42,7 @@ fn with_jammed_line(next_checkpoint: Str, is_all_clear: Bool, others: [Trip], sc
 }
 
 test "notices that hang put off no other trip's alert, and the last in line still gets theirs" {
-  with_jammed_line("12:00", each(false, true), [sample_trip("ridge", ["08:37"])], () => {
+  with_jammed_line("12:00", each(none, some("")), [sample_trip("ridge", ["08:37"])], () => {
     wait_until("09:12")
     expect Peers.timeline()[1..] == ["09:07 ridge-Ann"]
     expect Peers.notices.map(sent => sent.to) == ["c59"]
@@ -49,22 +50,20 @@ test "notices that hang put off no other trip's alert, and the last in line stil
 }
 
 test "nor do they put off their own trip's next alarm by more than a minute" {
-  is_all_clear = each(false, true)
-  with_jammed_line("09:07", is_all_clear, [], () => {
+  message: Str? = each(none, some(""))
+  with_jammed_line("09:07", message, [], () => {
     wait_until("09:09")
     expect Peers.timeline()[1..] == ["09:08 c0"]
 
     // An all-clear that was waiting in line isn't tried once the checkpoint has come.
     expect Peers.notice_tries.size > 10
-    expect not is_all_clear or Peers.notice_tries.all(sent => sent.at < at("09:07"))
+    expect message is none or Peers.notice_tries.all(sent => sent.at < at("09:07"))
   })
 }
 
 test "nor the alarm of a hiker who signs off, and then writes again while they wait in line" {
-  Peers.message_text = "Trip over"
-  with_jammed_line("09:07", is_all_clear: true, others: [], () => {
-    Peers.message_text = "going back for the tent"
-    Peers.hiker_writes("gorge", "09:06", arrives: "09:06")
+  with_jammed_line("09:07", message: "Trip over", others: [], () => {
+    Peers.hiker_writes("gorge", "09:06", arrives: "09:06", text: "going back for the tent")
     wait_until("09:09")
     expect Peers.notice_tries[0].text.contains("Trip over")
     expect Peers.timeline()[1..] == ["09:08 c0"]
@@ -72,7 +71,7 @@ test "nor the alarm of a hiker who signs off, and then writes again while they w
 }
 
 test "a notice that's waiting in line isn't tried once the operator has ended the trip" {
-  with_jammed_line("12:00", each(false, true), [], () => {
+  with_jammed_line("12:00", each(none, some("")), [], () => {
     wait_until("09:07")
     expect run_command(each("end gorge", "end gorge --safe")).exit_code == 0
     count = Peers.notice_tries.size
@@ -92,8 +91,7 @@ test "whatever fails, those who were alerted get one all-clear each, and nobody 
     restart()
     expect becomes_true(2m, () => Peers.delivered.size == 2)
     if each(false, true) { Peers.acknowledge("ridge-Ann", "09:01") }
-    Peers.message_text = "All fine"
-    Peers.device_sends("ridge", dated: at("08:10"), arrives: at("09:01") + 20s)
+    Peers.device_sends("ridge", dated: at("08:10"), arrives: at("09:01") + 20s, text: "All fine")
     simulate(() => wait(25s))
 
     restart()

@@ -10,11 +10,11 @@ with Peers = Services {}
 fn from_six(id: Str) -> Trip { Trip { ..sample_trip(id, ["12:00"]), starts: at("06:00") } }
 
 // Gives the trip's device a message at 06:00, and one on each of this many days in earlier months.
-fn add_history(id: Str, days: Int) {
-  Peers.hiker_writes(id, "06:00", arrives: "06:00")
+fn add_history(id: Str, days: Int, text: Str = "") {
+  Peers.hiker_writes(id, "06:00", arrives: "06:00", text: text)
   for day in 0..days {
     written = at("07:15") - 24h * (60 + day)
-    Peers.device_sends(id, dated: written, arrives: written)
+    Peers.device_sends(id, dated: written, arrives: written, text: text)
   }
 }
 
@@ -45,9 +45,9 @@ test "an alert does quote one from just after the start" {
 
 test "17 MB of old messages hide neither a check-in nor a silence" {
   with_trips([from_six("ridge"), from_six("gorge")], () => {
-    Peers.message_text = "x".repeat(100_000)
-    for id in ["ridge", "gorge"] { add_history(id, days: 175) }
-    Peers.hiker_writes("gorge", "12:10", arrives: "12:10")
+    text = "x".repeat(100_000)
+    for id in ["ridge", "gorge"] { add_history(id, days: 175, text: text) }
+    Peers.hiker_writes("gorge", "12:10", arrives: "12:10", text: text)
     watch_past_deadline()
     expect Peers.timeline() == ["12:30 ridge-Ann"]
     expect Peers.text_for("ridge-Ann").contains("No message from them has been seen.")

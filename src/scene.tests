@@ -25,7 +25,6 @@ pub data Delivered {
 
 pub shared data Services {
   messages: List<(Text, Message)> = [],  // Each is hidden until the time that it's received.
-  message_text: Text = "",               // what the messages that are added from now on say
   ignores_written_after: Bool = false,
   tries: List<Text> = [],  // every request to send an alert, as in "ridge-Ann 0"
   delivered: List<Delivered> = [],
@@ -135,14 +134,12 @@ fn Services.accept_notice(edit self, alarm: Str, name: Str, request: PeerRequest
   FakeResponse { delay_ms: @receipt_delay_ms }
 }
 
-pub fn Services.hiker_writes(edit self, trip: Str, written: Str, arrives: Str) {
-  @device_sends(trip, dated: at(written), arrives: at(arrives))
+pub fn Services.hiker_writes(edit self, trip: Str, written: Str, arrives: Str, text: Str = "") {
+  @device_sends(trip, dated: at(written), arrives: at(arrives), text: text)
 }
 
-pub fn Services.device_sends(edit self, trip: Str, dated: Moment, arrives: Moment) {
-  @messages.push(
-    ("{trip}-device", Message { written_at: dated, received_at: arrives, text: @message_text })
-  )
+pub fn Services.device_sends(edit self, trip: Str, dated: Moment, arrives: Moment, text: Str = "") {
+  @messages.push(("{trip}-device", Message { written_at: dated, received_at: arrives, text }))
 }
 
 // The contact answers the last alert that they got. The service keeps an alarm's first answer.

@@ -3,43 +3,28 @@ import time
 import server/scenarios {
   FakeResponse, HostProcess, Peers, checkpoint, move_clock, start_command, wait,
 }
-import ./escalation { Acknowledgment }
 import ./samples { at, sample_trip }
-import ./scene { Services, Stop, half_emoji, has_ended, stop_worker, wait_until_moment, with_trips }
+import ./scene {
+  Services, Stop, half_emoji, has_ended, stop_worker, wait_until, wait_until_moment, with_trips,
+}
 import ./trips { Trip }
 
 with scenarios
 with Peers = Services {}
 
-fn in_july(time_of_day: Str) -> Moment {
-  time.parse("2027-07-10T{time_of_day}:00Z") else panic("not a time of day")
-}
-
-fn wait_until(time_of_day: Str) { wait_until_moment(in_july(time_of_day)) }
-
-fn hana_says(text: Str, written: Str, arrives: Str) {
-  device_sends(text, dated: in_july(written), arrives: in_july(arrives))
-}
-
-fn device_sends(text: Str, dated: Moment, arrives: Moment) {
-  Peers.message_text = text
-  Peers.device_sends("ridge", dated, arrives)
-}
-
 // Runs the scene from just after 11:00.
 fn with_ridge(scene: fn(HostProcess)) {
-  sample = sample_trip("ridge", ["12:00"])
+  sample = sample_trip("ridge", ["12:00", "18:00", "21:00"])
   ridge = Trip {
     ..sample,
     hiker: "Hana Novak",
-    starts: in_july("06:00"),
-    checkpoints: [in_july("12:00"), in_july("18:00"), in_july("21:00")],
+    starts: at("06:00"),
     sign_off: "Trip over",
     contacts: sample.contacts[..2],
   }
 
   with_trips([ridge], () => {
-    move_clock(in_july("11:00") - at("09:00"))
+    move_clock(2h)
     scene(start_command("watch"))
   })
 }
@@ -48,8 +33,8 @@ fn with_ridge(scene: fn(HostProcess)) {
 
 test "a sign-off ends the trip once the next grace period is over, and nobody hears of it" {
   with_ridge(first => {
-    hana_says("At the col", "12:05", arrives: "12:05")
-    hana_says(" TRIP OVER ", "15:00", arrives: "15:00")
+    Peers.hiker_writes("ridge", "12:05", arrives: "12:05", text: "At the col")
+    Peers.hiker_writes("ridge", "15:00", arrives: "15:00", text: " TRIP OVER ")
     var worker = first
     if each(false, true) {
       wait_until("16:00")
@@ -64,7 +49,8 @@ test "a sign-off ends the trip once the next grace period is over, and nobody he
     wait_until("18:31")
     expect has_ended("ridge") and worker.stderr().count("trip ridge: signed off") == 1
 
-    hana_says("going back for the tent", "18:32", arrives: "18:32")  // This reopens nothing.
+    // This reopens nothing.
+    Peers.hiker_writes("ridge", "18:32", arrives: "18:32", text: "going back for the tent")
     wait_until("21:35")
     expect Peers.tries.is_empty() and Peers.notice_tries.is_empty()
   })
@@ -72,9 +58,9 @@ test "a sign-off ends the trip once the next grace period is over, and nobody he
 
 test "a text that's only like the phrase cancels nothing" {
   with_ridge(worker => {
-    hana_says("At the col", "12:05", arrives: "12:05")
+    Peers.hiker_writes("ridge", "12:05", arrives: "12:05", text: "At the col")
     text = each("trip over by 6", "Trip over!", "Trip over" + " ".repeat(600) + "but hurt")
-    hana_says(text, "15:00", arrives: "15:00")
+    Peers.hiker_writes("ridge", "15:00", arrives: "15:00", text: text)
     wait_until("18:31")
     expect Peers.timeline() == ["18:30 ridge-Ann"] and not worker.stderr().contains("signed off")
   })
@@ -82,9 +68,9 @@ test "a text that's only like the phrase cancels nothing" {
 
 test "a hiker who has written something else since is still watched" {
   with_ridge(_ => {
-    hana_says("At the col", "12:05", arrives: "12:05")
-    hana_says("going back for the tent", "15:01", arrives: "15:02")
-    hana_says(" TRIP OVER ", "15:00", arrives: "15:02")
+    Peers.hiker_writes("ridge", "12:05", arrives: "12:05", text: "At the col")
+    Peers.hiker_writes("ridge", "15:01", arrives: "15:02", text: "going back for the tent")
+    Peers.hiker_writes("ridge", "15:00", arrives: "15:02", text: " TRIP OVER ")
     wait_until("18:31")
     expect Peers.timeline() == ["18:30 ridge-Ann"]
   })
@@ -95,9 +81,14 @@ test "a hiker who has written something else since is still watched" {
 test "a text that's dated later undoes a sign-off, though a fast clock makes it older or misdated" {
   with_ridge(_ => {
     (signed_off, went_back) = each(("15:02", "15:03"), ("15:03", "15:04"))
-    hana_says("At the col", "12:05", arrives: "12:05")
-    hana_says("Trip over", signed_off, arrives: each("15:10", "18:10"))
-    device_sends("going back", dated: in_july(went_back), arrives: in_july("15:01") + 10s)
+    Peers.hiker_writes("ridge", "12:05", arrives: "12:05", text: "At the col")
+    Peers.hiker_writes("ridge", signed_off, arrives: each("15:10", "18:10"), text: "Trip over")
+    Peers.device_sends(
+      "ridge",
+      dated: at(went_back),
+      arrives: at("15:01") + 10s,
+      text: "going back",
+    )
     wait_until("18:31")
     expect Peers.timeline() == ["18:30 ridge-Ann"]
   })
@@ -110,8 +101,8 @@ test "a text from the sign-off's very moment undoes it, though it arrives in a l
       Peers.broken_notices["ridge-Ann"] = FakeResponse { status: 500 }
     }
 
-    hana_says("Trip over", "12:40", arrives: "12:41")
-    hana_says("going back", "12:40", arrives: "12:45")
+    Peers.hiker_writes("ridge", "12:40", arrives: "12:41", text: "Trip over")
+    Peers.hiker_writes("ridge", "12:40", arrives: "12:45", text: "going back")
     wait_until("12:50")
     Peers.broken_notices.clear()
     wait_until("18:31")
@@ -123,11 +114,16 @@ test "a text from the sign-off's very moment undoes it, though it arrives in a l
 
 test "an older text doesn't undo it, and nor does one that the service had before the trip" {
   with_ridge(_ => {
-    hana_says("At the col", "12:05", arrives: "12:05")
-    hana_says("Trip over", each("15:00", "15:02"), arrives: "15:00")
-    hana_says("nearly down", "14:50", arrives: "18:05")
+    Peers.hiker_writes("ridge", "12:05", arrives: "12:05", text: "At the col")
+    Peers.hiker_writes("ridge", each("15:00", "15:02"), arrives: "15:00", text: "Trip over")
+    Peers.hiker_writes("ridge", "14:50", arrives: "18:05", text: "nearly down")
     far_ahead = time.parse("2099-01-01T00:00:00Z") else panic("not a time")
-    device_sends("hello", dated: far_ahead, arrives: in_july(each("05:00", "06:00")))
+    Peers.device_sends(
+      "ridge",
+      dated: far_ahead,
+      arrives: at(each("05:00", "06:00")),
+      text: "hello",
+    )
     wait_until("18:31")
     expect has_ended("ridge") and Peers.tries.is_empty()
   })
@@ -135,9 +131,9 @@ test "an older text doesn't undo it, and nor does one that the service had befor
 
 test "nor does one that a fast clock dated after the sign-off's receipt, but before its date" {
   with_ridge(_ => {
-    hana_says("nearly down", "15:01", arrives: "14:59")
-    hana_says("At the col", "12:05", arrives: "12:05")
-    hana_says("Trip over", "15:02", arrives: "15:00")
+    Peers.hiker_writes("ridge", "15:01", arrives: "14:59", text: "nearly down")
+    Peers.hiker_writes("ridge", "12:05", arrives: "12:05", text: "At the col")
+    Peers.hiker_writes("ridge", "15:02", arrives: "15:00", text: "Trip over")
     wait_until("18:31")
     expect has_ended("ridge") and Peers.tries.is_empty()
   })
@@ -148,8 +144,8 @@ test "nor does one that a fast clock dated after the sign-off's receipt, but bef
 // Runs the scene from 18:02, when the worker has heard the sign-off that Hana wrote at 15:00.
 fn with_sign_off_heard(scene: fn(HostProcess)) {
   with_ridge(worker => {
-    hana_says("At the col", "12:05", arrives: "12:05")
-    hana_says("Trip over", "15:00", arrives: "15:00")
+    Peers.hiker_writes("ridge", "12:05", arrives: "12:05", text: "At the col")
+    Peers.hiker_writes("ridge", "15:00", arrives: "15:00", text: "Trip over")
     wait_until("18:02")
     scene(worker)
   })
@@ -157,7 +153,7 @@ fn with_sign_off_heard(scene: fn(HostProcess)) {
 
 test "a message that arrives in the grace period undoes the sign-off, even across a restart" {
   with_sign_off_heard(worker => {
-    hana_says("broken leg", "17:50", arrives: "18:05")
+    Peers.hiker_writes("ridge", "17:50", arrives: "18:05", text: "broken leg")
     if each(false, true) {
       stop_worker(worker, :kill)
       wait_until("18:20")
@@ -172,7 +168,10 @@ test "a message that arrives in the grace period undoes the sign-off, even acros
 test "while messages can't be fetched, a signed-off trip neither ends nor raises an alarm" {
   with_sign_off_heard(_ => {
     is_hurt = each(false, true)
-    if is_hurt { hana_says("broken leg", "17:50", arrives: "18:05") }
+    if is_hurt {
+      Peers.hiker_writes("ridge", "17:50", arrives: "18:05", text: "broken leg")
+    }
+
     Peers.broken["ridge-device"] = FakeResponse { status: 500 }
     wait_until("19:00")
     expect not has_ended("ridge") and Peers.tries.is_empty()
@@ -199,12 +198,12 @@ test "from 72 hours after the last checkpoint, it ends without them" {
 test "a slow reply from before the end of the grace period doesn't end the trip" {
   with_sign_off_heard(worker => {
     stop_worker(worker, :kill)
-    wait_until_moment(in_july("18:30") - 5s)
+    wait_until_moment(at("18:30") - 5s)
     Peers.broken["ridge-device"] = FakeResponse { body: `{"messages": []}`, delay_ms: 8_000 }
     _ = start_command("watch")
     wait(2s)
     Peers.broken.clear()
-    device_sends("broken leg", dated: in_july("17:50"), arrives: in_july("18:30") - 2s)
+    Peers.device_sends("ridge", dated: at("17:50"), arrives: at("18:30") - 2s, text: "broken leg")
     wait_until("18:31")
     expect Peers.timeline() == ["18:30 ridge-Ann"]
   })
@@ -212,9 +211,9 @@ test "a slow reply from before the end of the grace period doesn't end the trip"
 
 test "a sign-off that cancels nothing ends the trip at once" {
   with_ridge(_ => {
-    hana_says("At the col", "12:05", arrives: "12:05")
-    hana_says("At the hut", "18:05", arrives: "18:05")
-    hana_says("Trip over", "21:05", arrives: "21:05")
+    Peers.hiker_writes("ridge", "12:05", arrives: "12:05", text: "At the col")
+    Peers.hiker_writes("ridge", "18:05", arrives: "18:05", text: "At the hut")
+    Peers.hiker_writes("ridge", "21:05", arrives: "21:05", text: "Trip over")
     wait_until("21:06")
     expect has_ended("ridge") and Peers.tries.is_empty()
   })
@@ -224,11 +223,11 @@ test "a sign-off that cancels nothing ends the trip at once" {
 
 const all_clear =
   "Hana Novak has checked in on the trip ridge, with a message written at 12:40 UTC "
-    + `on 2027-07-10. It says: "trip over"`
+    + `on 2027-03-01. It says: "trip over"`
 
 test "a sign-off calls off an alarm, its all-clear quotes it, and the trip ends" {
   with_ridge(worker => {
-    hana_says("trip over", "12:40", arrives: "12:40")
+    Peers.hiker_writes("ridge", "12:40", arrives: "12:40", text: "trip over")
     wait_until("18:29")
     expect not has_ended("ridge")
 
@@ -244,7 +243,7 @@ test "a sign-off calls off an alarm, its all-clear quotes it, and the trip ends"
 
 test "a garbled check-in is quoted, and the hiker is still watched" {
   with_ridge(_ => {
-    hana_says("broken leg {half_emoji}", "12:40", arrives: "12:40")
+    Peers.hiker_writes("ridge", "12:40", arrives: "12:40", text: "broken leg {half_emoji}")
     wait_until("18:31")
     expect Peers.notice_timeline() == ["12:40 ridge-Ann clear-0"]
     expect Peers.notices[0].text.ends_with("It says: \"broken leg \u{FFFD}\"")
@@ -254,14 +253,10 @@ test "a garbled check-in is quoted, and the hiker is still watched" {
 
 test "a sign-off that's heard late doesn't stop the escalation, but raises no other" {
   with_ridge(_ => {
-    hana_says("At the col", "12:05", arrives: "12:05")
-    hana_says("Trip over", "15:00", arrives: "18:40")
+    Peers.hiker_writes("ridge", "12:05", arrives: "12:05", text: "At the col")
+    Peers.hiker_writes("ridge", "15:00", arrives: "18:40", text: "Trip over")
     wait_until("18:50")
-    Peers.acknowledgments[Peers.delivered[0].alarm] = Acknowledgment {
-      by: "Bo",
-      at: in_july("18:50"),
-    }
-
+    Peers.acknowledge("ridge-Bo", "18:50")
     wait_until("21:35")
     expect Peers.timeline() == ["18:30 ridge-Ann", "18:45 ridge-Bo"]
     expect Peers.notice_timeline() == ["18:50 ridge-Ann taken-0", "18:50 ridge-Bo taken-1"]
@@ -274,7 +269,7 @@ test "a sign-off that's heard late doesn't stop the escalation, but raises no ot
 fn with_failing_all_clear(scene: fn(HostProcess)) {
   with_ridge(worker => {
     Peers.broken_notices["ridge-Ann"] = FakeResponse { status: 500 }
-    hana_says("trip over", "12:40", arrives: "12:40")
+    Peers.hiker_writes("ridge", "12:40", arrives: "12:40", text: "trip over")
     wait_until("12:42")
     scene(worker)
   })
@@ -300,7 +295,7 @@ test "it's still tried after a canceled checkpoint, and the trip ends once it's 
 
 test "another message brings the checkpoints back" {
   with_failing_all_clear(worker => {
-    hana_says("going back for the tent", "12:45", arrives: "12:45")
+    Peers.hiker_writes("ridge", "12:45", arrives: "12:45", text: "going back for the tent")
     wait_until("12:50")
     Peers.broken_notices.clear()
     wait_until("18:31")

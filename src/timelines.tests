@@ -201,8 +201,8 @@ fn draw_hike(edit rng: Rng, id: Str, has_phrase: Bool) -> Hike {
 
 fn add_message(edit hike: Hike, said: Said) {
   hike.arrived.push(said)
-  Peers.message_text = if said.is_phrase { "trip over " } else { "trip over soon" }
-  Peers.hiker_writes(hike.id, clock(said.dated), arrives: clock(said.received))
+  text = if said.is_phrase { "trip over " } else { "trip over soon" }
+  Peers.hiker_writes(hike.id, clock(said.dated), arrives: clock(said.received), text: text)
 }
 
 // A message is dated from five minutes before it arrives to five after, or within a minute of the
