@@ -4,7 +4,7 @@ import server/scenarios {
   write_file,
 }
 import ./samples { at, sample_trip }
-import ./scene { Services, Stop, has_ended, stop_worker, wait_until, with_trips }
+import ./scene { Services, Stop, hang, has_ended, stop_worker, wait_until, with_trips }
 
 with scenarios
 with Peers = Services {}
@@ -68,7 +68,7 @@ test "a refused all-clear is dropped, and one that's tried again gives the newes
 
 test "an all-clear that hangs holds up nobody, and isn't tried while a check-in is owed" {
   with_two_alerted(["12:00", "14:00"], _ => {
-    Peers.broken_notices["ridge-Ann"] = FakeResponse { delay_ms: 3_600_000 }
+    Peers.broken_notices["ridge-Ann"] = hang
     Peers.hiker_writes("ridge", "12:10", arrives: "12:50", text: "Slow going, all fine")
     Peers.hiker_writes("ridge", "14:40", arrives: "14:40")
     wait_until("14:05")
@@ -278,7 +278,7 @@ test "a plain end drops the notices that are owed, even once the hiker is safe" 
   })
 }
 
-test "an alarm that the last release saved gets its all-clears, whichever way it ends" {
+test "an alarm that was saved before there were notices gets its all-clears, whichever way it ends" {
   with_trips([sample_trip("ridge", ["08:00"])], () => {
     write_file(
       "data/progress/ridge.json",

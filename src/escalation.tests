@@ -188,7 +188,7 @@ test "a new alarm has reached nobody, but the last one's all-clears are still ow
   expect progress.notices == Notices { latest_alarm: at("14:00"), uncleared: [0] }
 }
 
-// Returns whom an alarm has reached that the last release saved at this turn.
+// Returns whom an alarm has reached, if a release that had no notices saved it at this turn.
 fn reached_by_old_alarm(number: Int, stage: Str) -> List<Size> {
   turn = "\{\"number\":{number},\"stage\":{stage}\}"
   saved = `{"alarm":{"missed":"2027-03-01T12:00:00.000Z","turn":` + turn + "\}\}"

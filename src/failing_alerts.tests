@@ -2,7 +2,7 @@
 import random { Rng }
 import server/scenarios { FakeResponse, HostProcess, Peers, becomes_true, start_command, wait }
 import ./samples { sample_trip }
-import ./scene { Services, Stop, stop_worker, wait_until, with_trips }
+import ./scene { Services, Stop, hang, stop_worker, wait_until, with_trips }
 import ./trips { Contact, Trip }
 
 with scenarios
@@ -109,8 +109,7 @@ fn draw_trip(edit rng: Rng) -> Trip {
 
 // The last two are a dropped connection and a hang.
 fn draw_failure(edit rng: Rng) -> FakeResponse {
-  failures = [401, 422, 429, 500, 503, 0].map(status => FakeResponse { status })
-    + [FakeResponse { delay_ms: 3_600_000 }]
+  failures = [401, 422, 429, 500, 503, 0].map(status => FakeResponse { status }) + [hang]
   failures[rng.below(failures.size)]
 }
 

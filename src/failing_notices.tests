@@ -2,7 +2,7 @@
 import unix
 import server/scenarios { FakeResponse, Peers, becomes_true, run_command, start_command, wait }
 import ./samples { at, sample_trip }
-import ./scene { Services, has_ended, wait_until, with_trips }
+import ./scene { Services, hang, has_ended, restart, wait_until, with_trips }
 import ./trips { Contact, Trip }
 
 with scenarios
@@ -22,7 +22,7 @@ fn with_jammed_line(next_checkpoint: Str, message: Str?, others: [Trip], scene: 
   with_trips([gorge] + others, () => {
     for i in 0..59 {
       Peers.broken["c{i}"] = FakeResponse { status: 500 }
-      Peers.broken_notices["c{i}"] = FakeResponse { delay_ms: 3_600_000 }
+      Peers.broken_notices["c{i}"] = hang
     }
 
     Process.resource_limit.answer_next(:ok(16, 16))
@@ -82,8 +82,6 @@ test "a notice that's waiting in line isn't tried once the operator has ended th
 }
 
 // ## Any failure at any point
-
-fn restart() { _ = start_command("watch --poll 10s --wait 1m") }
 
 test "whatever fails, those who were alerted get one all-clear each, and nobody else gets any" {
   set_time_limit(120s)

@@ -1,10 +1,10 @@
 // These tests run the real worker against services that fail. Each begins at 09:00.
 import server/scenarios {
-  Behavior, FakeResponse, HostProcess, Peers, becomes_true, checkpoint, move_clock, read_file,
-  set_peer, set_peer_behavior, start_command, wait,
+  Behavior, FakeResponse, HostProcess, Peers, becomes_true, checkpoint, move_clock, set_peer,
+  set_peer_behavior, start_command, wait,
 }
 import ./samples { sample_trip }
-import ./scene { Services, Stop, stop_worker, wait_until, with_trips }
+import ./scene { Services, Stop, hang, has_ended, restart, stop_worker, wait_until, with_trips }
 import ./trips { Trip }
 
 with scenarios
@@ -159,8 +159,8 @@ test "calls that hang hold up no other trip" {
   stuck = List.filled_by(20, i => due_at_once("gorge-{i}"))
   with_trips(stuck + [due_at_once("ridge")], () => {
     for trip in stuck {
-      Peers.broken[trip.device] = FakeResponse { delay_ms: 3_600_000 }
-      Peers.broken["{trip.id}-Ann"] = FakeResponse { delay_ms: 3_600_000 }
+      Peers.broken[trip.device] = hang
+      Peers.broken["{trip.id}-Ann"] = hang
     }
 
     _ = start_command(watch)
@@ -181,10 +181,6 @@ test "stopping during a call is prompt, and isn't taken for silence" {
 }
 
 // ## Any failure at any point
-
-// The worker is started again, as a service manager would do. If it's still running, the second one
-// is refused.
-fn restart() { _ = start_command("watch --poll 10s --wait 1m") }
 
 test "whatever fails, each contact is alerted once, in order, with their time to answer" {
   with_trips([sample_trip("ridge", ["08:00"])], () => {
@@ -213,7 +209,7 @@ test "whatever fails, an acknowledgment isn't forgotten, and the trip ends 72 ho
     _ = start_command("watch --poll 10s")
     wait(2m)
     move_clock(72h)
-    expect becomes_true(2m, () => read_file("data/ended/ridge") is not none)
+    expect becomes_true(2m, () => has_ended("ridge"))
     expect Peers.recipients() == ["ridge-Ann"]
   })
 }

@@ -8,7 +8,7 @@ import server/scenarios {
 import ./escalation { Progress }
 import ./notices { Notices }
 import ./samples { at, sample_trip }
-import ./scene { Services, add_trip, has_ended, wait_until, wait_until_moment, with_trips }
+import ./scene { Services, add_trip, hang, has_ended, wait_until, wait_until_moment, with_trips }
 import ./trips { Contact, Trip }
 
 with scenarios
@@ -117,9 +117,7 @@ test "a call that gets a 429 is logged, and then so is the pause" {
 test "a pause also stops the notices that were already waiting in line" {
   with_trips([overdue_at("ridge", at("09:01"))], () => {
     add_found_hiker("gorge", 60)
-    for i in 0..60 {
-      Peers.broken_notices["gorge-{i}"] = FakeResponse { delay_ms: 3_600_000 }
-    }
+    for i in 0..60 { Peers.broken_notices["gorge-{i}"] = hang }
 
     Peers.broken["ridge-Ann"] = FakeResponse { status: 429 }
     Process.resource_limit.answer_next(:ok(16, 16))  // This leaves room for two notices at a time.

@@ -7,7 +7,7 @@ import server/scenarios {
 }
 import ./escalation { Alarm, Progress }
 import ./samples { at, sample_trip }
-import ./scene { Services, Stop, stop_worker, wait_until, with_trips }
+import ./scene { Services, Stop, has_ended, stop_worker, wait_until, with_trips }
 import ./trips { Trip }
 import ./turns { Turn }
 
@@ -120,7 +120,7 @@ test "a last check-in isn't forgotten while the disk won't take the trip's end" 
 
     set_disk_fault(:ok)
     wait_until("09:09")
-    expect read_file("data/ended/ridge") is not none
+    expect has_ended("ridge")
   })
 }
 

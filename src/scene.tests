@@ -43,6 +43,9 @@ pub shared data Services {
   recent_calls: List<Moment> = [],
 }
 
+// A reply that comes long after any call has timed out.
+pub const hang = FakeResponse { delay_ms: 3_600_000 }
+
 pub Services is Peers {
   fn respond(edit self, request: PeerRequest) -> FakeResponse {
     expect request.header("authorization") == "Bearer {request.peer}-token"
@@ -202,6 +205,10 @@ pub fn stop_worker(worker: HostProcess, how: Stop) {
     :power_loss => power_loss()
   }
 }
+
+// Starts a worker with short times, as a service manager would after any stop. If one is still
+// running, this one is refused.
+pub fn restart() { _ = start_command("watch --poll 10s --wait 1m") }
 
 pub fn wait_until(time_of_day: Str) { wait_until_moment(at(time_of_day)) }
 

@@ -7,7 +7,7 @@
 // timing is close, and the model can count in whole minutes, from 09:00.
 import random { Rng }
 import time
-import server/scenarios { HostProcess, Peers, read_file, set_peer, start_command }
+import server/scenarios { HostProcess, Peers, set_peer, start_command }
 import ./samples { at, sample_trip }
 import ./scene { Services, Stop, has_ended, minute_of, stop_worker, wait_until_moment, with_trips }
 import ./trips { Trip }

@@ -1,9 +1,7 @@
 // These tests run the real worker against fake services. Each begins at 09:00.
-import server/scenarios {
-  Peers, checkpoint, move_clock, read_file, run_command, start_command, wait,
-}
+import server/scenarios { Peers, checkpoint, move_clock, run_command, start_command, wait }
 import ./samples { at, sample_trip }
-import ./scene { Services, add_trip, wait_until, with_trips }
+import ./scene { Services, add_trip, has_ended, wait_until, with_trips }
 
 with scenarios
 with Peers = Services {}
@@ -68,17 +66,17 @@ test "a trip ends by itself once its last checkpoint is met, or 72 hours on if i
     Peers.hiker_writes("gorge", "09:06", arrives: "09:07")
     _ = start_command("watch")
     wait_until("09:11")
-    expect read_file("data/ended/gorge") is not none
-    expect read_file("data/ended/ridge") is none
+    expect has_ended("gorge")
+    expect not has_ended("ridge")
 
     Peers.acknowledge("ridge-Ann", "09:11")
     wait_until("09:12")
     move_clock(72h - 8m)
     wait(45s)
-    expect read_file("data/ended/ridge") is none
+    expect not has_ended("ridge")
 
     wait(1m)
-    expect read_file("data/ended/ridge") is not none
+    expect has_ended("ridge")
 
     since = checkpoint()
     wait(3m)
