@@ -193,3 +193,51 @@ test "an id can't be reused while its trip is being ended" {
     check_concurrent("end ridge", "add same-id.json")
   })
 }
+
+// ## Other spellings, other folders and options
+
+fn write_plan(file: Str, id: Str, checkpoints: Str) {
+  contents = """
+    \{"id": "{id}", "hiker": "Hana Novak", "device": "sat-4471", "checkpoints": [{checkpoints}],
+     "contacts": [\{"name": "Ann", "address": "sms:+15550100"\}]\}
+    """
+  write_file(file, contents)
+}
+
+test "a trip is the same however its file spells it, and is only known in its own data folder" {
+  with_files(() => {
+    write_plan("ridge.json", "ridge", `"2027-07-10T23:30:00.25-07:00"`)
+    write_file(
+      "respelled.json",
+      `{"contacts": [{"name": "Ann", "address": "sms:+15550100"}], "grace_minutes": 30, `
+        + `"checkpoints": ["2027-07-11T06:30:00.250Z"], "device": "sat-4471", `
+        + `"hiker": "Hana Novak", "id": "ridge"}`,
+    )
+    added = "Added ridge. Its first check-in is due at 2027-07-11T06:30:00.250Z.\n"
+    expect run_command("add ridge.json --data north") == CommandResult { stdout: added }
+    expect run_command("add respelled.json --data north") == CommandResult { stdout: added }
+
+    expect run_command("end ridge")
+      == CommandResult { exit_code: 1, stderr: "escalator: there's no trip called ridge\n" }
+    expect run_command("end ridge --safe --data north") == CommandResult {
+      stdout: "Ended ridge. Anyone who was alerted will be told that the hiker is safe.\n",
+    }
+
+    expect run_command("end ridge --data north") == CommandResult { stdout: "Ended ridge.\n" }
+  })
+}
+
+test "a checkpoint can't be given twice, even in two time zones" {
+  with_files(() => {
+    write_plan("twice.json", "gorge", `"2027-07-10T12:00:00Z", "2027-07-10T14:00:00+02:00"`)
+    run = run_command("add twice.json")
+    expect run.exit_code == 1 and run.stdout == "" and run.stderr.contains("checkpoints")
+  })
+}
+
+test "a poll of no time is refused" {
+  with_files(() => {
+    run = run_command("watch --poll 0s")
+    expect run.exit_code == 2 and run.stdout == "" and run.stderr.contains("poll")
+  })
+}
