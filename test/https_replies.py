@@ -1,15 +1,12 @@
 #!/usr/bin/env python3
-# Runs the built worker, $PROGRAM, against an HTTPS service that gives no Content-Length, and closes
-# each connection without close_notify. A scene's fakes can't do that.
-import http.server
-import json
-import os
+# Runs the built worker against an HTTPS service that gives no Content-Length, and closes each
+# connection without close_notify. A scene's fakes can't do that.
 import ssl
 import subprocess
-import threading
 import time
 
-PROGRAM, PORT = os.environ["PROGRAM"], int(os.environ["PORT"])
+from harness import Services, add_trip, read_log, serve, stop, wait_for, watching
+
 WAIT = 2
 
 # Each trip's alerts get this status and body.
@@ -23,27 +20,13 @@ receipts = {
 tries = {id: [] for id in receipts}
 
 
-class Services(http.server.BaseHTTPRequestHandler):
-    def do_GET(self):
-        self.reply(200, b'{"messages": [], "acknowledgment": null}')
-
-    def do_PUT(self):
-        self.rfile.read(int(self.headers["content-length"]))
-        _, _, alarm, _, number = self.path.split("/")
-        id = alarm.split("_")[0]
-        tries[id].append((int(number), time.monotonic()))
-        self.reply(*receipts[id])
-
-    def reply(self, status, body):
-        self.send_response(status)
-        self.end_headers()
-        self.wfile.write(body)
-
-    def log_message(self, *_):
-        pass
+class OddReceipts(Services):
+    def alert(self, call):
+        tries[call.trip].append((int(call.name), time.monotonic()))
+        return receipts[call.trip]
 
 
-def start_services():
+def self_signed_tls():
     subprocess.run(
         "openssl req -x509 -newkey ec -pkeyopt ec_paramgen_curve:P-256 -nodes -days 2 -subj /CN=fake"
         " -addext subjectAltName=IP:127.0.0.1 -addext basicConstraints=critical,CA:FALSE"
@@ -53,52 +36,29 @@ def start_services():
     )
     context = ssl.SSLContext(ssl.PROTOCOL_TLS_SERVER)
     context.load_cert_chain("cert.pem", "key.pem")
-    Server = type("Server", (http.server.ThreadingHTTPServer,), {"request_queue_size": 256})
-    server = Server(("127.0.0.1", PORT), Services)
-    server.socket = context.wrap_socket(server.socket, server_side=True, do_handshake_on_connect=False)
-    threading.Thread(target=server.serve_forever, daemon=True).start()
+    return context
 
 
-def add_trip(id):
-    contacts = [{"name": name, "address": f"sms:{name}"} for name in ["Ann", "Bo", "Cy"]]
-    plan = {"id": id, "hiker": "Hana", "device": id, "checkpoints": ["2020-03-01T12:00:00Z"], "contacts": contacts}
-    with open("trip.json", "w") as file:
-        json.dump(plan, file)
-    subprocess.run([PROGRAM, "add", "trip.json"], check=True, stdout=subprocess.DEVNULL)
-
-
-def watch_until(condition):
-    url = f"https://127.0.0.1:{PORT}"
-    settings = {"MESSAGES_URL": url, "MESSAGES_TOKEN": "m", "ALERTS_URL": url, "ALERTS_TOKEN": "a"}
-    env = {**os.environ, **settings, "SSL_CERT_FILE": os.path.abspath("cert.pem")}
-    command = [PROGRAM, "watch", "--poll", "200ms", "--wait", f"{WAIT}s"]
-    worker = subprocess.Popen(command, env=env, stderr=open("worker.log", "w"))
-    try:
-        deadline = time.monotonic() + 60
-        while not condition():
-            assert time.monotonic() < deadline, f"timed out, with the log {open('worker.log').read()[:2000]}"
-            time.sleep(0.05)
-        worker.terminate()
-        assert worker.wait(15) == 0
-    finally:
-        worker.kill()
-
-    return open("worker.log").read()
-
-
-start_services()
+serve(OddReceipts(), keep_alive=False, has_length=False, tls=self_signed_tls())
 for id in receipts:
     add_trip(id)
-log = watch_until(lambda: all(len(made) >= 4 for made in tries.values()))
 
+with watching(f"--poll 200ms --wait {WAIT}s", certificate="cert.pem") as worker:
+    wait_for("four tries for each trip", lambda: all(len(made) >= 4 for made in tries.values()), 60)
+    stop(worker)
+
+# A whole receipt is accepted, so each contact has their time.
+log = read_log()
 numbers, times = zip(*tries["whole"][:3])
 assert numbers == (0, 1, 2), numbers
 assert times[1] - times[0] >= WAIT and times[2] - times[1] >= WAIT, times
 assert "trip whole: can't" not in log
 
+# One that's cut short, or has no age, is a failure.
 for id in ["cut", "ageless"]:
     assert [number for number, _ in tries[id][:3]] == [0, 0, 0], id
     assert f"trip {id}: can't alert Ann" in log and f"trip {id}: alerted" not in log
 
+# A 422 still passes a contact over, and a 429 still pauses the notices.
 assert [number for number, _ in tries["refused"][:3]] == [0, 1, 2], tries["refused"]
 assert "trip refused: can't" not in log and "pausing notices" in log
