@@ -155,6 +155,11 @@ def read_log():
         return log.read()
 
 
+def has_run_out_of_files():
+    log = read_log()
+    return "too many files" in log or "too_many" in log
+
+
 def ended_trips():
     return set(os.listdir("data/ended"))
 
