@@ -1,36 +1,79 @@
 # Overdue Hiker Escalator
-A worker that watches hikers' check-in deadlines. When a checkpoint and its grace period pass in
-silence, it alerts the trip's contacts in turn until one acknowledges, and then tells them how it
-ended. Satellite messages are judged by when they were written, and not by when they arrive.
+When a hiker misses a promised check-in, somebody at home needs to know. This program watches the
+check-in times, or *checkpoints*, of many trips at once. When a checkpoint and its grace period pass
+in silence, it alerts the trip's contacts in turn until one acknowledges, and later tells them how it
+ended. Satellite messages can arrive late, so it judges each one by when it was written.
 
-## Running it
-Build it with `stet release -o out/escalator`, and describe a trip in a file such as ridge.json:
+It's a command, `escalator`, for whoever keeps watch over the hikers, who is called the *operator*
+here. It calls two web services that you provide: one has the hikers' messages, and the other sends
+the alerts.
 
-```json
-{
-  "id": "ridge",
-  "hiker": "Hana Novak",
-  "device": "sat-4471",
-  "starts": "2027-07-10T06:00:00+02:00",
-  "checkpoints": ["2027-07-10T12:00:00+02:00", "2027-07-10T18:00:00+02:00"],
-  "grace_minutes": 30,
-  "sign_off": "Trip over",
-  "contacts": [
-    {"name": "Ann", "address": "sms:+15550100"},
-    {"name": "Bo", "address": "mailto:bo@example.com"}
-  ]
-}
-```
+## Try it
+You need Stet and Python 3, and nothing leaves your machine. In example/ridge.json, Hana was due to
+check in long ago, and her contacts are Ann and Bo. example/services.py plays both services, and
+prints whatever it's asked to send.
+
+Build the program in the project's folder:
 
 ```sh
-export MESSAGES_URL=https://messages.example MESSAGES_TOKEN=placeholder
-export ALERTS_URL=https://alerts.example ALERTS_TOKEN=placeholder
-
-out/escalator add ridge.json    # works whether or not the worker is running
-out/escalator watch &           # runs until it's stopped, and logs to standard error
-out/escalator end ridge         # stops its alerts, and drops any notices that are owed
-out/escalator end ridge --safe  # or this, for a hiker who turns up without writing
+stet build -o out/escalator
 ```
+
+Then run these commands, which take about ten seconds. They give each contact five seconds to answer.
+
+```sh
+python3 example/services.py 8040 & services=$!
+export MESSAGES_URL=http://127.0.0.1:8040 MESSAGES_TOKEN=demo
+export ALERTS_URL=http://127.0.0.1:8040 ALERTS_TOKEN=demo
+sleep 1
+
+rm -rf out/demo
+out/escalator add example/ridge.json --data out/demo
+out/escalator watch --poll 200ms --wait 5s --data out/demo 2> out/demo/log & worker=$!
+until grep -qs 'alerted Bo' out/demo/log; do sleep 1; done
+
+out/escalator end ridge --safe --data out/demo
+until grep -qs 'ridge: ended' out/demo/log; do sleep 1; done
+kill $worker $services
+```
+
+Ann is alerted at once. She doesn't answer, so Bo is next. Then you report that Hana has turned up,
+and both of them are told. The last three lines may come in any order.
+
+```text
+Added ridge. Its first check-in is due at 2026-07-10T10:00:00.000Z.
+To Ann: Hana Novak is overdue on the trip ridge, and was due to check in at 10:00 UTC on 2026-07-10. No message from them has been seen. Please acknowledge this alert if you're acting on it.
+To Bo: Hana Novak is overdue on the trip ridge, and was due to check in at 10:00 UTC on 2026-07-10. No message from them has been seen. Please acknowledge this alert if you're acting on it.
+Ended ridge. Anyone who was alerted will be told that the hiker is safe.
+To Ann: Hana Novak is confirmed safe, and the trip ridge has ended.
+To Bo: Hana Novak is confirmed safe, and the trip ridge has ended.
+```
+
+The worker's own account of it is in out/demo/log.
+
+## Watching real trips
+Build it with `stet release -o out/escalator`, which also runs the proofs and the tests, and ship the
+whole of out/. Point the four variables above at your own [services](#the-two-services).
+
+| Command | What it does |
+|-|-|
+| `escalator add FILE` | It adds a trip, whether or not the worker is running. |
+| `escalator watch` | It runs the *worker*, which watches every trip until it's stopped, and logs to standard error. |
+| `escalator end ID --safe` | It ends the trip of a hiker who has turned up, and those who were alerted are told. |
+| `escalator end ID` | It ends a trip and tells nobody, even if they're owed a notice. |
+
+A trip's file is JSON, like example/ridge.json. It has these fields, and its times are in RFC 3339.
+
+| Field | What it holds |
+|-|-|
+| `id` | The trip's name has 1 to 100 lower-case letters, digits or hyphens. |
+| `hiker` | This is the name that alerts give. |
+| `device` | The message service knows the hiker's satellite messenger by this. |
+| `checkpoints` | These are the times when the hiker must check in, earliest first. |
+| `contacts` | Each has a `name` and an `address`, and they're alerted in this order. |
+| `grace_minutes` | This is how long to wait after each checkpoint. It's 30 if you leave it out. |
+| `starts` | This is optional. Messages from up to this time are someone else's. |
+| `sign_off` | This is optional. It's the phrase with which the hiker can finish early. |
 
 Everything is kept in ./data, or in the folder that `--data` names. The worker can be stopped or
 killed at any time, so run it under a service manager that restarts it.
