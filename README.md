@@ -53,7 +53,8 @@ The worker's own account of it is in out/demo/log.
 
 ## Watching real trips
 Build it with `stet release -o out/escalator`, which also runs the proofs and the tests, and ship the
-whole of out/. Point the four variables above at your own [services](#the-two-services).
+whole of out/. Point the four variables above at your own [services](#the-two-services), and read the
+[limits](#limits) before anyone relies on it.
 
 | Command | What it does |
 |-|-|
@@ -75,69 +76,46 @@ A trip's file is JSON, like example/ridge.json. It has these fields, and its tim
 | `starts` | This is optional. Messages from up to this time are someone else's. |
 | `sign_off` | This is optional. It's the phrase with which the hiker can finish early. |
 
-Everything is kept in ./data, or in the folder that `--data` names. The worker can be stopped or
-killed at any time, so run it under a service manager that restarts it.
-- **The data folder has to be on a disk that doesn't hang,** as a dead network mount does. Every alert
-  would wait for it, and nothing would be logged.
-- **Watching the worker is your job.** Nothing warns anyone if it's down. A trip whose plan can't be
-  read is only logged, as NOT WATCHED, at every poll.
-- **Allow it more than three file descriptors for each trip.** Each service's calls may take a third
-  of them, and if that many are hanging, other trips wait in line. Their alerts go out late, and
-  after 30 s without their messages they count as silent, which can raise a false alarm.
-  Notices have a line of their own, with an eighth of the descriptors or 1,000, whichever is less.
-- **Don't go back to a release that had no notices.** It takes the progress that this one saves for
-  damaged, and goes on watching a trip that `end --safe` ended, unless its all-clears have gone out.
-  One that had no sign-offs can't read a trip with a `sign_off`, and so doesn't watch it.
+A trip can't be changed, and its id can't be reused. To change plans, add a new trip and end the old
+one. Everything is kept in ./data, or in the folder that `--data` names. The worker can be stopped or
+killed at any time, so run it under a service manager that always restarts it.
 
-**Hikers have to write after each checkpoint's time,** and within its grace period. A message written
-at 11:59, or at 12:00 exactly, doesn't meet a 12:00 checkpoint. Once a checkpoint's time has come, only
-a message from after it calls off an alarm, even one that was raised for an earlier checkpoint.
-
-**Hikers who finish early can sign off,** if their trip has a `sign_off`. That's a phrase of up to 100
-characters, which is agreed beforehand and can't be changed. Tell them this:
-- Send the phrase as a message by itself. The case of A to Z doesn't matter, and nor does white space
-  at either end. `trip over` works, but `Trip over!` and `trip over by 6` are only check-ins.
-- Make it your last message. If you write anything else, even "thanks", you may still be watched, so
-  send the phrase again. Any text that's dated the same as the sign-off or later undoes it, whichever
-  arrives first.
-- Once the trip has ended, nothing reopens it. If you go back out, ask the operator for a new one.
-- If your contacts are already being alerted when it arrives, it only stops that if you wrote it
-  after your latest checkpoint. If it may have been held up, send it again.
-
-A sign-off cancels the checkpoints that lie ahead, and is a check-in like any other. The worker may
-only notice it at the next checkpoint. It then logs `signed off`, and waits out that checkpoint's
-grace period, in case another message is on its way. After that, the trip ends in a round that has
-fetched its messages, once no alarm is under way and no notice is owed. If they can't be fetched, it
-raises no alarm and keeps trying, until 72 hours after the last checkpoint. A trip with no `starts`
-can only be signed off after its first checkpoint, since an earlier message may be the last user's.
-
-**Give a trip `starts` if its device has been used before.** Only messages written after it are asked
-for or quoted. It has to be earlier than the first checkpoint. Without it, an alert may quote the last
-user's message, and a history of over 16 MB can't be fetched, so the hiker counts as silent.
-
-**A device's clock may be up to two minutes fast.** A message that's dated up to two minutes after the
-service received it, two minutes included, counts as written when it was received. One that's dated
-later is *misdated*, and meets no checkpoint. But either can undo a sign-off by its own date, so
-**a message that's dated far ahead blocks later sign-offs,** unless the service had received it by
-`starts`. The hiker then has to meet each checkpoint, or you have to end the trip.
+The worker gives each trip regular *rounds*, in which it asks for news and sends what's due.
 
 | What | Default | Set by |
 |-|-|-|
-| The grace period | 30 minutes | `grace_minutes` |
 | Each contact's time to answer | 15 minutes | `watch --wait 15m` |
-| The time between a trip's rounds of checking and retrying | 30 seconds | `watch --poll 30s` |
+| The *poll*, which is the time between a trip's rounds | 30 seconds | `watch --poll 30s` |
 | A call's time limit | 10 seconds, and 3 attempts in a round, or 1 for a notice | |
 
-If nobody answers, it starts again from the first contact, and never gives up.
+## How it decides
 
-**If a contact's alert fails** in ten rounds, each later round tries it first, and then tries the
-other contacts as *stand-ins*: once each, down the list and round to the top. It stops at the first
-alert that's accepted. It's then that contact's turn, and those tried before them are passed over. If
-none is accepted, nobody loses their turn. A contact whose address is refused in their turn is passed
-over at once. After a stop, the round resumes at the stand-in who was being tried.
+### Checking in
+Hikers have to write after each checkpoint's time, and within its grace period. A message written at
+11:59, or at 12:00 exactly, doesn't meet a 12:00 checkpoint. Once a checkpoint's time has come, only
+a message from after it calls off an alarm, even one that was raised for an earlier checkpoint.
 
-**Contacts are told how it ended.** A contact is *reached* once an alert to them is tried and not
-refused, since one that failed may have gone out. Only they get notices, of which there are two kinds:
+A device's clock may be up to two minutes fast. A message that's dated up to two minutes after the
+service received it, two minutes included, counts as written when it was received. One that's dated
+later is *misdated*, and meets no checkpoint.
+
+Give a trip `starts` if its device has been used before. Only messages written after it are asked for
+or quoted. It has to be earlier than the first checkpoint.
+
+### Alerts
+A missed checkpoint raises an *alarm*, which alerts the contacts one at a time. If nobody answers, it
+starts again from the first contact, and never gives up. If messages can't be fetched, that counts as
+silence, and the alert says so. If acknowledgments can't be fetched, the alerts go on.
+
+If a contact's alert fails in ten rounds, each later round tries it first, and then tries the other
+contacts as *stand-ins*: once each, down the list and round to the top. It stops at the first alert
+that's accepted. It's then that contact's turn, and those tried before them are passed over. If none
+is accepted, nobody loses their turn. A contact whose address is refused in their turn is passed over
+at once. After a stop, the round resumes at the stand-in who was being tried.
+
+### Notices
+A *notice* tells a contact how an alarm ended. A contact is *reached* once an alert to them is tried
+and not refused, since one that failed may have gone out. Only they get notices, of two kinds:
 - `taken` goes to everyone whom an alarm reached, when it's acknowledged. It says by whom, and that
   it's not an all-clear. It's dropped if an all-clear can be tried first, or a new alarm is raised.
 - `clear`, the all-clear, goes to everyone who has been reached since their last one. It waits until
@@ -146,26 +124,75 @@ refused, since one that failed may have gone out. Only they get notices, of whic
   any that were garbled. After `end --safe`, it says instead that the hiker is confirmed safe, and the
   worker sends it now or when it's next started.
 
-A notice that fails is tried again in every round, except during a pause. A trip ends by itself once
-every checkpoint is met or answered for, or a sign-off has stood as above, and no notice is owed.
+A notice that fails is tried again in every round, but notices give way to alerts. When an alert, or
+a call for acknowledgments, fails with a 429, every trip's notices *pause* for the next two minutes.
+A pause drops no notice, and pauses never keep one from being tried for over ten minutes.
 
-**Notices give way to alerts.** When an alert, or a call for acknowledgments, fails with a 429, every
-trip's notices pause for the next two minutes. A pause drops no notice, and pauses never keep one from
-being tried for over ten minutes. **A shared rate limit can still delay an alert by over a minute,**
-since the pause only begins once a call has failed. With a `--poll` of over 90 seconds, a pause lasts
-for the poll and 30 seconds. With one of ten minutes or more, no notice is ever held.
+### Signing off
+Hikers who finish early can sign off, if their trip has a `sign_off`. That's a phrase of up to 100
+characters, which is agreed beforehand. Tell them this:
+- Send the phrase as a message by itself. The case of A to Z doesn't matter, and nor does white space
+  at either end. `trip over` works, but `Trip over!` and `trip over by 6` are only check-ins.
+- Make it your last message. If you write anything else, even "thanks", you may still be watched, so
+  send the phrase again. Any text that's dated the same as the sign-off or later undoes it, whichever
+  arrives first, and your checkpoints then hold again.
+- Once the trip has ended, nothing reopens it. If you go back out, ask the operator for a new one.
+- If your contacts are already being alerted when it arrives, it only stops that if you wrote it
+  after your latest checkpoint. If it may have been held up, send it again.
 
-**An alert's age is believed if it's from after the checkpoint.** So an alert service that always says
-1000 seconds takes away each contact's time to answer.
+A sign-off cancels the checkpoints from the time that it was written, even if it's heard later, and
+is a check-in like any other. The worker may only notice it at the next checkpoint. It then logs
+`signed off`, and waits out that checkpoint's grace period, in case another message is on its way.
+After that, the trip can end in a round that has fetched its messages. If they can't be fetched, it
+raises no alarm and keeps trying, until 72 hours after the last checkpoint.
 
-**End a trip when its device comes back,** with `--safe` if the hiker is. Otherwise the next user's
-message could pass for the hiker's, and undo a sign-off or be quoted in an all-clear. From 72 hours
-after the last checkpoint, messages aren't fetched, and an all-clear that's still waiting for one is
-dropped and logged. That limit doesn't apply while an alarm is under way, or a checkpoint could still
-raise one. **An outage across the end of the 72 hours can lose an all-clear.** If the worker or the
-message service is down then, a message that was written in time is never fetched.
+### The end of a trip
+A trip ends by itself once every checkpoint is met or a contact has answered for it, or a sign-off has
+stood as above, so long as no alarm is under way and no notice is owed.
 
-NOTES.md has the smaller rules.
+From 72 hours after the last checkpoint, messages aren't fetched, and an all-clear that's still
+waiting for one is dropped and logged. That doesn't apply while an alarm is under way, or a
+checkpoint could still raise one.
+
+NOTES.md has the rules that must always hold, and the smaller ones.
+
+## Limits
+
+### Running the worker
+- Nothing warns anyone if the worker is down, so watching it is your job. A trip whose plan can't be
+  read is only logged, as NOT WATCHED, at every poll.
+- The data folder has to be on a disk that doesn't hang, as a dead network mount does. Every alert
+  would wait for it, and nothing would be logged.
+- The worker needs more than three file descriptors for each trip. Each service's calls may take a
+  third of them, and if that many are hanging, other trips wait in line. Their alerts go out late,
+  and after 30 s without their messages they count as silent, which can raise a false alarm. Notices
+  have a line of their own, with an eighth of the descriptors or 1,000, whichever is less.
+- You can't go back to a release that had no notices. It takes the progress that this one saves for
+  damaged, and goes on watching a trip that `end --safe` ended, unless its all-clears have gone out.
+  One that had no sign-offs can't read a trip with a `sign_off`, and so doesn't watch it.
+
+### The services
+- A rate limit that alerts share with notices can delay an alert by over a minute, since a pause only
+  begins once a call has failed.
+- With a poll of over 90 seconds, a pause grows to the poll and 30 seconds. With a poll of ten minutes
+  or more, no notice is ever held.
+- An alert's age is believed if it's from after the checkpoint. So an alert service that always says
+  1000 seconds takes away each contact's time to answer.
+
+### Devices and sign-offs
+- The next user's message can pass for the hiker's, and undo a sign-off or be quoted in an all-clear.
+  So end a trip when its device comes back, with `--safe` if the hiker is.
+- Without `starts`, an alert may quote the last user's message, and a history of over 16 MB can't be
+  fetched, so the hiker counts as silent.
+- A trip with no `starts` can only be signed off after its first checkpoint, since an earlier message
+  may be the last user's.
+- A fast or misdated message can undo a sign-off by its own date. So one that's dated far ahead blocks
+  later sign-offs, unless the service had received it by `starts`. The hiker then has to meet each
+  checkpoint, or you have to end the trip.
+
+### What contacts are told
+- An outage across the end of the 72 hours can lose an all-clear. If the worker or the message service
+  is down then, a message that was written in time is never fetched.
 
 ## The two services
 Both take `Authorization: Bearer TOKEN`, and use JSON with RFC 3339 times. src/scene.tests fakes them.
@@ -192,11 +219,15 @@ who's passed over leaves a gap.
   `{"acknowledgment": null}`.
 
 ## What's proved, and what's tested
-A checkpoint is *met* by a message that counts as written after it. A *round* is one pass of checking
-for news and sending what's due, and a trip's *progress* is what the worker saves about it.
+In short, it's proved when an alarm is raised and ended, whose turn it is, and when a notice may be
+tried. That the worker keeps time, and talks to the services and the disk correctly, is only tested.
+`stet prove` checks the proofs, and `stet test --scripts` runs the tests.
 
-**The rules** (src/escalation.stet, src/trips.stet, src/turns.stet, src/notices.stet, src/pauses.stet)
-are proved for any trip, messages and time.
+Below, a checkpoint is *met* by a message that counts as written after it, and a trip's *progress* is
+what the worker saves about it.
+
+**The rules** are proved for any trip, messages and time. They're in src/escalation.stet and its parts
+in src/escalation/, and in src/trips.stet, src/turns.stet, src/notices.stet and src/pauses.stet.
 
 *Messages and sign-offs*
 - A message counts as written at its date or its receipt, whichever is earlier. One that's dated over
@@ -246,7 +277,7 @@ hiker who writes again in time is still watched, across all of a trip's rounds, 
   one more poll would make ten minutes since that notice was first held, with no try in between.
 - Progress reads back from its JSON exactly as it was.
 
-**A round** of the real worker (src/watcher.stet) is proved, whatever the services and the disk do:
+**A round** of the real worker, in src/watcher/, is proved, whatever the services and the disk do:
 - Unless the worker is stopping, it asks for that trip's messages and acknowledgment, and applies the
   rules once to the answers. A call that fails, or waits too long in line, counts as no news.
 - It asks for just the messages that are dated after both `starts` and the newest that it knows.
@@ -295,12 +326,17 @@ real rules, in any order and any number of times, with restarts anywhere.
 The proofs stop there. That the worker takes the same steps as the model was only checked by reading
 the two, and the model assumes that a restart finds what was last saved.
 
-**Only tested:** that every trip gets its rounds, and on time; that every notice that's owed is tried
-in each round, outside a pause; that a pause reaches every trip, and lets alerts through; the wording
-of alerts and notices, and how their times are spelled; the requests to both services and the reading
-of their replies, including that the rules get each message's whole text, and how long ago an alert
-was accepted; timeouts and retries; the files in the data folder; and keeping trips, notices or an
-unread log from holding others up.
+**The rest is only tested.** Only tests show that:
+- Every trip gets its rounds, and on time, and calls time out and are retried.
+- Every notice that's owed is tried in each round, outside a pause. A pause reaches every trip, and
+  lets alerts through.
+- Alerts and notices are worded rightly, and their times are spelled rightly.
+- The requests to both services are right, and so is the reading of their replies. That includes each
+  message's whole text, and how long ago an alert was accepted.
+- The files in the data folder are right.
+- No trip, notice or unread log holds the others up.
+
+These are the main tests:
 - The real worker runs against the fake services with lost replies, hangs, a failing disk, no file
   descriptors left, a panic in one trip, kills and power cuts. It's also restarted on a failing disk.
 - src/timelines.tests draws starts, checkpoints, late messages, fast clocks, sign-offs, acknowledgments,
@@ -314,5 +350,6 @@ unread log from holding others up.
   with 1,000 notices that hang, with sign-offs in replies of 15 MB, and with HTTPS replies that have
   no length. By hand it has sent 20,000 all-clears in 5 s. Each stand-in takes a save, so a round
   tried 14,000 in 2 minutes.
+- test/readme_example.py runs the example at the top of this page.
 
-**Checked at run time:** trip files and saved progress, against their types, as they're read.
+Trip files and saved progress are **checked at run time**, against their types, as they're read.
