@@ -161,6 +161,12 @@ NOTES.md has the rules that must always hold, and the smaller ones.
 ### Running the worker
 - Nothing warns anyone if the worker is down, so watching it is your job. A trip whose plan can't be
   read is only logged, as NOT WATCHED, at every poll.
+- A wrong `ALERTS_TOKEN` only shows once a hiker is overdue, since that service isn't called before
+  then. Every alert then fails, which is only logged.
+- A hangup (SIGHUP) stops the worker with exit code 0, and logs nothing, unless it's run under `nohup`.
+  A service manager that only restarts it after a failure would leave it down.
+- If you delete a trip's plan by hand and add it again, `add` succeeds, but a running worker goes on
+  by the old plan, so a new checkpoint raises no alarm.
 - The data folder has to be on a disk that doesn't hang, as a dead network mount does. Every alert
   would wait for it, and nothing would be logged.
 - The worker needs more than three file descriptors for each trip. Each service's calls may take a
@@ -172,6 +178,9 @@ NOTES.md has the rules that must always hold, and the smaller ones.
   One that had no sign-offs can't read a trip with a `sign_off`, and so doesn't watch it.
 
 ### The services
+- A reply that isn't valid JSON hides all of its messages, even if the fault is one raw tab in an old
+  text. The hiker then counts as silent, and the alert says that the service can't be reached.
+- An acknowledgment with a null `by` or a garbled `at` never stops the alerts.
 - A rate limit that alerts share with notices can delay an alert by over a minute, since a pause only
   begins once a call has failed.
 - With a poll of over 90 seconds, a pause grows to the poll and 30 seconds. With a poll of ten minutes
@@ -185,14 +194,33 @@ NOTES.md has the rules that must always hold, and the smaller ones.
 - Without `starts`, an alert may quote the last user's message, and a history of over 16 MB can't be
   fetched, so the hiker counts as silent.
 - A trip with no `starts` can only be signed off after its first checkpoint, since an earlier message
-  may be the last user's.
+  may be the last user's. An earlier sign-off leads to a false alarm, and `add` doesn't warn of that.
+- Nor does `add` warn of a phrase with � (U+FFFD) in it, which can never sign off.
+- A new trip that keeps the last one's device, `starts` and phrase can be signed off by the last one's
+  message, and nothing warns of it. So give a hiker who goes back out a new `starts`.
+- A sign-off that's heard late leaves the alarm going, even if only the message service was down. The
+  alerts don't mention it and may name a canceled checkpoint, and no all-clear follows an
+  acknowledgment until the hiker writes again.
 - A fast or misdated message can undo a sign-off by its own date. So one that's dated far ahead blocks
   later sign-offs, unless the service had received it by `starts`. The hiker then has to meet each
   checkpoint, or you have to end the trip.
 
 ### What contacts are told
+- Bad news is easily lost, since any message is a check-in, and only an all-clear quotes one. Contacts
+  never see `broken leg` if it's written just before a checkpoint, if it's a check-in that comes in
+  time, if it arrives along with a newer message, or if it comes after their all-clear.
+- Two messages from a fast clock that are received together count as a tie, so an all-clear may quote
+  `all fine` and leave out the `broken leg` that followed it.
+- If a hiker's messages are all misdated, the alert says that none has been seen. Only the log says
+  that they were ignored.
+- `end --safe` says that anyone who was alerted will be told, but a contact who has already had an
+  all-clear gets nothing more, even if it quoted bad news.
+- If an alarm is acknowledged over 72 hours after the last checkpoint, the trip ends as soon as its
+  `taken` notices are sent. No all-clear follows, though a search may just have begun.
 - An outage across the end of the 72 hours can lose an all-clear. If the worker or the message service
-  is down then, a message that was written in time is never fetched.
+  is down then, a message that was written in time is never fetched. The log says that none has come,
+  and once the trip has ended, `end --safe` is refused.
+- If a trip's saved progress is damaged, the notices that it owed are lost.
 
 ## The two services
 Both take `Authorization: Bearer TOKEN`, and use JSON with RFC 3339 times. src/scene.tests fakes them.
