@@ -349,7 +349,7 @@ real rules, in any order and any number of times, with restarts anywhere.
   changed. If a stop comes before the confirmation is saved, that alert is the next to be tried, and
   if it then fails, it counts as any other failure does.
 - Everyone who has been reached is owed an all-clear until the service accepts or refuses it, or it
-  expires. NOTES.md has a case where it can arrive twice (rule 11).
+  expires. NOTES.md has a case where it can arrive twice (rule 9).
 
 The proofs stop there. That the worker takes the same steps as the model was only checked by reading
 the two, and the model assumes that a restart finds what was last saved.
