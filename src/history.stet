@@ -1,7 +1,7 @@
 // A trip's whole life, for the prover. The program never runs this.
 //
 // A History takes the worker's steps, with the real rules, in any order and any number of times.
-// The claims in watcher.stet say that the worker's rounds are made of these steps. The services may
+// The claims in watcher/ say that the worker's rounds are made of these steps. The services may
 // say anything, and the clock may show any time.
 import ./escalation { Alarm, News, Progress, has_lapsed, is_open, is_sound }
 import ./notices { Notice }

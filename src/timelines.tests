@@ -24,7 +24,7 @@ const watch = "watch --poll 30s --wait 115s"
 
 fn clock(minute: Int) -> Text { "09:{minute.zero_pad(2)}" }
 
-// ## The model, which is written from SPEC.md and NOTES.md
+// ## The model, which is written from SPEC.md, README.md and NOTES.md
 
 data Alarm { missed: Int, alerts_sent: Int = 0, failed_minutes: Int = 0, next_alert_at: Int }
 data Answer { by: Text, at: Int }
